@@ -1,0 +1,39 @@
+// The running order of a break, which is what the log shows and what goes on the air.
+import ./breaks { Break }
+import ./promos { Promo }
+import ./spots { Length, Spot }
+
+pub type Item = spot(Spot) | promo(Promo)
+
+pub fn Item.length(self) -> Length {
+  match self {
+    :spot(spot) => spot.length
+    :promo(promo) => promo.length
+  }
+}
+
+pub data Cue { item: Item, start: Int }
+
+pub fn Cue.end(self) -> Int { @start + @item.length() }
+
+// The promos go last, so that a break that ends early loses them first.
+pub fn running_order(plan: Break) -> List<Cue> {
+  claim result.size == plan.spots.size + plan.promos.size
+  claim every i, spot in plan.spots { result[i].item == :spot(spot) }
+  claim every i, promo in plan.promos { result[plan.spots.size + i].item == :promo(promo) }
+
+  // There's no dead air and no overlap, from the break's first second to its last.
+  claim result[0].start == plan.slot.start
+  claim every i in 1..result.size { result[i].start == result[i - 1].end() }
+  claim result[result.size - 1].end() == plan.slot.start + plan.slot.length
+
+  items = plan.spots.map(spot => Item.spot(spot)) + plan.promos.map(promo => Item.promo(promo))
+  var cues = List<Cue>(), start = plan.slot.start
+  for at, item in items {
+    invariant start == plan.slot.start + items[..at].sum(it => it.length())
+    cues.push(Cue { item, start })
+    start += item.length()
+  }
+
+  cues
+}
