@@ -31,6 +31,7 @@ pub fn running_order(plan: Break) -> List<Cue> {
   var cues = List<Cue>(), start = plan.slot.start
   for at, item in items {
     invariant start == plan.slot.start + items[..at].sum(it => it.length())
+
     cues.push(Cue { item, start })
     start += item.length()
   }

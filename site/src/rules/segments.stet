@@ -1,0 +1,50 @@
+// The pieces that an evening is made of.
+pub table Show | title: Str {
+  pregame      | "Tip-Off Tonight"
+  halftime     | "The Halftime Report"
+  postgame     | "The Last Word"
+  legends      | "Hardwood Legends"
+  highlights   | "Plays of the Week"
+}
+
+// Each kind of stoppage lasts from `shortest` to `longest` seconds.
+pub table Stoppage | title: Str             | shortest: Int | longest: Int {
+  free_throws      | "Free throws"          | 40            | 80
+  review           | "Replay review"        | 70            | 200
+  injury           | "Injury on the floor"  | 110           | 260
+  wet_floor        | "Mopping the lane"     | 30            | 70
+  shot_clock       | "Shot clock trouble"   | 60            | 180
+  argument         | "A coach has opinions" | 40            | 110
+}
+
+pub type Kind = show(Show) | play(period: Int) | stoppage(Stoppage) | commercials(name: Text)
+
+// A segment that hasn't been given its place in the evening yet.
+pub data Part { kind: Kind, length: Int }
+
+pub data Segment { key id: Int, kind: Kind, start: Int, length: Int, is_canceled: Bool = false }
+
+// A canceled break keeps its length, in case it's restored, but takes no time.
+pub fn Segment.end(self) -> Int {
+  if @is_canceled { @start } else { @start + @length }
+}
+
+pub fn Segment.is_break(self) -> Bool { @kind is :commercials(_) }
+
+pub fn Segment.title(self) -> Text {
+  match @kind {
+    :show(show) => show.title
+    :play(period) => period_name(period)
+    :stoppage(stoppage) => stoppage.title
+    :commercials(name) => name
+  }
+}
+
+pub const quarters = 4
+
+pub fn period_name(period: Int) -> Text {
+  if period <= quarters { return "Q{period}" }
+  if period == quarters + 1 { "OT" } else { "{period - quarters}OT" }
+}
+
+expect [1, 4, 5, 6].map(period_name) == ["Q1", "Q4", "OT", "2OT"]
