@@ -1,0 +1,53 @@
+// Explains what a repack did, by comparing the log before it with the log after.
+import ./breaks { Slot }
+import ./rundown { Rundown }
+import ./spots { Spot }
+import ./traffic { Traffic }
+
+// Why a spot lost its place.
+pub table Cause | label: Str {
+  cut_off       | "Cut off partway"
+  never_reached | "Its break ended early"
+  canceled      | "Its break was canceled"
+  news          | "Its break was lost to news"
+  out_of_time   | "Its break ran past 10:00"
+  hours         | "Its break left its hours"
+  shortened     | "Its break was shortened"
+  made_way      | "Made way for another spot"
+  went_home     | "Returned to its booked break"
+}
+
+// `cause` is none if the spot was waiting for a place, and `to` is none if it now is.
+pub data Move { spot: Spot, cause: Cause?, to: Slot? }
+
+pub fn between(before: Traffic, after: Traffic, rundown: Rundown) -> List<Move> {
+  var moves = List<Move>()
+  for spot in after.unaired {
+    (from, to) = (before.slot_of(spot), after.slot_of(spot))
+    if from?.id == to?.id { continue }
+    cause = from.map(slot => cause_on_air(spot, before) else cause_in_plan(spot, slot, to, rundown))
+    moves.push(Move { spot, cause, to })
+  }
+
+  moves
+}
+
+fn cause_on_air(spot: Spot, before: Traffic) -> Cause? {
+  playout = try before.on_air
+  if not playout.plan.spots.has(spot) { return none }
+  if playout.airings().any(airing => airing.spot() == spot) { :cut_off } else { :never_reached }
+}
+
+fn cause_in_plan(spot: Spot, from: Slot, to: Slot?, rundown: Rundown) -> Cause {
+  segment = rundown.segment(from.id)
+  slid = Slot { id: segment.id, start: segment.start, length: segment.length }
+  match rundown.loss(segment) {
+    some(:canceled) => :canceled
+    some(:news) => :news
+    some(:out_of_time) => :out_of_time
+    none if not slid.is_in_hours_of(spot) => :hours
+    none if to?.id == spot.booked_break => :went_home
+    none if slid.length < from.length => :shortened
+    none => :made_way
+  }
+}

@@ -1,0 +1,58 @@
+import ./clock { Span }
+import ./samples { spot }
+import ./segments { Part }
+
+const printed = Rundown.as_printed()
+
+// The first two breaks are at 7:01:30 and 7:11:40, and last two minutes each.
+const first = printed.slots_after(0)[0]
+const second = printed.slots_after(0)[1]
+
+fn summary(moves: [Move]) -> List<(Int, Cause?, Int?)> {
+  moves.map(move => (move.spot.id, move.cause, move.to?.id))
+}
+
+fn moves_for(sold: [Spot], was: Rundown, now: Rundown) -> List<(Int, Cause?, Int?)> {
+  before = Traffic(sold, was.slots_after(0))
+  var after = copy before
+  after.refill(now.slots_after(0))
+  summary(between(before, after, now))
+}
+
+test "each change to a break is given as the reason that its spot left" {
+  sold = [spot(1, :klix, 90, until: 900, booked_break: second.id)]
+  cause = each(Cause.canceled, Cause.news, Cause.hours, Cause.shortened, Cause.out_of_time)
+  var rundown = printed
+  match cause {
+    :canceled => rundown.set_canceled(second.id, true)
+    :news => rundown.add_bulletin(Span { start: 600, end: 800 })
+    :hours => rundown.interrupt(400, Part { kind: :stoppage(:review), length: 81 })
+    :shortened => rundown.resize(second.id, 89)
+    else => rundown.interrupt(400, Part { kind: :stoppage(:review), length: 11_000 })
+  }
+
+  expect moves_for(sold, printed, rundown) == [(1, some(cause), some(first.id))]
+  expect moves_for(sold, rundown, printed) == [(1, some(Cause.went_home), some(second.id))]
+}
+
+test "a spot that's outbid is said to have made way" {
+  cheap = spot(1, :bison, until: 900, booked_break: first.id)
+  dear = spot(2, :volta, price: 2000, until: 900, booked_break: second.id)
+  var rundown = printed
+  rundown.set_canceled(second.id, true)
+  expect moves_for([cheap, dear], printed, rundown)
+    == [(1, some(Cause.made_way), none), (2, some(Cause.canceled), some(first.id))]
+}
+
+test "leaving a break rebooks the spot that was cut off and the one behind it, and no other" {
+  sold = [spot(1, :bison), spot(2, :fizzo), spot(3, :hops)]
+  var before = Traffic(sold, [first, second])
+  before.roll(first.start)
+  for _ in 0..59 { before.run_one_second() }
+  var after = copy before
+  after.leave_break()
+  after.refill([second])
+  expect summary(between(before, after, printed))
+    == [(2, some(Cause.cut_off), some(second.id)), (3, some(Cause.never_reached), some(second.id))]
+  expect after.airings().map(airing => airing.charge()) == [1000, 0]
+}

@@ -1,0 +1,62 @@
+// The advertising log: the breaks that have aired, the one that's on, and those to come.
+import ./breaks { Break, Slot }
+import ./packing
+import ./playout { Airing, Playout }
+import ./spots { Spot }
+
+// `unaired` has the spots that are neither billed nor in the break that's on the air.
+pub type Traffic {
+  pub readonly sold: List<Spot>,
+  pub readonly unaired: List<Spot>,
+  pub readonly planned: List<Break>,
+  pub readonly on_air: Playout? = none,
+  pub readonly aired: List<Playout> = [],
+}
+
+pub fn Traffic.new(sold: [Spot], slots: [Slot]) -> Traffic {
+  Traffic { sold, unaired: sold, planned: packing.repack([], slots, sold) }
+}
+
+pub fn Traffic.refill(edit self, slots: [Slot]) {
+  @planned = packing.repack(@planned, slots, @unaired)
+}
+
+// Puts the next break on the air, if it's due at this very second.
+pub fn Traffic.roll(edit self, now: Int) {
+  if @planned.first()?.slot.start != now { return }
+  plan = @planned.remove(0)
+  @unaired.retain(spot => not plan.spots.has(spot))
+  @on_air = Playout(plan)
+}
+
+pub fn Traffic.run_one_second(edit self) {
+  if edit @on_air is some(playout) {
+    playout.run_one_second()
+    if playout.is_finished() { @leave_break() }
+  }
+}
+
+// Takes the break off the air. The spots that it didn't finish will need another airing.
+pub fn Traffic.leave_break(edit self) {
+  playout = @on_air.take() else return
+  @unaired.extend(playout.unfinished_spots())
+  @aired.push(playout)
+}
+
+// Every break that has gone on the air, in order.
+pub fn Traffic.playouts(self) -> List<Playout> {
+  if @on_air is some(playout) { @aired + [playout] } else { @aired }
+}
+
+pub fn Traffic.airings(self) -> List<Airing> { @playouts().flat_map(playout => playout.airings()) }
+
+// The break that's on the air or still to come in which this spot has a place.
+pub fn Traffic.slot_of(self, spot: Spot) -> Slot? {
+  if @on_air is some(playout) and playout.plan.spots.has(spot) { return playout.plan.slot }
+  @planned[try packing.break_with(@planned, spot)].slot
+}
+
+// The spots that no break can take, dearest first. Those left at closing time are owed.
+pub fn Traffic.waiting(self) -> List<Spot> {
+  @unaired.filter(spot => @slot_of(spot) is none).sorted_by(spot => (-spot.price, spot.id))
+}
