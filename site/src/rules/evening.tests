@@ -1,0 +1,72 @@
+// The pregame break is at 7:01:30, and the game has no say in it.
+fn in_first_break(seconds: Int) -> Evening {
+  var evening = Evening(1)
+  evening.advance_to_next_break()
+  evening.advance(seconds)
+  evening
+}
+
+test "news and canceling both cut off the spot on the air, but only canceling saves time" {
+  command = each(Command.cut_to_news, Command.cancel_break(1))
+  var evening = in_first_break(5)
+  evening.obey(command)
+  expect evening.traffic.on_air is none
+  expect evening.traffic.airings().map(it => (it.seconds, it.charge())) == [(5, 0)]
+  expect evening.entries[0].moves.count(move => move.cause == :cut_off) == 1
+  expect evening.rundown.overrun() == if command is :cut_to_news { 0 } else { -115 }
+}
+
+test "a break doesn't pick up again after the news" {
+  var evening = in_first_break(each(0, 5))
+  evening.obey(:cut_to_news)
+  evening.obey(:end_news)
+  evening.advance(200)
+  expect evening.traffic.playouts().size == 1
+  expect evening.traffic.airings().all(airing => airing.charge() == 0)
+}
+
+test "the news ends by itself after ten minutes" {
+  var evening = Evening(1)
+  evening.obey(:cut_to_news)
+  evening.advance(599)
+  expect evening.is_in_news() and evening.traffic.playouts().is_empty()
+  evening.advance(1)
+  expect not evening.is_in_news()
+}
+
+test "a command given twice counts once" {
+  command = each(Command.force_overtime, Command.cancel_break(1), Command.cut_to_news)
+  var evening = Evening(1)
+  evening.obey(command)
+  once = copy evening.rundown
+  evening.obey(command)
+  expect evening.rundown == once and evening.entries.size == 1
+}
+
+test "a break can be restored only until its time comes" {
+  seconds = each(89, 90)
+  var evening = Evening(1)
+  evening.obey(:cancel_break(1))
+  evening.advance(seconds)
+  expect evening.allows(:restore_break(1)) == (seconds == 89)
+}
+
+test "a forced overtime goes in the log at once, and is played once" {
+  var evening = Evening(1)
+  evening.obey(:force_overtime)
+  expect evening.rundown.overrun() == 750
+  evening.advance(closing_time)
+  expect evening.game.period >= 5
+  expect evening.rundown.breaks().count(it => it.title() == "Before OT") == 1
+}
+
+test "the log closes at ten, even on a game that never ends" {
+  var evening = Evening(1)
+  for _ in 0..200 {
+    evening.obey(:force_overtime)
+    evening.advance(minute)
+  }
+
+  expect evening.now == closing_time and not evening.game.is_over
+  expect evening.traffic.planned.is_empty() and not evening.allows(:cut_to_news)
+}
