@@ -1,0 +1,82 @@
+// An advertiser checks its bill against a recording of the channel. These tests do the same, by
+// watching each second of an evening while a coordinator does their worst.
+import ./clock { closing_time }
+import ./evening { Command, Evening }
+
+type Meddling = overtime | cancel(u8) | cancel_on_air | restore | news | end_news
+type Wait = Int where 0 <= it <= 1500
+data Turn { waits_for_break: Bool, wait: Wait, meddling: Meddling }
+
+// One unbroken run of a spot on the screen.
+data Sighting { spot: Spot, break_id: Int, start: Int, seconds: Int }
+
+fn watch(edit evening: Evening, edit tape: List<Sighting>, seconds: Int) {
+  for _ in 0..min(seconds, closing_time - evening.now) {
+    if evening.traffic.on_air?.current_cue()?.item is some(:spot(spot)) {
+      segment = evening.rundown.at(evening.now)
+      expect segment.is_break() and not evening.is_in_news() and spot.hours.has(evening.now)
+      if tape.last() is some(last)
+          and last.spot == spot
+          and last.start + last.seconds == evening.now {
+        tape[tape.size - 1].seconds += 1
+      } else {
+        tape.push(Sighting { spot, break_id: segment.id, start: evening.now, seconds: 1 })
+      }
+    }
+
+    evening.advance(1)
+  }
+}
+
+fn command_for(meddling: Meddling, evening: Evening) -> Command {
+  breaks = evening.rundown.breaks()
+  match meddling {
+    :overtime => :force_overtime
+    :cancel(pick) => :cancel_break(breaks[pick % breaks.size].id)
+    :cancel_on_air => :cancel_break(evening.rundown.at(evening.now).id)
+    :restore => :restore_break(breaks.last_where(it => it.is_canceled)?.id else 0)
+    :news => :cut_to_news
+    :end_news => :end_news
+  }
+}
+
+fn check_bill(evening: Evening, tape: [Sighting]) {
+  accounts = Accounts.of(evening.traffic)
+  whole = tape.filter(seen => seen.seconds == seen.spot.length)
+  moved = whole.filter(seen => seen.break_id != seen.spot.booked_break)
+  expect accounts.billed == Tally { count: whole.size, dollars: whole.sum(it => it.spot.price) }
+  expect accounts.recovered == Tally { count: moved.size, dollars: moved.sum(it => it.spot.price) }
+  expect accounts.sold.dollars
+    == accounts.billed.dollars + accounts.to_come.dollars + accounts.unplaced.dollars
+  expect Set.of(whole.map(seen => seen.spot.id)).size == whole.size
+  expect evening.traffic.planned.map(plan => plan.slot) == evening.rundown.slots_after(evening.now)
+}
+
+fn check_record(evening: Evening, tape: [Sighting]) {
+  recorded = evening.traffic.airings().filter(airing => airing.spot() is not none)
+  expect recorded.map(it => (it.spot(), it.cue.start, it.seconds))
+    == tape.map(it => (some(it.spot), it.start, it.seconds))
+  expect Set.of(tape.map(seen => (seen.break_id, seen.spot.advertiser.trade))).size == tape.size
+  owed = evening.traffic.waiting()
+  for spot in evening.traffic.sold {
+    expect owed.has(spot) != tape.any(seen => seen.spot == spot and seen.seconds == spot.length)
+  }
+}
+
+test "the bill and the record match a recording of the channel" (seed: u16, turns: [Turn; 16]) {
+  set_time_limit(120s)
+  var evening = Evening(seed), tape = List<Sighting>()
+  for turn in turns {
+    watch(edit evening, edit tape, turn.wait)
+    if turn.waits_for_break and evening.traffic.planned.first()?.slot.start is some(start) {
+      watch(edit evening, edit tape, start - evening.now + turn.wait % 100)
+    }
+
+    evening.obey(command_for(turn.meddling, evening))
+    check_bill(evening, tape)
+  }
+
+  watch(edit evening, edit tape, closing_time)
+  check_bill(evening, tape)
+  check_record(evening, tape)
+}
