@@ -50,6 +50,10 @@ fn check_bill(evening: Evening, tape: [Sighting]) {
     == accounts.billed.dollars + accounts.to_come.dollars + accounts.unplaced.dollars
   expect Set.of(whole.map(seen => seen.spot.id)).size == whole.size
   expect evening.traffic.planned.map(plan => plan.slot) == evening.rundown.slots_after(evening.now)
+  filled = evening.traffic.planned + evening.traffic.playouts().map(playout => playout.plan)
+  for segment in evening.rundown.breaks() {
+    expect filled.any(it => it.slot.id == segment.id) or evening.rundown.loss(segment) is not none
+  }
 }
 
 fn check_record(evening: Evening, tape: [Sighting]) {

@@ -67,6 +67,7 @@ fn Evening.run_one_second(edit self) {
   @let_officials_time_break()
   @now += 1
   if @early_restart == @now { @restart_play_early() }
+  @rundown.note_missed_break(@now)
   @traffic.roll(@now)
 }
 

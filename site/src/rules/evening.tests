@@ -70,3 +70,11 @@ test "the log closes at ten, even on a game that never ends" {
   expect evening.now == closing_time and not evening.game.is_over
   expect evening.traffic.planned.is_empty() and not evening.allows(:cut_to_news)
 }
+
+test "a break that began under the news stays lost if the news ends that same second" {
+  var evening = Evening(1)
+  evening.obey(:cut_to_news)
+  evening.advance(90)
+  evening.obey(:end_news)
+  expect evening.traffic.on_air is none and evening.rundown.loss(evening.rundown.at(90)) == :news
+}

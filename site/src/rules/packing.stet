@@ -23,7 +23,7 @@ pub fn repack(before: [Break], slots: [Slot], unaired: [Spot]) -> List<Break> {
     revenue = packer.revenue()
     for spot in packer.waiting() { packer.find_room(spot) }
     packer.outbid_once()
-    if packer.revenue() == revenue { return packer.breaks }
+    if packer.revenue() == revenue { return packer.breaks.map(dearest_first) }
   }
 }
 
@@ -34,6 +34,11 @@ pub fn break_with(breaks: [Break], spot: Spot) -> Int? {
 fn carry_over(before: [Break], slot: Slot) -> Break {
   same = before.first_where(plan => plan.slot.id == slot.id) else return Break(slot)
   Break.of(slot, same.spots)
+}
+
+// A break that ends early then loses its cheapest seconds.
+fn dearest_first(plan: Break) -> Break {
+  Break.of(plan.slot, plan.spots.sorted_by(spot => (-spot.price / spot.length, spot.id)))
 }
 
 fn Packer.revenue(self) -> Int { @breaks.sum(plan => plan.revenue()) }

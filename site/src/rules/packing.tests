@@ -39,6 +39,11 @@ test "a shortened break keeps the mix that earns most" {
   expect ids(repack(before, [slot(0, 100, length: 37)], sold)) == [[2, 3]]
 }
 
+test "the spot that pays most for each second airs first" {
+  sold = [spot(1, :bison, 30, 900), spot(2, :fizzo, 15, 600)]
+  expect ids(repack([], [slot(0, 100)], sold)) == [[2, 1]]
+}
+
 expect repack([], [], [spot(1, :bison)]).is_empty()
 
 type Small = Int where 1 <= it <= 6

@@ -2,16 +2,13 @@
 import ./breaks { Slot }
 import ./clock { Span, closing_time }
 import ./schedule
-import ./segments { Part, Segment }
+import ./segments { Loss, Part, Segment }
 
 // News doesn't move anything. The game goes on underneath a bulletin, unseen.
 pub type Rundown {
   pub readonly segments: List<Segment> = [],
   pub readonly bulletins: List<Span> = [],
 }
-
-// Why a break in the rundown can't air.
-pub type Loss = canceled | news | out_of_time
 
 pub fn Rundown.as_printed() -> Rundown {
   var rundown = Rundown {}
@@ -37,10 +34,19 @@ pub fn Rundown.breaks(self) -> List<Segment> { @segments.filter(segment => segme
 pub fn Rundown.overrun(self) -> Int { @segments[@segments.size - 1].start - closing_time }
 
 pub fn Rundown.loss(self, segment: Segment) -> Loss? {
+  if segment.missed is some(loss) { return loss }
   if segment.is_canceled { return :canceled }
   if segment.end() > closing_time { return :out_of_time }
   if @bulletin_at(segment.start) is not none { return :news }
   none
+}
+
+// A break that can't start on time stays lost, even if the reason goes away afterward.
+pub fn Rundown.note_missed_break(edit self, now: Int) {
+  index = @index_at(now)
+  if @segments[index].is_break() and @segments[index].start == now {
+    @segments[index].missed = @loss(@segments[index])
+  }
 }
 
 // The airtime of each break that starts after `now` and is able to air.

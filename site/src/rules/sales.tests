@@ -5,7 +5,8 @@ test "everything that's sold fits where it was booked, and leaves little room" (
   slots = Rundown.as_printed().slots_after(0)
   sold = sell(slots, seed)
   for plan in packing.repack([], slots, sold) {
-    expect plan.spots == sold.filter(spot => spot.booked_break == plan.slot.id)
+    expect plan.spots.sorted_by(spot => spot.id)
+      == sold.filter(spot => spot.booked_break == plan.slot.id)
     expect plan.unsold_seconds() < 60
   }
 

@@ -22,7 +22,18 @@ pub type Kind = show(Show) | play(period: Int) | stoppage(Stoppage) | commercial
 // A segment that hasn't been given its place in the evening yet.
 pub data Part { kind: Kind, length: Int }
 
-pub data Segment { key id: Int, kind: Kind, start: Int, length: Int, is_canceled: Bool = false }
+// Why a break can't air.
+pub type Loss = canceled | news | out_of_time
+
+// `missed` is set for a break that couldn't air when its time came.
+pub data Segment {
+  key id: Int,
+  kind: Kind,
+  start: Int,
+  length: Int,
+  is_canceled: Bool = false,
+  missed: Loss? = none,
+}
 
 // A canceled break keeps its length, in case it's restored, but takes no time.
 pub fn Segment.end(self) -> Int {

@@ -1,0 +1,44 @@
+// The page's state: the evening, and the clock that runs it.
+import ./rules/clock { closing_time }
+import ./rules/evening { Command, Evening }
+
+const first_game = 6
+const tick = 100ms
+
+// Breaks play this many times slower than the rest, so that there's time to watch them.
+const break_slowdown = 3
+
+pub table Speed | label: Str | seconds_a_tick: Int {
+  slow          | "Slow"     | 3
+  normal        | "Normal"   | 6
+  fast          | "Fast"     | 24
+}
+
+pub var evening = Evening(first_game)
+pub var speed = Speed.normal
+var wants_to_play = false
+
+pub live is_playing = @wants_to_play and not @evening.is_over()
+
+task run_clock {
+  run while @is_playing
+
+  loop {
+    await sleep(tick)
+    var budget = @speed.seconds_a_tick
+    while budget > 0 {
+      budget -= if @evening.traffic.on_air is none { 1 } else { break_slowdown }
+      @evening.advance(1)
+    }
+  }
+}
+
+pub fn play_or_pause() { @wants_to_play = not @wants_to_play }
+
+pub fn set_speed(chosen: Speed) { @speed = chosen }
+
+pub fn skip_to_next_break() { @evening.advance_to_next_break() }
+
+pub fn skip_to_end() { @evening.advance(closing_time) }
+
+pub fn give(command: Command) { @evening.obey(command) }

@@ -1,0 +1,35 @@
+.legend { display: flex; flex-wrap: wrap; gap: 0 0.9rem; }
+.legend i {
+  display: inline-block;
+  width: 1rem;
+  height: 0.7rem;
+  margin-inline-end: 0.3rem;
+  border-radius: 2px;
+  background: var(--trade-fill);
+  vertical-align: -1px;
+}
+.legend .moved { box-shadow: inset 0 0 0 1.5px var(--trade-ink); }
+.legend .filler { background: var(--promo-stripes); }
+
+.break { margin: 0; padding: 0.25rem 0.8rem 0.6rem; border-bottom: 1px solid var(--border); }
+.heading { display: flex; align-items: center; gap: 0 0.6rem; min-height: 1.9rem; }
+time { font: 700 0.85rem var(--digits); }
+h3 { font-size: 0.8rem; font-weight: 500; }
+h3, .slip { white-space: nowrap; }
+.slip { color: var(--amber); font: 0.75rem var(--digits); }
+.slip.extra { color: var(--success); }
+.summary { margin-inline-start: auto; color: var(--muted-foreground); font-size: 0.72rem; text-align: end; }
+button { margin-inline-end: -0.35rem; font-size: 0.75rem; }
+
+.on-air { background: #ff45451a; box-shadow: inset 3px 0 var(--tally); }
+.on-air .summary { color: var(--destructive); font-weight: 700; }
+
+.lost { padding-bottom: 0.25rem; }
+.lost time, .lost h3 { color: var(--muted-foreground); text-decoration: line-through; }
+.lost .summary { color: var(--destructive); }
+
+@container panel (width < 33rem) {
+  .heading { flex-wrap: wrap; }
+  .summary { order: 1; width: 100%; margin-bottom: 0.3rem; text-align: start; }
+  button { margin-inline-start: auto; }
+}
