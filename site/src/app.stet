@@ -1,11 +1,22 @@
 import widgets/tooltips
+import ./views/desk { Desk }
 import ./views/live_log { LiveLog }
 import ./views/masthead { Masthead }
+import ./views/money { Money, WaitingSpots }
+import ./views/wire { Wire }
 
 view Page() {
   <main>
     <Masthead/>
-    <LiveLog/>
+    <ControlRoom/>
     <tooltips.Tooltips/>
   </main>
+}
+
+view ControlRoom() {
+  <div class="console">
+    <div class="column"><Desk/><Wire/></div>
+    <LiveLog/>
+    <div class="column"><Money/><WaitingSpots/></div>
+  </div>
 }

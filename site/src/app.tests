@@ -2,7 +2,7 @@
 //   7:01:30  Lagoon :45 $4,050, Doze :30 $4,250, Stride :20 $1,700
 //   7:11:40  Koko :15 $1,500, Volta :60 $6,500, Nimbus :15 $1,450, Orbit :30 $3,350
 //   7:20:20  Hops :30 $3,800, Klix :20 $2,000, Orbit :20 $2,750, Anvil :20 $1,700, Bison :30 $3,000
-import test_tabs { css, open_tab, wait }
+import test_tabs { BrowserTab, css, open_tab, wait }
 
 with test_tabs
 
@@ -49,4 +49,69 @@ test "a timeout adds a break and slides the rest" {
   expect tab.texts(css(".on-air .summary")) == ["On air · 0:00 of 0:46 · $0 billed"]
   expect tab.texts(css("#break-4 time, #break-4 .slip")) == ["7:12:26", "+0:46"]
   expect tab.texts(css("#overrun")) == ["0:46 late"]
+}
+
+// Pauses 40 seconds into the first break, when Doze has aired and Lagoon has had 10 of its 45.
+fn open_during_lagoon() -> BrowserTab {
+  tab = open_tab("/")
+  tab.click("Next break")
+  tab.click("Resume")
+  wait(2050ms)
+  tab.click("Pause")
+  expect tab.texts(css("#clock")) == ["7:02:10"]
+  tab
+}
+
+test "a spot that's cut off, by news or by canceling, isn't billed" {
+  button = each("Cut to news", "Cancel break")
+  tab = open_during_lagoon()
+  expect tab.texts(css("#hint-cancel")) == ["The one on air"]
+  tab.click(button)
+  expect tab.texts(css("#break-1 .summary")) == ["Ran 0:40 of 2:00 · $4,250 billed"]
+  expect tab.texts(css("#billed dd")) == ["1 spot", "$4,250"]
+  moves = tab.texts(css(".move"))
+  expect moves.any(move => move.starts_with("Lagoon :45 Cut off partway"))
+  expect moves.any(move => move.starts_with("Stride :20 Its break ended early"))
+}
+
+test "forcing overtime adds two breaks and pushes one off the end" {
+  tab = open_tab("/")
+  expect tab.texts(css("#hint-overtime")) == ["Adds 12:30"]
+  tab.click("Force overtime")
+  expect tab.is_disabled("Force overtime") and tab.texts(css("#hint-overtime")) == ["OT is coming"]
+  expect tab.count(css(".break")) == 21 and tab.texts(css("#overrun")) == ["12:30 late"]
+  expect tab.texts(css(".lost h3, .lost .summary")) == ["Legends, part 3", "Runs past 10:00"]
+}
+
+test "news wipes out a break, unless it's ended in time" {
+  tab = open_tab("/")
+  tab.click("Cut to news")
+  expect tab.texts(css(".lost h3, .lost .summary")) == ["Pregame", "Lost to news"]
+  expect tab.texts(css("#hint-cancel, #hint-news")) == ["Next, at 7:11", "10:00 left"]
+  tab.click("End the news")
+  expect tab.count(css(".lost")) == 0 and tab.count(css(".replacement")) == 0
+  expect tab.texts(css(".entry h3")) == ["You came back from the news", "You cut away for news"]
+}
+
+// Adds up the sums of money that these texts end with.
+fn total(texts: [Text]) -> Int {
+  texts.sum(text => text.cut_last('$').1?.replace(",", "").to_int() else panic("{text} has no sum"))
+}
+
+test "the revenue agrees with the log and with the list of bumped spots" {
+  tab = open_tab("/")
+  expect tab.texts(css("#to-come dd")) == ["81 spots", "$267,850"]
+  expect tab.is_visible("Every spot has a place, for now.")
+  for _ in 0..4 { tab.click("Cancel break") }
+  at_risk = total(tab.texts(css("#unplaced")))
+  expect at_risk > 0 and at_risk == total(tab.texts(css(".bumped")))
+  expect total(tab.texts(css("#to-come"))) == 267_850 - at_risk
+  expect total(tab.texts(css(".break:not(.lost) .summary"))) == 267_850 - at_risk
+}
+
+test "with every break canceled, every spot is at risk" {
+  tab = open_tab("/")
+  for _ in 0..19 { tab.click("Cancel break") }
+  expect tab.is_disabled("Cancel break") and tab.count(css(".bumped")) == 81
+  expect tab.texts(css("#unplaced dd")) == ["81 spots", "$267,850"]
 }

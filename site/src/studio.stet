@@ -1,4 +1,5 @@
 // The page's state: the evening, and the clock that runs it.
+import ./rules/accounts { Accounts }
 import ./rules/clock { closing_time }
 import ./rules/evening { Command, Evening }
 
@@ -19,6 +20,10 @@ pub var speed = Speed.normal
 var wants_to_play = false
 
 pub live is_playing = @wants_to_play and not @evening.is_over()
+pub live accounts = Accounts.of(@evening.traffic)
+
+pub live cancel_command = @evening.traffic.nearest_slot().map(slot => Command.cancel_break(slot.id))
+pub live news_command = if @evening.is_in_news() { Command.end_news } else { Command.cut_to_news }
 
 task run_clock {
   run while @is_playing

@@ -1,5 +1,6 @@
 // Explains what a repack did, by comparing the log before it with the log after.
 import ./breaks { Slot }
+import ./clock { short_time }
 import ./rundown { Rundown }
 import ./spots { Spot }
 import ./traffic { Traffic }
@@ -19,6 +20,12 @@ pub table Cause | label: Str {
 
 // `cause` is none if the spot was waiting for a place, and `to` is none if it now is.
 pub data Move { spot: Spot, cause: Cause?, to: Slot? }
+
+pub fn Move.reason(self) -> Text { @cause?.label else "Room opened up" }
+
+pub fn Move.outcome(self) -> Text {
+  if @to is some(slot) { "→ {short_time(slot.start)}" } else { "No room" }
+}
 
 pub fn between(before: Traffic, after: Traffic, rundown: Rundown) -> List<Move> {
   var moves = List<Move>()

@@ -43,6 +43,11 @@ pub fn Traffic.leave_break(edit self) {
   @aired.push(playout)
 }
 
+// The break that's on the air, or else the next one.
+pub fn Traffic.nearest_slot(self) -> Slot? {
+  if @on_air is some(playout) { playout.plan.slot } else { @planned.first()?.slot }
+}
+
 // Every break that has gone on the air, in order.
 pub fn Traffic.playouts(self) -> List<Playout> {
   if @on_air is some(playout) { @aired + [playout] } else { @aired }
