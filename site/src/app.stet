@@ -3,6 +3,7 @@ import ./views/desk { Desk }
 import ./views/live_log { LiveLog }
 import ./views/masthead { Masthead }
 import ./views/money { Money, WaitingSpots }
+import ./views/monitor { Monitor }
 import ./views/wire { Wire }
 
 view Page() {
@@ -15,7 +16,7 @@ view Page() {
 
 view ControlRoom() {
   <div class="console">
-    <div class="column"><Desk/><Wire/></div>
+    <div class="column"><Monitor/><Desk/><Wire/></div>
     <LiveLog/>
     <div class="column"><Money/><WaitingSpots/></div>
   </div>

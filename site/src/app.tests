@@ -115,3 +115,18 @@ test "with every break canceled, every spot is at risk" {
   expect tab.is_disabled("Cancel break") and tab.count(css(".bumped")) == 81
   expect tab.texts(css("#unplaced dd")) == ["81 spots", "$267,850"]
 }
+
+test "the monitor shows what's going out" {
+  tab = open_during_lagoon()
+  expect tab.texts(css(".monitor h2")) == ["Lagoon"]
+  tab.click("Cut to news")
+  expect tab.is_visible("Escaped emu closes the interstate")
+  tab.click("End the news")
+  expect tab.texts(css(".monitor h2")) == ["Tip-Off Tonight"]
+
+  // The game tips off at 7:05, and its clock runs at half speed.
+  tab.click("Resume")
+  wait(3050ms)
+  expect tab.texts(css("#clock")) == ["7:05:10"]
+  expect tab.texts(css("#score span")) == ["Foxes 0", "Herons 0", "Q1 9:55"]
+}

@@ -1,0 +1,37 @@
+import ./cues { Item }
+import ./evening { Evening }
+import ./segments { Show }
+
+// What the viewers at home can see.
+pub type Picture = commercial(Item) | news(headline: Text) | show(Show) | court(caption: Text?)
+
+const headlines: List<Text> = [
+  "Escaped emu closes the interstate",
+  "Cargo ship wedged under Harbor Bridge",
+  "Mayor found, was at the game",
+  "Molasses spill advances slowly on downtown",
+  "Second emu sighted",
+]
+
+pub fn picture(evening: Evening) -> Picture {
+  if evening.traffic.on_air?.current_cue() is some(cue) { return :commercial(cue.item) }
+  if evening.is_in_news() {
+    return :news(headlines[(evening.rundown.bulletins.size - 1) % headlines.size])
+  }
+
+  segment = evening.rundown.at(evening.now)
+  match segment.kind {
+    :show(show) => :show(show)
+    :play(_) => :court(none)
+    :stoppage(stoppage) => :court(stoppage.title)
+
+    // In a break that isn't airing, the channel stays with what came before it.
+    :commercials(_) => {
+      if evening.rundown.at(segment.start - 1).kind is :show(show) {
+        :show(show)
+      } else {
+        :court("Break in play")
+      }
+    }
+  }
+}
