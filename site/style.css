@@ -54,6 +54,7 @@ ol, ul { margin: 0; padding: 0; list-style: none; }
   font-size: 0.72rem;
 }
 .panel > header h2 { color: var(--foreground); font-size: 0.85rem; font-weight: 700; }
+.quiet { padding: 0.8rem; color: var(--muted-foreground); font-size: 0.8rem; }
 .scrolls { position: relative; min-height: 0; overflow-y: auto; scrollbar-width: thin; }
 
 main {

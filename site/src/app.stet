@@ -4,11 +4,13 @@ import ./views/live_log { LiveLog }
 import ./views/masthead { Masthead }
 import ./views/money { Money, WaitingSpots }
 import ./views/monitor { Monitor }
+import ./views/timeline { Timeline }
 import ./views/wire { Wire }
 
 view Page() {
   <main>
     <Masthead/>
+    <Timeline/>
     <ControlRoom/>
     <tooltips.Tooltips/>
   </main>

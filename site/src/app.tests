@@ -87,7 +87,7 @@ test "news wipes out a break, unless it's ended in time" {
   tab = open_tab("/")
   tab.click("Cut to news")
   expect tab.texts(css(".lost h3, .lost .summary")) == ["Pregame", "Lost to news"]
-  expect tab.texts(css("#hint-cancel, #hint-news")) == ["Next, at 7:11", "10:00 left"]
+  expect tab.texts(css("#hint-cancel, #hint-news")) == ["Next, at 7:11", "Runs until 7:10"]
   tab.click("End the news")
   expect tab.count(css(".lost")) == 0 and tab.count(css(".replacement")) == 0
   expect tab.texts(css(".entry h3")) == ["You came back from the news", "You cut away for news"]
@@ -129,4 +129,17 @@ test "the monitor shows what's going out" {
   wait(3050ms)
   expect tab.texts(css("#clock")) == ["7:05:10"]
   expect tab.texts(css("#score span")) == ["Foxes 0", "Herons 0", "Q1 9:55"]
+}
+
+test "the timeline draws each break where it has slid to" {
+  tab = open_tab("/")
+  tab.click("Force overtime")
+  tab.click("Next break")
+  expect tab.count(css("#printed .pod")) == 19 and tab.count(css("#actual .pod")) == 21
+  expect tab.texts(css("#actual .game")) == ["Q1", "Q2", "Q3", "Q4", "OT"]
+
+  // The last break was printed at 9:53:30, and is now 750 seconds later, on a scale of 12,600.
+  expect tab.attribute(css("path.gone"), "d") == "M 10410 0 C 10410 1 11160 1 11160 2"
+  expect tab.attribute(css(".pod.gone"), "style")?.contains("left: 88.57") == true
+  expect tab.attribute(css("#playhead"), "style")?.contains("left: 0.71") == true
 }

@@ -1,6 +1,6 @@
 // The coordinator's three buttons.
 import icons { Icon }
-import ../rules/clock { minutes_and_seconds, short_time }
+import ../rules/clock { minute, minutes_and_seconds, short_time }
 import ../rules/evening { Command, Evening, bulletin_length }
 import ../rules/schedule
 import ../rules/segments { period_name }
@@ -61,7 +61,7 @@ fn cancel_hint(evening: Evening) -> Text {
 
 fn news_hint(evening: Evening) -> Text {
   match evening.rundown.bulletin_at(evening.now) {
-    some(bulletin) => "{minutes_and_seconds(bulletin.end - evening.now)} left"
-    none => "For up to {minutes_and_seconds(bulletin_length)}"
+    some(bulletin) => "Runs until {short_time(bulletin.end)}"
+    none => "Up to {bulletin_length / minute} minutes"
   }
 }
