@@ -1,9 +1,11 @@
 import widgets/tooltips
+import ./studio
 import ./views/desk { Desk }
 import ./views/live_log { LiveLog }
 import ./views/masthead { Masthead }
 import ./views/money { Money, WaitingSpots }
 import ./views/monitor { Monitor }
+import ./views/spot_card { SpotCard }
 import ./views/timeline { Timeline }
 import ./views/wire { Wire }
 
@@ -12,6 +14,7 @@ view Page() {
     <Masthead/>
     <Timeline/>
     <ControlRoom/>
+    if studio.inspected is some(spot) { <SpotCard spot={spot}/> }
     <tooltips.Tooltips/>
   </main>
 }

@@ -143,3 +143,28 @@ test "the timeline draws each break where it has slid to" {
   expect tab.attribute(css(".pod.gone"), "style")?.contains("left: 88.57") == true
   expect tab.attribute(css("#playhead"), "style")?.contains("left: 0.71") == true
 }
+
+test "a spot's card gives its terms and its history" {
+  tab = open_during_lagoon()
+  tab.click("Cut to news")
+  tab.click(css("#break-1 .trade-beds"))
+  expect tab.texts(css("#standing")) == ["Aired in full at 7:01:30, and billed $4,250."]
+  tab.click("Close")
+  tab.click(css("#break-1 .trade-travel"))
+  expect tab.texts(css("dialog dd")) == ["45 seconds", "$4,050", "7:00–8:00", "Tern Air"]
+  expect tab.texts(css("dialog li"))
+    == ["Sold for the 7:01 break", "7:02 · You cut away for news Cut off partway → 7:20"]
+  expect tab.texts(css("#standing")) == ["In the 7:20 break."]
+  tab.click("Close")
+  expect tab.texts(css("#break-6 .replacement b")).has("Lagoon")
+}
+
+test "the clock waits while a card is open, and goes on when it's closed" {
+  tab = open_tab("/")
+  tab.click("Go on air")
+  tab.click(css("#break-1 .trade-beds"))
+  wait(5s)
+  tab.press("escape")
+  wait(1050ms)
+  expect tab.texts(css("#clock")) == ["7:01:00"]
+}

@@ -2,6 +2,7 @@
 import ./rules/accounts { Accounts }
 import ./rules/clock { closing_time }
 import ./rules/evening { Command, Evening }
+import ./rules/spots { Spot }
 
 const first_game = 6
 const tick = 100ms
@@ -17,9 +18,11 @@ pub table Speed | label: Str | seconds_a_tick: Int {
 
 pub var evening = Evening(first_game)
 pub var speed = Speed.normal
+pub var inspected: Spot? = none
 var wants_to_play = false
 
-pub live is_playing = @wants_to_play and not @evening.is_over()
+// The clock waits while someone is reading about a spot.
+pub live is_playing = @wants_to_play and @inspected is none and not @evening.is_over()
 pub live accounts = Accounts.of(@evening.traffic)
 
 pub live cancel_command = @evening.traffic.nearest_slot().map(slot => Command.cancel_break(slot.id))
@@ -47,3 +50,5 @@ pub fn skip_to_next_break() { @evening.advance_to_next_break() }
 pub fn skip_to_end() { @evening.advance(closing_time) }
 
 pub fn give(command: Command) { @evening.obey(command) }
+
+pub fn inspect(spot: Spot?) { @inspected = spot }

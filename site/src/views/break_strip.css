@@ -3,7 +3,9 @@
 
 .spot, .promo {
   display: grid;
+  grid-template-columns: minmax(0, 1fr);
   align-content: center;
+  gap: 0;
   width: calc(100% - 2px);
   height: 100%;
   overflow: hidden;
@@ -13,6 +15,7 @@
 }
 
 .spot { padding: 0 0.35rem; background: var(--trade-fill); color: white; text-align: start; }
+.spot:hover { filter: brightness(1.25); }
 .spot b { overflow: hidden; font-size: 0.75rem; text-overflow: ellipsis; }
 .spot small { color: var(--trade-ink); font-size: 0.68rem; }
 .spot :global(svg) { display: inline; width: 0.7rem; height: 0.7rem; margin-inline-end: 2px; }

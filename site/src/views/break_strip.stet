@@ -3,6 +3,7 @@ import icons { Icon }
 import ../rules/breaks { Break }
 import ../rules/cues { Cue, running_order }
 import ../rules/spots { Spot, dollars }
+import ../studio
 
 // `played` is how many seconds have aired, and `is_over` says that no more will.
 pub view BreakStrip(plan: Break, played: Int? = none, is_over: Bool = false) {
@@ -36,15 +37,16 @@ fn share(plan: Break, seconds: Int) -> F64 { 100.0 * F64(seconds) / F64(plan.slo
 view SpotBlock(spot: Spot, is_replacement: Bool) {
   live trade = spot.advertiser.trade
 
-  <span
-    class="spot trade-{@trade.name}"
+  <button
+    class="plain spot trade-{@trade.name}"
     class.replacement={is_replacement}
     data-tip="{spot.label()} · {@trade.label} · {dollars(spot.price)} · may air {spot.hours.label()}"
+    on.click={studio.inspect(spot)}
   >
     <b>{spot.advertiser.brand}</b>
     <small>
       if is_replacement { <Icon name={icons.corner_down_right}/> }
       "{spot.length}s" <span class="price">" · {dollars(spot.price)}"</span>
     </small>
-  </span>
+  </button>
 }

@@ -30,6 +30,7 @@ li { margin: 0 0 0.3rem; animation: drop-in 0.5s ease-out; }
   color: white;
   font-size: 0.75rem;
 }
+.bumped:hover { filter: brightness(1.25); }
 .bumped b { flex: 1; text-align: start; }
 .bumped small { color: var(--trade-ink); font-size: 0.68rem; }
 

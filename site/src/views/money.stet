@@ -51,11 +51,14 @@ pub view WaitingSpots() {
     <ul class="scrolls" tabindex="-1">
       for spot in @waiting {
         <li>
-          <span class="bumped trade-{spot.advertiser.trade.name}">
+          <button
+            class="plain bumped trade-{spot.advertiser.trade.name}"
+            on.click={studio.inspect(spot)}
+          >
             <b>{spot.label()}</b>
             <small>{spot.hours.label()}</small>
             <span>{dollars(spot.price)}</span>
-          </span>
+          </button>
         </li>
       }
     </ul>
