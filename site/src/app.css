@@ -17,7 +17,7 @@
 @media (width >= 70rem) {
   .console {
     flex: 1 0 30rem;
-    grid-template: minmax(0, 1fr) / clamp(20rem, min(29vw, 48vh), 32rem) minmax(0, 1fr) 17.5rem;
+    grid-template: minmax(0, 1fr) / clamp(20rem, min(29vw, 48vh), 32rem) minmax(0, 1fr) 18.5rem;
     contain: size;
   }
 }

@@ -5,6 +5,7 @@ import ./views/live_log { LiveLog }
 import ./views/masthead { Masthead }
 import ./views/money { Money, WaitingSpots }
 import ./views/monitor { Monitor }
+import ./views/report { Report }
 import ./views/spot_card { SpotCard }
 import ./views/timeline { Timeline }
 import ./views/wire { Wire }
@@ -13,7 +14,7 @@ view Page() {
   <main>
     <Masthead/>
     <Timeline/>
-    <ControlRoom/>
+    if studio.evening.is_over() { <Report/> } else { <ControlRoom/> }
     if studio.inspected is some(spot) { <SpotCard spot={spot}/> }
     <tooltips.Tooltips/>
   </main>

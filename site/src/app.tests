@@ -2,6 +2,7 @@
 //   7:01:30  Lagoon :45 $4,050, Doze :30 $4,250, Stride :20 $1,700
 //   7:11:40  Koko :15 $1,500, Volta :60 $6,500, Nimbus :15 $1,450, Orbit :30 $3,350
 //   7:20:20  Hops :30 $3,800, Klix :20 $2,000, Orbit :20 $2,750, Anvil :20 $1,700, Bison :30 $3,000
+import csv
 import test_tabs { BrowserTab, css, open_tab, wait }
 
 with test_tabs
@@ -167,4 +168,76 @@ test "the clock waits while a card is open, and goes on when it's closed" {
   tab.press("escape")
   wait(1050ms)
   expect tab.texts(css("#clock")) == ["7:01:00"]
+}
+
+// Lets Doze air, cuts Lagoon off, and then leaves every break as it starts.
+fn open_ruined_evening() -> BrowserTab {
+  tab = open_during_lagoon()
+  while tab.is_visible("Next break") {
+    tab.click("Cancel break")
+    tab.click("Next break")
+  }
+
+  tab
+}
+
+test "the report has what aired, what was lost and what's owed" {
+  tab = open_ruined_evening()
+  expect tab.texts(css(".headline dd")) == ["$263,600", "80"]
+  expect tab.texts(css(".sums dd")) == ["$267,850", "$4,250", "$0", "1"]
+  expect tab.texts(css("tbody td"))[..3] == ["Tern Air", "60", "7:00–8:00"]
+  tab.click("What aired")
+  expect tab.texts(css("tbody td")) == [
+    "7:01:30", "Pregame", "Doze", "Aired", "30 of 30", "$4,250",
+    "7:02:00", "Pregame", "Lagoon", "Cut off", "10 of 45", "$0",
+  ]
+}
+
+fn download_rows(tab: BrowserTab) -> List<List<Text>> {
+  tab.click("Download CSV")
+  file = tab.downloads().last() else panic("nothing was downloaded")
+  csv.rows(file.text(), ',')
+}
+
+test "the tables and their downloads add up to the report's figures" {
+  tab = open_tab("/")
+  tab.click("Skip to 10:00")
+  figures = tab.texts(css(".verdict dd"))
+  (lost, billed, rebooked) = (total(figures[0..1]), total(figures[3..4]), total(figures[4..5]))
+  expect lost > 0 and lost + billed == 267_850
+  expect total(tab.texts(css("tbody tr"))) == lost and "{tab.count(css("tbody tr"))}" == figures[1]
+  expect total(download_rows(tab)[1..].map(row => "${row[4]}")) == lost
+  tab.click("What aired")
+  rows = download_rows(tab)
+  expect rows[1] == ["7:01:30 PM", "Pregame", "Doze", "30", "30", "Aired", "4250"]
+  expect total(rows[1..].map(row => "${row[6]}")) == billed
+  expect total(rows.filter(row => row[5] == "Replacement").map(row => "${row[6]}")) == rebooked
+}
+
+test "a replay is the same game, and is compared with leaving it alone" {
+  tab = open_ruined_evening()
+  verdict = tab.texts(css("#comparison"))
+  result = tab.texts(css("#result"))
+  expect result == ["Final after OT: Foxes 82, Herons 84"]
+  tab.click("Replay this game")
+  tab.click("Skip to 10:00")
+  lost = total(tab.texts(css(".headline .danger")))
+  expect tab.texts(css("#result")) == result
+  expect verdict == [
+    "Left alone, this game would have lost ${lost.with_commas()}. "
+      + "Your calls cost ${(263_600 - lost).with_commas()} more.",
+  ]
+}
+
+test "an evening plays to its end, and the next one waits to be started" {
+  set_time_limit(120s)
+  tab = open_tab("/")
+  tab.click("Fast")
+  tab.click("Go on air")
+  wait(90s)
+  expect tab.texts(css("#clock")) == ["10:00:00"]
+  tab.click("Next game")
+  wait(1s)
+  expect tab.texts(css("#clock")) == ["7:00:00"] and tab.count(css(".entry")) == 0
+  expect tab.texts(css("#sold")) == ["$252,200 sold"]
 }

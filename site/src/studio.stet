@@ -52,3 +52,8 @@ pub fn skip_to_end() { @evening.advance(closing_time) }
 pub fn give(command: Command) { @evening.obey(command) }
 
 pub fn inspect(spot: Spot?) { @inspected = spot }
+
+pub fn start_over(seed: Int) {
+  @evening = Evening(seed)
+  @wants_to_play = false
+}

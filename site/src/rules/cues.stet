@@ -12,6 +12,13 @@ pub fn Item.length(self) -> Length {
   }
 }
 
+pub fn Item.title(self) -> Text {
+  match self {
+    :spot(spot) => spot.advertiser.brand
+    :promo(promo) => promo.title
+  }
+}
+
 pub data Cue { item: Item, start: Int }
 
 pub fn Cue.end(self) -> Int { @start + @item.length() }

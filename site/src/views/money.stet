@@ -14,7 +14,7 @@ pub view Money() {
       <MoneyBar accounts={@accounts}/>
       <dl>
         <Figure kind="billed" label="Billed" tally={@accounts.billed}/>
-        <Figure kind="recovered" label="of which rescued" tally={@accounts.recovered}/>
+        <Figure kind="recovered" label="of which rebooked" tally={@accounts.recovered}/>
         <Figure kind="to-come" label="Still to air" tally={@accounts.to_come}/>
         <Figure kind="unplaced" label="At risk" tally={@accounts.unplaced}/>
       </dl>

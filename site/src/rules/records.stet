@@ -1,0 +1,109 @@
+// The paperwork at the end of the evening.
+import csv
+import fields
+import ./clock { closing_time, exact_time }
+import ./evening { Evening }
+import ./playout { Airing }
+import ./segments { Segment }
+import ./spot_history
+import ./spots { Spot }
+
+pub table Outcome | label: Str {
+  aired           | "Aired"
+  replacement     | "Replacement"
+  cut_off         | "Cut off"
+  promo           | "Promo"
+}
+
+// One line of the record of what really aired. `spot_id` is none for a promo.
+pub data AsRunLine {
+  time: Text,
+  break_name: Text,
+  title: Text,
+  spot_id: Int?,
+  length: Int,
+  seconds_aired: Int,
+  outcome: Outcome,
+  billed: Int,
+}
+
+pub AsRunLine is fields.Fields
+
+pub fn as_run(evening: Evening) -> List<AsRunLine> {
+  evening.traffic.playouts().flat_map(playout => {
+    segment = evening.rundown.segment(playout.plan.slot.id)
+    playout.airings().map(airing => as_run_line(airing, segment))
+  })
+}
+
+fn as_run_line(airing: Airing, segment: Segment) -> AsRunLine {
+  // The record never shows a charge beside something that was cut short.
+  claim if result.seconds_aired < result.length { result.billed == 0 }
+
+  AsRunLine {
+    time: exact_time(airing.cue.start),
+    break_name: segment.title(),
+    title: airing.cue.item.title(),
+    spot_id: airing.spot()?.id,
+    length: airing.cue.item.length(),
+    seconds_aired: airing.seconds,
+    outcome: outcome_of(airing, segment),
+    billed: airing.charge(),
+  }
+}
+
+fn outcome_of(airing: Airing, segment: Segment) -> Outcome {
+  spot = airing.spot() else return :promo
+  if not airing.is_complete() { return :cut_off }
+  if spot.booked_break == segment.id { :aired } else { :replacement }
+}
+
+// A replacement airing that the channel owes, and why the spot lost its last place.
+pub data OwedLine { spot_id: Int, title: Text, length: Int, hours: Text, reason: Text, price: Int }
+pub OwedLine is fields.Fields
+
+pub fn owed(evening: Evening) -> List<OwedLine> {
+  evening.traffic.waiting().map(spot => OwedLine {
+    spot_id: spot.id,
+    title: spot.advertiser.brand,
+    length: spot.length,
+    hours: spot.hours.label(),
+    reason: last_reason(evening, spot),
+    price: spot.price,
+  })
+}
+
+fn last_reason(evening: Evening, spot: Spot) -> Text {
+  spot_history.steps(evening, spot).last()?.move.reason()
+    else panic("every spot began with a place")
+}
+
+// What this game would have cost if the coordinator had touched nothing.
+pub fn loss_if_left_alone(seed: Int) -> Int {
+  var evening = Evening(seed)
+  evening.advance(closing_time)
+  evening.traffic.waiting().sum(spot => spot.price)
+}
+
+pub fn as_run_csv(lines: [AsRunLine]) -> Text {
+  var sheet = csv.Writer.for_people(',')
+  sheet.write_row(["Time", "Break", "Item", "Length", "Seconds aired", "Outcome", "Billed"])
+  for line in lines {
+    sheet.write_row([
+      "{line.time} PM", line.break_name, line.title, "{line.length}", "{line.seconds_aired}",
+      line.outcome.label, "{line.billed}",
+    ])
+  }
+
+  sheet.take_text()
+}
+
+pub fn owed_csv(lines: [OwedLine]) -> Text {
+  var sheet = csv.Writer.for_people(',')
+  sheet.write_row(["Advertiser", "Length", "Permitted hours", "Reason", "Price"])
+  for line in lines {
+    sheet.write_row([line.title, "{line.length}", line.hours, line.reason, "{line.price}"])
+  }
+
+  sheet.take_text()
+}
