@@ -102,7 +102,7 @@ fn total(texts: [Text]) -> Int {
 test "the revenue agrees with the log and with the list of bumped spots" {
   tab = open_tab("/")
   expect tab.texts(css("#to-come dd")) == ["81 spots", "$267,850"]
-  expect tab.is_visible("Every spot has a place, for now.")
+  expect tab.is_visible("Every spot has a place, for now. Click one in the log to see its terms.")
   for _ in 0..4 { tab.click("Cancel break") }
   at_risk = total(tab.texts(css("#unplaced")))
   expect at_risk > 0 and at_risk == total(tab.texts(css(".bumped")))
@@ -240,4 +240,13 @@ test "an evening plays to its end, and the next one waits to be started" {
   wait(1s)
   expect tab.texts(css("#clock")) == ["7:00:00"] and tab.count(css(".entry")) == 0
   expect tab.texts(css("#sold")) == ["$252,200 sold"]
+}
+
+test "the control room and the report fit a phone" {
+  tab = open_tab("/")
+  tab.resize(360, 740)
+  tab.click("Cut to news")
+  expect not tab.overflows_horizontally(css("html"))
+  tab.click("Skip to 10:00")
+  expect not tab.overflows_horizontally(css("html"))
 }

@@ -5,15 +5,16 @@ import ./rundown { Rundown }
 import ./spots { Spot }
 import ./traffic { Traffic }
 
-// Why a spot lost its place.
+// Why a spot lost its place. Moves are listed in this order, with the knock-on effects last.
 pub table Cause | label: Str {
   cut_off       | "Cut off partway"
   never_reached | "Its break ended early"
   canceled      | "Its break was canceled"
   news          | "Its break was lost to news"
   out_of_time   | "Its break ran past 10:00"
-  hours         | "Its break left its hours"
+  hours         | "Slid out of its hours"
   shortened     | "Its break was shortened"
+  outbid        | "Outbid for its place"
   made_way      | "Made way for another spot"
   went_home     | "Returned to its booked break"
 }
@@ -36,7 +37,7 @@ pub fn between(before: Traffic, after: Traffic, rundown: Rundown) -> List<Move> 
     moves.push(Move { spot, cause, to })
   }
 
-  moves
+  moves.sorted_by(move => move.cause.map(cause => Int(cause)) else Cause.all.size)
 }
 
 fn cause_on_air(spot: Spot, before: Traffic) -> Cause? {
@@ -55,6 +56,7 @@ fn cause_in_plan(spot: Spot, from: Slot, to: Slot?, rundown: Rundown) -> Cause {
     none if not slid.is_in_hours_of(spot) => :hours
     none if to?.id == spot.booked_break => :went_home
     none if slid.length < from.length => :shortened
+    none if to is none => :outbid
     none => :made_way
   }
 }

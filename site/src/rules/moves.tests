@@ -35,13 +35,13 @@ test "each change to a break is given as the reason that its spot left" {
   expect moves_for(sold, rundown, printed) == [(1, some(Cause.went_home), some(second.id))]
 }
 
-test "a spot that's outbid is said to have made way" {
+test "a spot that's outbid is listed after the one that took its place" {
   cheap = spot(1, :bison, until: 900, booked_break: first.id)
   dear = spot(2, :volta, price: 2000, until: 900, booked_break: second.id)
   var rundown = printed
   rundown.set_canceled(second.id, true)
   expect moves_for([cheap, dear], printed, rundown)
-    == [(1, some(Cause.made_way), none), (2, some(Cause.canceled), some(first.id))]
+    == [(2, some(Cause.canceled), some(first.id)), (1, some(Cause.outbid), none)]
 }
 
 test "leaving a break rebooks the spot that was cut off and the one behind it, and no other" {

@@ -33,10 +33,15 @@
   .spot { padding: 0 0.2rem; }
   .spot b { font-size: 0.65rem; text-overflow: clip; }
 }
+@container (width < 2.6rem) {
+  .spot { justify-items: center; padding: 0; }
+  .spot b { font-size: 0.58rem; writing-mode: vertical-rl; }
+  .spot small { display: none; }
+}
 @container (width < 1rem) { .promo { font-size: 0; } }
 
 .played, .dropped { position: absolute; inset: 0; pointer-events: none; }
-.played { background: rgb(8 10 16 / 0.5); }
+.played { background: rgb(8 10 16 / 0.38); }
 .played.moving { border-right: 2px solid white; transition: width 0.1s linear; }
 .dropped {
   border-left: 2px solid var(--tally);

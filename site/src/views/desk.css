@@ -15,7 +15,7 @@ button {
 button:hover:enabled { filter: brightness(1.25); }
 button:active:enabled { box-shadow: none; translate: 0 3px; }
 button:disabled { filter: grayscale(1); opacity: 0.7; }
-b { color: var(--foreground); font-size: 0.82rem; }
+b { color: var(--foreground); font-size: 0.78rem; }
 small { color: var(--muted-foreground); font-size: 0.7rem; }
 
 #overtime { --lamp: var(--amber); }

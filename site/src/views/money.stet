@@ -47,7 +47,9 @@ pub view WaitingSpots() {
       <h2>"Bumped, with no room"</h2>
       <p>"Owed if still here at 10:00"</p>
     </header>
-    if @waiting.is_empty() { <p class="quiet">"Every spot has a place, for now."</p> }
+    if @waiting.is_empty() {
+      <p class="quiet">"Every spot has a place, for now. Click one in the log to see its terms."</p>
+    }
     <ul class="scrolls" tabindex="-1">
       for spot in @waiting {
         <li>

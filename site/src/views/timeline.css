@@ -1,5 +1,6 @@
 .timeline { flex: none; flex-direction: row; gap: 0.7rem; padding: 0.4rem 0.8rem 0.6rem; }
 .names { display: grid; align-content: space-between; padding: 1.4rem 0 0.6rem; color: var(--muted-foreground); font-size: 0.72rem; }
+.key { color: var(--amber); }
 .chart { position: relative; flex: 1; padding-top: 1.2rem; }
 .tick { position: absolute; top: 0; height: 1.1rem; padding-left: 0.25rem; border-left: 1px solid #4a5160; color: var(--muted-foreground); font: 0.68rem var(--digits); }
 

@@ -18,7 +18,9 @@ pub view Timeline() {
     role="img"
     aria-label="The evening as printed, and as it's running"
   >
-    <div class="names"><span>"Printed"</span><span>"Actual"</span></div>
+    <div class="names">
+      <span>"Printed"</span><span class="key">"Breaks"</span><span>"Actual"</span>
+    </div>
     <div class="chart">
       for time in 0..@span by half_hour {
         <span class="tick" style.left="{percent(time, @span)}%">{short_time(time)}</span>
