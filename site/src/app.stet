@@ -1,6 +1,7 @@
 import widgets/tooltips
 import ./studio
 import ./views/desk { Desk }
+import ./views/keys { KeyHints }
 import ./views/live_log { LiveLog }
 import ./views/masthead { Masthead }
 import ./views/money { Money, WaitingSpots }
@@ -11,7 +12,7 @@ import ./views/timeline { Timeline }
 import ./views/wire { Wire }
 
 view Page() {
-  <main>
+  <main on.keydown={keys.press(event)}>
     <Masthead/>
     <Timeline/>
     if studio.evening.is_over() { <Report/> } else { <ControlRoom/> }
@@ -24,6 +25,6 @@ view ControlRoom() {
   <div class="console">
     <div class="column"><Monitor/><Desk/><Wire/></div>
     <LiveLog/>
-    <div class="column"><Money/><WaitingSpots/></div>
+    <div class="column"><Money/><WaitingSpots/><KeyHints/></div>
   </div>
 }

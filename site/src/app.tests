@@ -250,3 +250,24 @@ test "the control room and the report fit a phone" {
   tab.click("Skip to 10:00")
   expect not tab.overflows_horizontally(css("html"))
 }
+
+test "the keys work the desk, but not from behind a card" {
+  tab = open_tab("/")
+  for letter in ["b", "c", "o", "n"] { tab.press(letter) }
+  done: List<Text> = [
+    "You cut away for news",
+    "You forced overtime",
+    "You canceled the break on the air",
+  ]
+  expect tab.texts(css(".entry h3")) == done
+  tab.press("p")
+  expect tab.is_visible("Pause")
+  tab.click(css("#break-1 .trade-beds"))
+  tab.press("c")
+  expect tab.texts(css(".entry h3")) == done
+}
+
+test "no order of clicks breaks the page" {
+  set_time_limit(120s)
+  open_tab("/").run_random_steps(80)
+}
