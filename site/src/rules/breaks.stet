@@ -72,6 +72,8 @@ pub fn Break.without(self, spot: Spot) -> Break {
 
 // Returns a break with as many of these spots as the rules allow, taken in order.
 pub fn Break.of(slot: Slot, wanted: [Spot]) -> Break {
+  claim result.slot == slot
+
   var filled = Break(slot)
   for spot in wanted { _ = filled.add(spot) }
   filled

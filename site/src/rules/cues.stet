@@ -34,10 +34,17 @@ pub fn running_order(plan: Break) -> List<Cue> {
   claim every i in 1..result.size { result[i].start == result[i - 1].end() }
   claim result[result.size - 1].end() == plan.slot.start + plan.slot.length
 
+  // No second of a spot falls outside its hours.
+  claim every i, spot in plan.spots {
+    spot.hours.start <= result[i].start and result[i].start + spot.length <= spot.hours.end
+  }
+
   items = plan.spots.map(spot => Item.spot(spot)) + plan.promos.map(promo => Item.promo(promo))
   var cues = List<Cue>(), start = plan.slot.start
   for at, item in items {
     invariant start == plan.slot.start + items[..at].sum(it => it.length())
+
+    invariant every cue in cues { plan.slot.start <= cue.start and cue.end() <= start }
 
     cues.push(Cue { item, start })
     start += item.length()

@@ -38,6 +38,8 @@ fn carry_over(before: [Break], slot: Slot) -> Break {
 
 // A break that ends early then loses its cheapest seconds.
 fn dearest_first(plan: Break) -> Break {
+  claim result.slot == plan.slot
+
   Break.of(plan.slot, plan.spots.sorted_by(spot => (-spot.price / spot.length, spot.id)))
 }
 

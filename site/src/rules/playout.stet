@@ -39,12 +39,16 @@ pub fn Playout.current_cue(self) -> Cue? {
 pub fn Playout.airings(self) -> List<Airing> {
   // Nothing is charged for a spot unless the break ran to its last second.
   claim every airing in result {
-    if airing.cue.end() > @plan.slot.start + @seconds { airing.charge() == 0 }
+    if airing.cue.item is :spot(spot)
+        and airing.cue.start + spot.length > @plan.slot.start + @seconds {
+      airing.charge() == 0
+    }
   }
 
   // A spot that did run to its end is charged at its price.
   claim every airing in result {
-    if airing.cue.item is :spot(spot) and airing.cue.end() <= @plan.slot.start + @seconds {
+    if airing.cue.item is :spot(spot)
+        and airing.cue.start + spot.length <= @plan.slot.start + @seconds {
       airing.charge() == spot.price
     }
   }
