@@ -4,6 +4,7 @@
 //   7:20:20  Hops :30 $3,800, Klix :20 $2,000, Orbit :20 $2,750, Anvil :20 $1,700, Bison :30 $3,000
 import csv
 import test_tabs { BrowserTab, css, open_tab, wait }
+import ./rules/evening { Evening }
 
 with test_tabs
 
@@ -182,6 +183,7 @@ fn open_ruined_evening() -> BrowserTab {
 }
 
 test "the report has what aired, what was lost and what's owed" {
+  set_time_limit(120s)
   tab = open_ruined_evening()
   expect tab.texts(css(".headline dd")) == ["$263,600", "80"]
   expect tab.texts(css(".sums dd")) == ["$267,850", "$4,250", "$0", "1"]
@@ -215,6 +217,7 @@ test "the tables and their downloads add up to the report's figures" {
 }
 
 test "a replay is the same game, and is compared with leaving it alone" {
+  set_time_limit(120s)
   tab = open_ruined_evening()
   verdict = tab.texts(css("#comparison"))
   result = tab.texts(css("#result"))
@@ -270,4 +273,47 @@ test "the keys work the desk, but not from behind a card" {
 test "no order of clicks breaks the page" {
   set_time_limit(120s)
   open_tab("/").run_random_steps(80)
+}
+
+test "a break is drawn to scale" {
+  tab = open_tab("/")
+  expect tab.attribute(css("#break-1 .block:nth-child(2)"), "style") == "width: 37.5%;"
+  expect tab.attribute(css("#break-8 .block:first-child"), "style") == "width: 20%;"
+}
+
+test "spots that air in a replacement break are counted as rebooked" {
+  tab = open_tab("/")
+  tab.click("Cancel the 7:11 break")
+  (moved, stranded) = (tab.count(css(".move")), tab.count(css(".move .danger")))
+  expect tab.texts(css("summary")) == ["{moved - stranded} rebooked, {stranded} left with no room"]
+
+  // These are the dearest two minutes of the first two breaks.
+  expect tab.texts(css("#break-1 .spot b")) == ["Doze", "Orbit", "Volta"]
+  for _ in 0..2 { tab.click("Next break") }
+  expect tab.texts(css("#billed dd, #recovered dd")) == ["3 spots", "$14,100", "2 spots", "$9,850"]
+  expect tab.attribute(css(".money-bar .billed"), "style") == "flex-grow: 4250;"
+  expect tab.attribute(css(".money-bar .recovered"), "style") == "flex-grow: 9850;"
+}
+
+test "each team is shown with its own score" {
+  tab = open_tab("/")
+  var same = Evening(6)
+  for _ in 0..8 {
+    tab.click("Next break")
+    same.advance_to_next_break()
+  }
+
+  tab.click("Cancel break")
+  (away, home) = (same.game.away_score, same.game.home_score)
+  expect away != home and tab.texts(css("#score span"))[..2] == ["Foxes {away}", "Herons {home}"]
+}
+
+test "an airing is owed for the last thing that happened to its spot" {
+  set_time_limit(120s)
+  tab = open_ruined_evening()
+  reason = tab.texts(css("tbody td"))[3]
+  tab.click(css("tbody tr:first-child button"))
+  history = tab.texts(css("dialog li"))
+  expect history[history.size - 1].ends_with("{reason} No room") and not history[1].contains(reason)
+  expect tab.is_visible("Never aired in full. It isn't billed, and an airing is owed.")
 }

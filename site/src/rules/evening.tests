@@ -78,3 +78,13 @@ test "a break that began under the news stays lost if the news ends that same se
   evening.obey(:end_news)
   expect evening.traffic.on_air is none and evening.rundown.loss(evening.rundown.at(90)) == :news
 }
+
+test "when play restarts early, the break comes off the air there" {
+  // In this game, a 46-second timeout begins at 7:06:13, and the teams are back after 28.
+  var evening = Evening(6)
+  evening.advance(373 + 27)
+  expect evening.traffic.on_air?.plan.slot.length == 46
+  evening.advance(1)
+  expect evening.traffic.aired.last()?.seconds == 28 and evening.rundown.overrun() == 28
+  expect evening.entries.last()?.headline == "Play restarts 18 seconds early"
+}
