@@ -1,6 +1,6 @@
 .report { display: grid; grid-template-columns: minmax(0, 1fr); align-items: start; gap: 0.75rem; }
 .verdict, .sheets { gap: 1rem; padding: 1.1rem; }
-.sheets { --background: var(--card); padding-top: 0.4rem; }
+.sheets { padding-top: 0.4rem; background: var(--background); }
 
 h2 { font-size: 1.6rem; font-weight: 800; }
 hgroup p { color: var(--muted-foreground); font-size: 0.85rem; }
