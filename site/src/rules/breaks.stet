@@ -28,6 +28,17 @@ pub type Break {
     spot.hours.start <= @slot.start and @slot.start + @slot.length <= spot.hours.end
   }
 
+// No spot runs behind one that pays less for each second.
+pub spec fn is_dearest_first(spots: [Spot]) -> Bool {
+  every later in 0..spots.size {
+    every earlier in 0..later { not pays_more(spots[later], spots[earlier]) }
+  }
+}
+
+spec fn pays_more(one: Spot, other: Spot) -> Bool {
+  one.price * other.length > other.price * one.length
+}
+
 // Why a break can't take a spot.
 pub type Obstacle = outside_hours | rival | full
 
@@ -68,6 +79,34 @@ pub fn Break.add(edit self, spot: Spot) -> Bool {
 // Returns this break with promos in place of the spot.
 pub fn Break.without(self, spot: Spot) -> Break {
   Break.of(@slot, @spots.filter(other => other.id != spot.id))
+}
+
+// Returns this break in the order that loses its cheapest seconds if it ends early. A tie goes to
+// the spot that was sold first.
+pub fn Break.dearest_first(self) -> Break {
+  claim result.slot == @slot and is_permutation(result.spots, @spots)
+  claim is_dearest_first(result.spots)
+
+  var spots = @spots.sorted_by(spot => spot.id)
+  prove every a in spots {
+    every b in spots {
+      every c in spots { pays_more(a, b) or pays_more(b, c) or not pays_more(a, c) }
+    }
+  } by {
+    rates_chain(a, b, c)
+  }
+
+  prove is_strict_weak_order(spots, (one, other) => one.is_dearer_than(other))
+  spots.sort_with((one, other) => one.is_dearer_than(other))
+  Break { ..self, spots }
+}
+
+proof fn rates_chain(a: Spot, b: Spot, c: Spot) {
+  claim pays_more(a, b) or pays_more(b, c) or not pays_more(a, c)
+
+  scaling_keeps_order(a.price * b.length, b.price * a.length, c.length)
+  scaling_keeps_order(b.price * c.length, c.price * b.length, a.length)
+  scaling_keeps_order(a.price * c.length, c.price * a.length, b.length)
 }
 
 // Returns a break with as many of these spots as the rules allow, taken in order.

@@ -1,3 +1,5 @@
+import ./clock { exact_time }
+
 // The pregame break is at 7:01:30, and the game has no say in it.
 fn in_first_break(seconds: Int) -> Evening {
   var evening = Evening(1)
@@ -87,4 +89,12 @@ test "when play restarts early, the break comes off the air there" {
   evening.advance(1)
   expect evening.traffic.aired.last()?.seconds == 28 and evening.rundown.overrun() == 28
   expect evening.entries.last()?.headline == "Play restarts 18 seconds early"
+}
+
+test "in game 18, Nonna's at $58.89 a second runs before Chirp at $58.33" {
+  var evening = Evening(18)
+  evening.advance(closing_time)
+  late = evening.traffic.aired.first_where(it => exact_time(it.plan.slot.start) == "9:44:12")
+  close = late?.plan.spots.filter(spot => spot.price / spot.length == 58) else []
+  expect close.map(spot => "{spot.label()} {spot.price}") == ["Nonna's :45 2650", "Chirp :30 1750"]
 }

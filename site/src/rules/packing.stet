@@ -1,7 +1,7 @@
 // Refills the breaks to come. It only proposes places, and each Break decides whether it may take
 // a spot, so a mistake here can cost money but can't break a rule.
 import ./best_mix { best_mix }
-import ./breaks { Break, Slot }
+import ./breaks { Break, Slot, is_dearest_first }
 import ./spots { Spot }
 
 // `unaired` is every spot that still needs an airing, whether or not it has a place.
@@ -14,6 +14,7 @@ type Packer { slots: [Slot], unaired: [Spot], breaks: List<Break> }
 pub fn repack(before: [Break], slots: [Slot], unaired: [Spot]) -> List<Break> {
   claim result.size == slots.size
   claim every i, slot in slots { result[i].slot == slot }
+  claim every plan in result { is_dearest_first(plan.spots) }
 
   var packer = Packer { slots, unaired, breaks: slots.map(slot => carry_over(before, slot)) }
 
@@ -23,7 +24,7 @@ pub fn repack(before: [Break], slots: [Slot], unaired: [Spot]) -> List<Break> {
     revenue = packer.revenue()
     for spot in packer.waiting() { packer.find_room(spot) }
     packer.outbid_once()
-    if packer.revenue() == revenue { return packer.breaks.map(dearest_first) }
+    if packer.revenue() == revenue { return packer.breaks.map(plan => plan.dearest_first()) }
   }
 }
 
@@ -34,13 +35,6 @@ pub fn break_with(breaks: [Break], spot: Spot) -> Int? {
 fn carry_over(before: [Break], slot: Slot) -> Break {
   same = before.first_where(plan => plan.slot.id == slot.id) else return Break(slot)
   Break.of(slot, same.spots)
-}
-
-// A break that ends early then loses its cheapest seconds.
-fn dearest_first(plan: Break) -> Break {
-  claim result.slot == plan.slot
-
-  Break.of(plan.slot, plan.spots.sorted_by(spot => (-spot.price / spot.length, spot.id)))
 }
 
 fn Packer.revenue(self) -> Int { @breaks.sum(plan => plan.revenue()) }

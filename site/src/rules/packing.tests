@@ -44,6 +44,12 @@ test "the spot that pays most for each second airs first" {
   expect ids(repack([], [slot(0, 100)], sold)) == [[2, 1]]
 }
 
+test "rates that differ by cents are told apart, and a tie goes to the spot that was sold first" {
+  price = each(2624, 2625, 2626)
+  sold = [spot(2, :nonna, 45, price), spot(1, :chirp, 30, 1750)]
+  expect repack([], [slot(0, 100, 75)], sold)[0].spots[0].id == if price > 2625 { 2 } else { 1 }
+}
+
 expect repack([], [], [spot(1, :bison)]).is_empty()
 
 type Small = Int where 1 <= it <= 6

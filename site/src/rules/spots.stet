@@ -18,6 +18,11 @@ pub data Spot {
 // This also keeps an advertiser from running twice in one break.
 pub fn Spot.competes_with(self, other: Spot) -> Bool { @advertiser.trade == other.advertiser.trade }
 
+// Compares the price of a second. Dividing would round the cents away.
+pub fn Spot.is_dearer_than(self, other: Spot) -> Bool {
+  i128(@price) * other.length > i128(other.price) * @length
+}
+
 pub fn Spot.label(self) -> Text { "{@advertiser.brand} :{@length}" }
 
 pub fn dollars(amount: Int) -> Text { "${amount.with_commas()}" }
