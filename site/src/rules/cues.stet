@@ -31,8 +31,20 @@ pub fn running_order(plan: Break) -> List<Cue> {
 
   // There's no dead air and no overlap, from the break's first second to its last.
   claim result[0].start == plan.slot.start
-  claim every i in 1..result.size { result[i].start == result[i - 1].end() }
-  claim result[result.size - 1].end() == plan.slot.start + plan.slot.length
+  claim every i in 1..result.size {
+    result[i].start == result[i - 1].start + result[i - 1].item.length()
+  }
+
+  claim result.last() is some(last)
+    and last.start + last.item.length() == plan.slot.start + plan.slot.length
+
+  claim every i, cue in result {
+    cue.start == plan.slot.start + result[..i].sum(it => it.item.length())
+  }
+
+  claim every i, cue in result {
+    every j in 0..i { result[j].start + result[j].item.length() <= cue.start }
+  }
 
   // No second of a spot falls outside its hours.
   claim every i, spot in plan.spots {

@@ -32,11 +32,30 @@ pub fn Playout.run_one_second(edit self) {
 fn Playout.reached(self) -> Int { @plan.slot.start + @seconds }
 
 pub fn Playout.current_cue(self) -> Cue? {
+  spec now = @plan.slot.start + @seconds
+  claim (result is none) == (@seconds == @plan.slot.length)
+  claim if result is some(cue) {
+    running_order(@plan).has(cue) and cue.start <= now < cue.start + cue.item.length()
+  }
+
   running_order(@plan).first_where(cue => cue.end() > @reached())
 }
 
 // Returns everything that has had at least a second on the air.
 pub fn Playout.airings(self) -> List<Airing> {
+  // These are just the cues that have begun, each once, in their running order.
+  spec cues = running_order(@plan)
+  claim result.size <= cues.size
+  claim every i, cue in cues {
+    (i < result.size) == (cue.start < @plan.slot.start + @seconds)
+  }
+
+  claim every i, airing in result { airing.cue == cues[i] }
+
+  // Together they account for every second that the break has run.
+  claim every airing in result { 1 <= airing.seconds <= airing.cue.item.length() }
+  claim result.sum(airing => airing.seconds) == @seconds
+
   // Nothing is charged for a spot unless the break ran to its last second.
   claim every airing in result {
     if airing.cue.item is :spot(spot)
@@ -53,8 +72,16 @@ pub fn Playout.airings(self) -> List<Airing> {
     }
   }
 
-  begun = running_order(@plan).filter(cue => cue.start < @reached())
-  begun.map(cue => Airing { cue, seconds: min(cue.end(), @reached()) - cue.start })
+  var airings = List<Airing>()
+  for at, cue in running_order(@plan) {
+    invariant airings.size == at
+    invariant airings.sum(it => it.seconds) == min(@seconds, cues[..at].sum(it => it.item.length()))
+
+    if cue.start >= @reached() { break }
+    airings.push(Airing { cue, seconds: min(cue.end(), @reached()) - cue.start })
+  }
+
+  airings
 }
 
 // The spots that haven't aired in full, which need another airing if the break stops here.
