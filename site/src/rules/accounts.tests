@@ -1,7 +1,8 @@
 // An advertiser checks its bill against a recording of the channel. These tests do the same, by
 // watching each second of an evening while a coordinator does their worst.
-import ./clock { closing_time }
+import ./clock { closing_time, exact_time }
 import ./evening { Command, Evening }
+import ./records
 
 type Meddling = overtime | cancel(u8) | cancel_on_air | restore | news | end_news
 type Wait = Int where 0 <= it <= 1500
@@ -56,10 +57,25 @@ fn check_bill(evening: Evening, tape: [Sighting]) {
   }
 }
 
+fn verdict(seen: Sighting) -> Text {
+  if seen.seconds < seen.spot.length { return "Cut off" }
+  if seen.break_id == seen.spot.booked_break { "Aired" } else { "Replacement" }
+}
+
 fn check_record(evening: Evening, tape: [Sighting]) {
   recorded = evening.traffic.airings().filter(airing => airing.spot() is not none)
   expect recorded.map(it => (it.spot(), it.cue.start, it.seconds))
     == tape.map(it => (some(it.spot), it.start, it.seconds))
+  lines = records.as_run(evening).filter(line => line.outcome is not :promo)
+  expect lines.map(line => (line.time, line.break_name, line.title, "{line.outcome.label}"))
+    == tape.map(
+      seen => (
+        exact_time(seen.start),
+        evening.rundown.at(seen.start).title(),
+        "{seen.spot.advertiser.brand}",
+        verdict(seen),
+      )
+    )
   expect Set.of(tape.map(seen => (seen.break_id, seen.spot.advertiser.trade))).size == tape.size
   owed = evening.traffic.waiting()
   for spot in evening.traffic.sold {

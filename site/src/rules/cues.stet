@@ -46,6 +46,10 @@ pub fn running_order(plan: Break) -> List<Cue> {
     every j in 0..i { result[j].start + result[j].item.length() <= cue.start }
   }
 
+  claim every i in 0..plan.spots.size {
+    result[i].start == plan.slot.start + plan.spots[..i].sum(it => it.length)
+  }
+
   // No second of a spot falls outside its hours.
   claim every i, spot in plan.spots {
     spot.hours.start <= result[i].start and result[i].start + spot.length <= spot.hours.end

@@ -12,6 +12,8 @@ pub fn Airing.spot(self) -> Spot? {
   if @cue.item is :spot(spot) { spot } else { none }
 }
 
+pub fn Airing.is_billed(self) -> Bool { @cue.item is :spot(_) and @is_complete() }
+
 pub fn Airing.charge(self) -> Int {
   if @cue.item is :spot(spot) and @is_complete() { spot.price } else { 0 }
 }
@@ -39,6 +41,23 @@ pub fn Playout.current_cue(self) -> Cue? {
   }
 
   running_order(@plan).first_where(cue => cue.end() > @reached())
+}
+
+// The spots that have run to their last second. This goes by the plan and the clock alone, so it's
+// a check on the cues, the airings and the bill.
+pub spec fn Playout.finished_spots(self) -> [Spot] {
+  @plan.spots[..whole_spots(@plan.spots, @seconds)]
+}
+
+// How many of these spots, played in order, are over within `seconds`.
+spec fn whole_spots(spots: [Spot], seconds: Int) -> Int {
+  claim 0 <= result <= spots.size
+  claim every i, spot in spots {
+    (i < result) == (spots[..i].sum(it => it.length) + spot.length <= seconds)
+  }
+
+  if spots.is_empty() or spots.sum(it => it.length) <= seconds { return spots.size }
+  whole_spots(spots[..spots.size - 1], seconds)
 }
 
 // Returns everything that has had at least a second on the air.
@@ -72,10 +91,19 @@ pub fn Playout.airings(self) -> List<Airing> {
     }
   }
 
+  // So the break's bill is for the spots that finished, and no others.
+  claim result.sum(airing => airing.charge()) == @finished_spots().sum(spot => spot.price)
+  claim result.count(airing => airing.is_billed()) == @finished_spots().size
+
   var airings = List<Airing>()
   for at, cue in running_order(@plan) {
     invariant airings.size == at
     invariant airings.sum(it => it.seconds) == min(@seconds, cues[..at].sum(it => it.item.length()))
+
+    spec billed = @plan.spots[..min(at, whole_spots(@plan.spots, @seconds))]
+
+    invariant airings.sum(it => it.charge()) == billed.sum(spot => spot.price)
+    invariant airings.count(it => it.is_billed()) == billed.size
 
     if cue.start >= @reached() { break }
     airings.push(Airing { cue, seconds: min(cue.end(), @reached()) - cue.start })
@@ -86,6 +114,7 @@ pub fn Playout.airings(self) -> List<Airing> {
 
 // The spots that haven't aired in full, which need another airing if the break stops here.
 pub fn Playout.unfinished_spots(self) -> List<Spot> {
-  finished = @airings().filter(airing => airing.is_complete()).filter_map(airing => airing.spot())
-  @plan.spots.filter(spot => not finished.has(spot))
+  claim @finished_spots() + result == @plan.spots
+
+  @plan.spots[@airings().count(airing => airing.is_billed())..]
 }

@@ -3,7 +3,7 @@ import csv
 import fields
 import ./clock { closing_time, exact_time }
 import ./evening { Evening }
-import ./playout { Airing }
+import ./playout { Airing, Playout }
 import ./segments { Segment }
 import ./spot_history
 import ./spots { Spot }
@@ -29,16 +29,51 @@ pub data AsRunLine {
 
 pub AsRunLine is fields.Fields
 
+// Whether this line tells the truth about an airing in the break with this id.
+spec fn AsRunLine.records(self, airing: Airing, break_id: Int) -> Bool {
+  @length == airing.cue.item.length()
+    and @seconds_aired == airing.seconds
+    and match airing.cue.item {
+      :promo(_) => @spot_id is none and @outcome is :promo and @billed == 0
+      :spot(spot) if airing.seconds != spot.length =>
+        @spot_id == spot.id and @outcome is :cut_off and @billed == 0
+      :spot(spot) if spot.booked_break == break_id =>
+        @spot_id == spot.id and @outcome is :aired and @billed == spot.price
+      :spot(spot) => @spot_id == spot.id and @outcome is :replacement and @billed == spot.price
+    }
+}
+
 pub fn as_run(evening: Evening) -> List<AsRunLine> {
-  evening.traffic.playouts().flat_map(playout => {
-    segment = evening.rundown.segment(playout.plan.slot.id)
-    playout.airings().map(airing => as_run_line(airing, segment))
-  })
+  // The record's charges add up to the bill, and its seconds to the time that the breaks ran.
+  claim result.sum(line => line.billed) == evening.traffic.finished_spots().sum(spot => spot.price)
+  claim result.sum(line => line.seconds_aired) == evening.traffic.playouts().sum(it => it.seconds)
+
+  playouts = evening.traffic.playouts()
+  var lines = List<AsRunLine>()
+  for at, playout in playouts {
+    invariant lines.sum(line => line.billed)
+      == playouts[..at].flat_map(it => it.finished_spots()).sum(spot => spot.price)
+
+    lines.extend(lines_for(playout, evening.rundown.segment(playout.plan.slot.id)))
+  }
+
+  lines
+}
+
+fn lines_for(playout: Playout, segment: Segment) -> List<AsRunLine> {
+  proved require segment.id == playout.plan.slot.id
+  claim result.size == playout.airings().size
+  claim every i, airing in playout.airings() { result[i].records(airing, playout.plan.slot.id) }
+  claim result.sum(line => line.billed) == playout.finished_spots().sum(spot => spot.price)
+  claim result.sum(line => line.seconds_aired) == playout.seconds
+
+  playout.airings().map(airing => as_run_line(airing, segment))
 }
 
 fn as_run_line(airing: Airing, segment: Segment) -> AsRunLine {
   // The record never shows a charge beside something that was cut short.
   claim if result.seconds_aired < result.length { result.billed == 0 }
+  claim result.records(airing, segment.id)
 
   AsRunLine {
     time: exact_time(airing.cue.start),

@@ -53,7 +53,29 @@ pub fn Traffic.playouts(self) -> List<Playout> {
   if @on_air is some(playout) { @aired + [playout] } else { @aired }
 }
 
-pub fn Traffic.airings(self) -> List<Airing> { @playouts().flat_map(playout => playout.airings()) }
+// Every spot that has run to its last second, once for each time that it has.
+pub spec fn Traffic.finished_spots(self) -> [Spot] {
+  @aired.flat_map(playout => playout.finished_spots())
+    + (if @on_air is some(playout) { playout.finished_spots() } else { [] })
+}
+
+pub fn Traffic.airings(self) -> List<Airing> {
+  claim result.sum(airing => airing.charge()) == @finished_spots().sum(spot => spot.price)
+  claim result.count(airing => airing.is_billed()) == @finished_spots().size
+
+  playouts = @playouts()
+  var airings = List<Airing>()
+  for at, playout in playouts {
+    spec finished = playouts[..at].flat_map(it => it.finished_spots())
+
+    invariant airings.sum(airing => airing.charge()) == finished.sum(spot => spot.price)
+    invariant airings.count(airing => airing.is_billed()) == finished.size
+
+    airings.extend(playout.airings())
+  }
+
+  airings
+}
 
 // The break that's on the air or still to come in which this spot has a place.
 pub fn Traffic.slot_of(self, spot: Spot) -> Slot? {
