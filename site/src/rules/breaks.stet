@@ -11,6 +11,15 @@ pub fn Slot.is_in_hours_of(self, spot: Spot) -> Bool {
   spot.hours.start <= @start and @end() <= spot.hours.end
 }
 
+// Each slot has its own id, and ends before the later ones start.
+pub spec fn are_in_order(slots: [Slot]) -> Bool {
+  every j, later in slots {
+    every i in 0..j {
+      slots[i].id != later.id and slots[i].start + slots[i].length <= later.start
+    }
+  }
+}
+
 // A planned break. Only this file can make or change one, so no packer can break these rules.
 pub type Break {
   pub readonly slot: Slot,

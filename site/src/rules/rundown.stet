@@ -1,5 +1,5 @@
 // The evening's segments, end to end. Whenever one changes length, those after it slide.
-import ./breaks { Slot }
+import ./breaks { Slot, are_in_order }
 import ./clock { Span, closing_time }
 import ./schedule
 import ./segments { Loss, Part, Segment }
@@ -9,10 +9,45 @@ pub type Rundown {
   pub readonly segments: List<Segment> = [],
   pub readonly bulletins: List<Span> = [],
 }
+  claim is_end_to_end(@segments)
+  claim has_own_ids(@segments)
+
+spec fn is_end_to_end(segments: [Segment]) -> Bool {
+  every j, later in segments {
+    later.start == (if j == 0 { 0 } else { segments[j - 1].start + segments[j - 1].airtime() })
+      and every i in 0..j { segments[i].start + segments[i].airtime() <= later.start }
+  }
+}
+
+spec fn has_own_ids(segments: [Segment]) -> Bool {
+  every j, later in segments {
+    later.id < segments.size and every i in 0..j { segments[i].id != later.id }
+  }
+}
+
+pub spec fn Rundown.has_news_at(self, time: Int) -> Bool {
+  any bulletin in @bulletins { bulletin.start <= time < bulletin.end }
+}
+
+// Whether there's a break with just this airtime, which nothing keeps from starting.
+pub spec fn Rundown.offers(self, slot: Slot) -> Bool {
+  slot.start + slot.length <= closing_time
+    and not @has_news_at(slot.start)
+    and any segment in @segments { is_open_as(segment, slot) }
+}
+
+spec fn is_open_as(segment: Segment, slot: Slot) -> Bool {
+  segment.kind is :commercials(_)
+    and not segment.is_canceled
+    and segment.missed is none
+    and segment.id == slot.id
+    and segment.start == slot.start
+    and segment.length == slot.length
+}
 
 pub fn Rundown.as_printed() -> Rundown {
   var rundown = Rundown {}
-  rundown.insert(0, schedule.printed())
+  insert(edit rundown.segments, 0, schedule.printed())
   rundown
 }
 
@@ -51,38 +86,51 @@ pub fn Rundown.note_missed_break(edit self, now: Int) {
 
 // The airtime of each break that starts after `now` and is able to air.
 pub fn Rundown.slots_after(self, now: Int) -> List<Slot> {
-  claim every slot in result { now < slot.start }
+  claim every slot in result { now < slot.start and @offers(slot) }
+  claim every slot: Slot {
+    if now < slot.start and @offers(slot) { result.has(slot) }
+  }
+
+  claim are_in_order(result)
 
   @breaks()
     .filter(it => it.start > now and @loss(it) is none)
     .map(it => Slot { id: it.id, start: it.start, length: it.length })
 }
 
-fn Rundown.slide(edit self) {
+fn slide(edit segments: List<Segment>) {
+  claim is_end_to_end(segments) and segments.size == old segments.size
+  claim every i, was in old segments { segments[i] == Segment { ..was, start: segments[i].start } }
+
   var start = 0
-  for edit segment in @segments {
+  for edit segment in segments {
     segment.start = start
     start = segment.end()
   }
 }
 
-fn Rundown.insert(edit self, index: Int, parts: [Part]) {
+fn insert(edit segments: List<Segment>, index: Int, parts: [Part]) {
+  proved require has_own_ids(segments)
+  claim is_end_to_end(segments) and has_own_ids(segments)
+
   for offset, part in parts {
-    segment = Segment { id: @segments.size, kind: part.kind, start: 0, length: part.length }
-    @segments.insert(index + offset, segment)
+    invariant has_own_ids(segments)
+
+    segment = Segment { id: segments.size, kind: part.kind, start: 0, length: part.length }
+    segments.insert(index + offset, segment)
   }
 
-  @slide()
+  slide(edit segments)
 }
 
 pub fn Rundown.resize(edit self, id: Int, length: Int) {
   @segments[@index_of(id)].length = length
-  @slide()
+  slide(edit @segments)
 }
 
 pub fn Rundown.set_canceled(edit self, id: Int, is_canceled: Bool) {
   @segments[@index_of(id)].is_canceled = is_canceled
-  @slide()
+  slide(edit @segments)
 }
 
 // Puts `part` in at `time`, after which whatever was on picks up where it left off.
@@ -90,12 +138,12 @@ pub fn Rundown.interrupt(edit self, time: Int, part: Part) {
   index = @index_at(time)
   rest = Part { kind: @segments[index].kind, length: @segments[index].end() - time }
   @segments[index].length -= rest.length
-  @insert(index + 1, [part, rest])
+  insert(edit @segments, index + 1, [part, rest])
 }
 
 pub fn Rundown.add_overtime(edit self, period: Int) {
   last_play = @segments.find_last_where(it => it.kind is :play(_)) else panic("there's a game")
-  @insert(last_play + 1, schedule.overtime(period))
+  insert(edit @segments, last_play + 1, schedule.overtime(period))
 }
 
 pub fn Rundown.bulletin_at(self, time: Int) -> Span? { @bulletins.first_where(it => it.has(time)) }

@@ -12,6 +12,8 @@ const slack = 25
 
 // Returns spots that all fit in the breaks that they're booked for. A spot's id is its position.
 pub fn sell(slots: [Slot], seed: Int) -> List<Spot> {
+  claim every position, spot in result { spot.id == position }
+
   var rng = random.new(seed), sold = List<Spot>()
   for slot in slots {
     var plan = Break(slot)

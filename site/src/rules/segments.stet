@@ -19,6 +19,8 @@ pub table Stoppage | title: Str             | shortest: Int | longest: Int {
 
 pub type Kind = show(Show) | play(period: Int) | stoppage(Stoppage) | commercials(name: Text)
 
+pub type Seconds = Int where it >= 0
+
 // A segment that hasn't been given its place in the evening yet.
 pub data Part { kind: Kind, length: Int }
 
@@ -30,15 +32,17 @@ pub data Segment {
   key id: Int,
   kind: Kind,
   start: Int,
-  length: Int,
+  length: Seconds,
   is_canceled: Bool = false,
   missed: Loss? = none,
 }
 
 // A canceled break keeps its length, in case it's restored, but takes no time.
-pub fn Segment.end(self) -> Int {
-  if @is_canceled { @start } else { @start + @length }
+pub fn Segment.airtime(self) -> Seconds {
+  if @is_canceled { 0 } else { @length }
 }
+
+pub fn Segment.end(self) -> Int { @start + @airtime() }
 
 pub fn Segment.is_break(self) -> Bool { @kind is :commercials(_) }
 
