@@ -87,6 +87,9 @@ pub fn Break.add(edit self, spot: Spot) -> Bool {
 
 // Returns this break with promos in place of the spot.
 pub fn Break.without(self, spot: Spot) -> Break {
+  claim result.slot == @slot
+  claim every kept in result.spots { @spots.has(kept) and kept.id != spot.id }
+
   Break.of(@slot, @spots.filter(other => other.id != spot.id))
 }
 
@@ -121,6 +124,7 @@ proof fn rates_chain(a: Spot, b: Spot, c: Spot) {
 // Returns a break with as many of these spots as the rules allow, taken in order.
 pub fn Break.of(slot: Slot, wanted: [Spot]) -> Break {
   claim result.slot == slot
+  claim every spot in result.spots { wanted.has(spot) }
 
   var filled = Break(slot)
   for spot in wanted { _ = filled.add(spot) }

@@ -8,44 +8,111 @@ import ./spots { Spot }
 type Packer { slots: [Slot], unaired: [Spot], breaks: List<Break> }
   claim @breaks.size == @slots.size
   claim every i, slot in @slots { @breaks[i].slot == slot }
+  claim @unaired.all_distinct(spot => spot.id)
+  claim draws_from(@breaks, @unaired) and shares_no_spot(@breaks)
+
+pub spec fn draws_from(breaks: [Break], spots: [Spot]) -> Bool {
+  every plan in breaks {
+    every spot in plan.spots { spots.has(spot) }
+  }
+}
+
+pub spec fn shares_no_spot(breaks: [Break]) -> Bool {
+  every i, one in breaks {
+    every j, other in breaks {
+      i == j or every spot in one.spots { lacks(other, spot) }
+    }
+  }
+}
+
+spec fn lacks(plan: Break, spot: Spot) -> Bool {
+  every other in plan.spots { other.id != spot.id }
+}
+
+spec fn is_unplaced(breaks: [Break], spot: Spot) -> Bool {
+  every plan in breaks { lacks(plan, spot) }
+}
 
 // Returns a break for each slot. A spot stays where it was in `before` unless there's a reason to
 // move it, since every move has to be explained to an advertiser.
 pub fn repack(before: [Break], slots: [Slot], unaired: [Spot]) -> List<Break> {
+  proved require slots.all_distinct(slot => slot.id) and unaired.all_distinct(spot => spot.id)
+  proved require draws_from(before, unaired) and shares_no_spot(before)
   claim result.size == slots.size
   claim every i, slot in slots { result[i].slot == slot }
   claim every plan in result { is_dearest_first(plan.spots) }
 
-  var packer = Packer { slots, unaired, breaks: slots.map(slot => carry_over(before, slot)) }
+  // Only spots that still need an airing are placed, and none is in two breaks.
+  claim draws_from(result, unaired)
+  claim shares_no_spot(result)
+
+  var packer = Packer { slots, unaired, breaks: carry_over(before, slots) }
 
   // This ends, because each round but the last earns more.
   loop {
     while packer.send_one_home() {}
     revenue = packer.revenue()
-    for spot in packer.waiting() { packer.find_room(spot) }
+    waiting = packer.waiting()
+    for at, spot in waiting {
+      invariant packer.slots == slots and packer.unaired == unaired
+      invariant every i in at..waiting.size { is_unplaced(packer.breaks, waiting[i]) }
+
+      packer.find_room(spot)
+    }
+
     packer.outbid_once()
-    if packer.revenue() == revenue { return packer.breaks.map(plan => plan.dearest_first()) }
+    if packer.revenue() == revenue { break }
   }
+
+  ordered = packer.breaks.map(plan => plan.dearest_first())
+  prove every i, plan in ordered {
+    every spot in plan.spots { packer.breaks[i].spots.has(spot) }
+  }
+
+  ordered
 }
 
 pub fn break_with(breaks: [Break], spot: Spot) -> Int? {
   breaks.find_where(plan => plan.spots.any(other => other.id == spot.id))
 }
 
-fn carry_over(before: [Break], slot: Slot) -> Break {
-  same = before.first_where(plan => plan.slot.id == slot.id) else return Break(slot)
-  Break.of(slot, same.spots)
+// Each break keeps those of its spots that its new slot allows.
+fn carry_over(before: [Break], slots: [Slot]) -> List<Break> {
+  claim result.size == slots.size
+  claim every i, plan in result { plan.slot == slots[i] and is_carried_over(plan, before) }
+
+  var carried = List<Break>()
+  for slot in slots {
+    if before.first_where(plan => plan.slot.id == slot.id) is some(same) {
+      carried.push(Break.of(slot, same.spots))
+    } else {
+      carried.push(Break(slot))
+    }
+  }
+
+  carried
+}
+
+spec fn is_carried_over(plan: Break, before: [Break]) -> Bool {
+  every spot in plan.spots {
+    any was in before { was.slot.id == plan.slot.id and was.spots.has(spot) }
+  }
 }
 
 fn Packer.revenue(self) -> Int { @breaks.sum(plan => plan.revenue()) }
 
 // The spots that have no place, dearest first.
 fn Packer.waiting(self) -> List<Spot> {
+  claim result.all_distinct(spot => spot.id)
+  claim every spot in result { @unaired.has(spot) and is_unplaced(@breaks, spot) }
+
   @unaired.filter(spot => break_with(@breaks, spot) is none).sorted_by(spot => -spot.price)
 }
 
 // Returns a spot to the break that it was sold for, or gives false if none can go back.
 fn Packer.send_one_home(edit self) -> Bool {
+  claim @slots == old @slots and @unaired == old @unaired
+
   for spot in @unaired {
     home = @slots.find_where(slot => slot.id == spot.booked_break) else continue
     if @breaks[home].obstacle(spot) is not none { continue }
@@ -63,17 +130,32 @@ fn Packer.first_opening(self, spot: Spot) -> Int? {
 
 // Places the spot if that takes no more than moving one other spot to another break.
 fn Packer.find_room(edit self, spot: Spot) {
+  proved require @unaired.has(spot) and is_unplaced(@breaks, spot)
+  claim @slots == old @slots and @unaired == old @unaired
+  claim every idle in @unaired {
+    if idle.id != spot.id and is_unplaced(old @breaks, idle) { is_unplaced(@breaks, idle) }
+  }
+
   if @first_opening(spot) is some(opening) {
     _ = @breaks[opening].add(spot)
     return
   }
 
   for index in 0..@breaks.size {
+    invariant identical(self, old self)
+
     if @slots[index].is_in_hours_of(spot) and @make_way(index, spot) { return }
   }
 }
 
 fn Packer.make_way(edit self, index: Int, spot: Spot) -> Bool {
+  proved require @unaired.has(spot) and is_unplaced(@breaks, spot)
+  claim result or identical(self, old self)
+  claim @slots == old @slots and @unaired == old @unaired
+  claim every idle in @unaired {
+    if idle.id != spot.id and is_unplaced(old @breaks, idle) { is_unplaced(@breaks, idle) }
+  }
+
   for other in copy @breaks[index].spots {
     opening = @first_opening(other) else continue
     var swapped = @breaks[index].without(other)
@@ -89,6 +171,8 @@ fn Packer.make_way(edit self, index: Int, spot: Spot) -> Bool {
 // Finds a break that would earn more with some waiting spots in place of its own. It stops at one,
 // so that the spots put out can look for free room before they put out others.
 fn Packer.outbid_once(edit self) {
+  claim @slots == old @slots and @unaired == old @unaired
+
   waiting = @waiting()
   for index, slot in @slots {
     bidders = waiting.filter(spot => slot.is_in_hours_of(spot))

@@ -1,6 +1,6 @@
 // The advertising log: the breaks that have aired, the one that's on, and those to come.
 import ./breaks { Break, Slot }
-import ./packing
+import ./packing { draws_from, shares_no_spot }
 import ./playout { Airing, Playout }
 import ./spots { Spot }
 
@@ -12,21 +12,57 @@ pub type Traffic {
   pub readonly on_air: Playout? = none,
   pub readonly aired: List<Playout> = [],
 }
+  claim @sold.all_distinct(spot => spot.id)
+  // Each spot that was sold is in just one of three places, so none is lost or billed twice.
+  claim is_permutation(@sold, finished_in(@aired) + spots_in(@on_air) + @unaired)
+  // The breaks to come have only spots that need an airing, and none of those twice.
+  claim draws_from(@planned, @unaired) and shares_no_spot(@planned)
+
+spec fn finished_in(playouts: [Playout]) -> [Spot] { playouts.flat_map(it => it.finished_spots()) }
+
+spec fn spots_in(on_air: Playout?) -> [Spot] {
+  if on_air is some(playout) { playout.plan.spots } else { [] }
+}
+
+pub spec fn Traffic.slots(self) -> [Slot] { @planned.map(plan => plan.slot) }
 
 pub fn Traffic.new(sold: [Spot], slots: [Slot]) -> Traffic {
+  proved require sold.all_distinct(spot => spot.id) and slots.all_distinct(slot => slot.id)
+
   Traffic { sold, unaired: sold, planned: packing.repack([], slots, sold) }
 }
 
 pub fn Traffic.refill(edit self, slots: [Slot]) {
+  proved require slots.all_distinct(slot => slot.id)
+
   @planned = packing.repack(@planned, slots, @unaired)
 }
 
 // Puts the next break on the air, if it's due at this very second.
 pub fn Traffic.roll(edit self, now: Int) {
   if @planned.first()?.slot.start != now { return }
+  @leave_break()
   plan = @planned.remove(0)
+  proof taken_out(@unaired, plan)
   @unaired.retain(spot => not plan.spots.has(spot))
   @on_air = Playout(plan)
+}
+
+proof fn taken_out(unaired: [Spot], plan: Break) {
+  require unaired.all_distinct(spot => spot.id), every spot in plan.spots { unaired.has(spot) }
+  claim is_permutation(unaired, plan.spots + unaired.filter(spot => not plan.spots.has(spot)))
+
+  prove every spot in plan.spots {
+    unaired.count_of(spot) == 1 and plan.spots.count_of(spot) == 1
+  } by {
+    counted_once(unaired, spot)
+    counted_once(plan.spots, spot)
+  }
+}
+
+proof fn counted_once(spots: [Spot], spot: Spot) {
+  require spots.all_distinct(it => it)
+  claim spots.count_of(spot) <= 1
 }
 
 pub fn Traffic.run_one_second(edit self) {
@@ -38,6 +74,9 @@ pub fn Traffic.run_one_second(edit self) {
 
 // Takes the break off the air. The spots that it didn't finish will need another airing.
 pub fn Traffic.leave_break(edit self) {
+  claim @on_air is none and @sold == old @sold and @planned == old @planned
+  claim @aired == old @playouts()
+
   playout = @on_air.take() else return
   @unaired.extend(playout.unfinished_spots())
   @aired.push(playout)
@@ -55,8 +94,7 @@ pub fn Traffic.playouts(self) -> List<Playout> {
 
 // Every spot that has run to its last second, once for each time that it has.
 pub spec fn Traffic.finished_spots(self) -> [Spot] {
-  @aired.flat_map(playout => playout.finished_spots())
-    + (if @on_air is some(playout) { playout.finished_spots() } else { [] })
+  finished_in(@aired) + (if @on_air is some(playout) { playout.finished_spots() } else { [] })
 }
 
 pub fn Traffic.airings(self) -> List<Airing> {
@@ -66,7 +104,7 @@ pub fn Traffic.airings(self) -> List<Airing> {
   playouts = @playouts()
   var airings = List<Airing>()
   for at, playout in playouts {
-    spec finished = playouts[..at].flat_map(it => it.finished_spots())
+    spec finished = finished_in(playouts[..at])
 
     invariant airings.sum(airing => airing.charge()) == finished.sum(spot => spot.price)
     invariant airings.count(airing => airing.is_billed()) == finished.size
