@@ -1,5 +1,5 @@
 // Where the evening's money stands.
-import ./playout { Airing }
+import ./playout { Airing, Playout }
 import ./spots { Spot }
 import ./traffic { Traffic }
 
@@ -16,19 +16,34 @@ pub data Accounts { sold: Tally, billed: Tally, recovered: Tally, to_come: Tally
 pub fn Accounts.of(traffic: Traffic) -> Accounts {
   // The bill is for the spots that ran to their last second, at their prices.
   claim result.billed.adds_up(traffic.finished_spots())
+  claim result.recovered.adds_up(finished_elsewhere(traffic.playouts()))
+  claim result.sold.adds_up(traffic.sold) and result.to_come.adds_up(traffic.spots_to_come())
+
+  // Every spot and every dollar is counted just once.
+  claim result.sold.count == result.billed.count + result.to_come.count + result.unplaced.count
+  claim result.sold.dollars
+    == result.billed.dollars + result.to_come.dollars + result.unplaced.dollars
 
   in_this_break = traffic.on_air?.unfinished_spots() else []
-  replacements = traffic.playouts().flat_map(playout => {
-    playout.airings().filter(airing => airing.spot()?.booked_break != playout.plan.slot.id)
-  })
-
   Accounts {
     sold: worth(traffic.sold),
     billed: charges(traffic.airings()),
-    recovered: charges(replacements),
+    recovered: worth(replacements(traffic.playouts())),
     to_come: worth(in_this_break + traffic.planned.flat_map(plan => plan.spots)),
     unplaced: worth(traffic.waiting()),
   }
+}
+
+spec fn finished_elsewhere(playouts: [Playout]) -> [Spot] {
+  playouts.flat_map(it => it.finished_spots().filter(spot => spot.booked_break != it.plan.slot.id))
+}
+
+fn replacements(playouts: [Playout]) -> List<Spot> {
+  claim result == finished_elsewhere(playouts)
+
+  var spots = List<Spot>()
+  for playout in playouts { spots.extend(playout.replacements()) }
+  spots
 }
 
 fn worth(spots: [Spot]) -> Tally {

@@ -112,9 +112,18 @@ pub fn Playout.airings(self) -> List<Airing> {
   airings
 }
 
+// The spots that have aired in full here, though they were sold for another break.
+pub fn Playout.replacements(self) -> List<Spot> {
+  claim result == @finished_spots().filter(spot => spot.booked_break != @plan.slot.id)
+
+  @plan.spots[..@billed_count()].filter(spot => spot.booked_break != @plan.slot.id)
+}
+
+fn Playout.billed_count(self) -> Int { @airings().count(airing => airing.is_billed()) }
+
 // The spots that haven't aired in full, which need another airing if the break stops here.
 pub fn Playout.unfinished_spots(self) -> List<Spot> {
   claim @finished_spots() + result == @plan.spots
 
-  @plan.spots[@airings().count(airing => airing.is_billed())..]
+  @plan.spots[@billed_count()..]
 }

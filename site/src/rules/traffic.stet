@@ -43,26 +43,9 @@ pub fn Traffic.roll(edit self, now: Int) {
   if @planned.first()?.slot.start != now { return }
   @leave_break()
   plan = @planned.remove(0)
-  proof taken_out(@unaired, plan)
+  proof taken_out(@unaired, plan.spots)
   @unaired.retain(spot => not plan.spots.has(spot))
   @on_air = Playout(plan)
-}
-
-proof fn taken_out(unaired: [Spot], plan: Break) {
-  require unaired.all_distinct(spot => spot.id), every spot in plan.spots { unaired.has(spot) }
-  claim is_permutation(unaired, plan.spots + unaired.filter(spot => not plan.spots.has(spot)))
-
-  prove every spot in plan.spots {
-    unaired.count_of(spot) == 1 and plan.spots.count_of(spot) == 1
-  } by {
-    counted_once(unaired, spot)
-    counted_once(plan.spots, spot)
-  }
-}
-
-proof fn counted_once(spots: [Spot], spot: Spot) {
-  require spots.all_distinct(it => it)
-  claim spots.count_of(spot) <= 1
 }
 
 pub fn Traffic.run_one_second(edit self) {
@@ -121,7 +104,46 @@ pub fn Traffic.slot_of(self, spot: Spot) -> Slot? {
   @planned[try packing.break_with(@planned, spot)].slot
 }
 
+// The spots that have a place, and have yet to finish.
+pub spec fn Traffic.spots_to_come(self) -> [Spot] {
+  (if @on_air is some(playout) { playout.plan.spots[playout.finished_spots().size..] } else { [] })
+    + @planned.flat_map(plan => plan.spots)
+}
+
 // The spots that no break can take, dearest first. Those left at closing time are owed.
 pub fn Traffic.waiting(self) -> List<Spot> {
-  @unaired.filter(spot => @slot_of(spot) is none).sorted_by(spot => (-spot.price, spot.id))
+  claim is_permutation(@sold, @finished_spots() + @spots_to_come() + result)
+
+  spec placed = @planned.flat_map(plan => plan.spots)
+  proof placed_once(@planned)
+  proof taken_out(@unaired, placed)
+  prove every spot in @unaired { not spots_in(@on_air).has(spot) }
+  unplaced = @unaired.filter(spot => @slot_of(spot) is none)
+  prove every spot in @unaired { (@slot_of(spot) is none) == not placed.has(spot) }
+
+  prove unplaced == @unaired.filter(spot => not placed.has(spot))
+  unplaced.sorted_by(spot => (-spot.price, spot.id))
+}
+
+proof fn taken_out(spots: [Spot], taken: [Spot]) {
+  require spots.all_distinct(it => it), taken.all_distinct(it => it)
+  require every spot in taken { spots.has(spot) }
+  claim is_permutation(spots, taken + spots.filter(spot => not taken.has(spot)))
+
+  prove every spot in taken { spots.count_of(spot) == 1 and taken.count_of(spot) == 1 } by {
+    counted_once(spots, spot)
+    counted_once(taken, spot)
+  }
+}
+
+proof fn counted_once(spots: [Spot], spot: Spot) {
+  require spots.all_distinct(it => it)
+  claim spots.count_of(spot) <= 1
+}
+
+proof fn placed_once(breaks: [Break]) {
+  require shares_no_spot(breaks)
+  claim breaks.flat_map(plan => plan.spots).all_distinct(it => it)
+
+  if breaks.size > 0 { placed_once(breaks[..breaks.size - 1]) }
 }
