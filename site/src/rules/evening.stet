@@ -1,5 +1,6 @@
 // One evening on the air. The game and the coordinator both change the rundown, and every change
 // goes through `report`, which refills the breaks to match.
+import ./breaks { Slot, are_in_order }
 import ./clock { Span, closing_time, minute, minutes_and_seconds, short_time }
 import ./game { Game, Whistle }
 import ./moves { Move }
@@ -35,6 +36,23 @@ pub type Evening {
   pub readonly entries: List<Entry> = [],
   early_restart: Int? = none,
 }
+  claim 0 <= @now <= closing_time
+  // News is never scheduled, so the clock can't run into any in the middle of a break.
+  claim every bulletin in @rundown.bulletins { bulletin.start <= @now }
+  // The breaks to come are just those that the rundown can still air, at the times that it gives.
+  claim every plan in @traffic.planned { @now < plan.slot.start and @rundown.offers(plan.slot) }
+  claim every slot: Slot {
+    if @now < slot.start and @rundown.offers(slot) { @traffic.slots().has(slot) }
+  }
+  claim are_in_order(@traffic.slots())
+  // A break that's on the air is exactly as far in as its planned start says, and the channel is
+  // still with it.
+  claim if @traffic.on_air is some(playout) {
+    playout.plan.slot.start + playout.seconds == @now and playout.seconds < playout.plan.slot.length
+  }
+  claim if @traffic.on_air is some(playout) {
+    @rundown.offers(playout.plan.slot) and not @rundown.has_news_at(@now)
+  }
 
 pub fn Evening.new(seed: Int) -> Evening {
   rundown = Rundown.as_printed()
@@ -48,6 +66,8 @@ pub fn Evening.is_in_news(self) -> Bool { @rundown.bulletin_at(@now) is not none
 
 // This stops at closing time.
 pub fn Evening.advance(edit self, seconds: Int) {
+  claim if seconds >= 0 { @now == min(old @now + seconds, closing_time) }
+
   for _ in 0..min(seconds, closing_time - @now) { @run_one_second() }
 }
 
@@ -59,14 +79,35 @@ pub fn Evening.advance_to_next_break(edit self) {
 // The game settles what comes next before the clock moves on, so that a break which is due then
 // can still be refilled.
 fn Evening.run_one_second(edit self) {
-  @traffic.run_one_second()
+  proved require @now < closing_time
+  claim @now == old @now + 1
+
   if @rundown.at(@now).kind is :play(_) and @game.play_one_second() is some(whistle) {
     @hear(whistle)
   }
 
   @let_officials_time_break()
-  @now += 1
+  @tick()
   if @early_restart == @now { @restart_play_early() }
+}
+
+// Nothing else moves the clock.
+fn Evening.tick(edit self) {
+  proved require @now < closing_time
+  claim @now == old @now + 1
+
+  // A break goes on the air at its planned second, just as it was planned.
+  claim every plan in old @traffic.planned {
+    if plan.slot.start == @now { @traffic.on_air?.plan == plan } else { @traffic.planned.has(plan) }
+  }
+
+  // The clock alone never takes a break off before its end.
+  claim if old @traffic.on_air is some(was) and @now < was.plan.slot.start + was.plan.slot.length {
+    @traffic.on_air?.plan == was.plan
+  }
+
+  @traffic.run_one_second()
+  @now += 1
   @rundown.note_missed_break(@now)
   @traffic.roll(@now)
 }
@@ -80,12 +121,17 @@ fn Evening.hear(edit self, whistle: Whistle) {
     }
     :tied => {
       period = @game.next_overtime()
-      if not @rundown.segments.any(it => it.kind == :play(period)) { @rundown.add_overtime(period) }
-      @report(:game, "Tied at {@game.home_score}. We're going to overtime")
+      var rundown = copy @rundown
+      if not rundown.segments.any(it => it.kind == :play(period)) { rundown.add_overtime(period) }
+      @report(rundown, :game, "Tied at {@game.home_score}. We're going to overtime")
     }
     :final => {
       winner = @game.leader()
-      @report(:game, "{winner.nickname} win, {@game.score(winner)}–{@game.score(winner.other())}")
+      @report(
+        copy @rundown,
+        :game,
+        "{winner.nickname} win, {@game.score(winner)}–{@game.score(winner.other())}",
+      )
     }
   }
 }
@@ -93,8 +139,9 @@ fn Evening.hear(edit self, whistle: Whistle) {
 fn Evening.stop_play(edit self, reason: Str, part: Part) {
   play = @rundown.at(@now)
   if not (play.start + least_play <= @now < play.end() - least_play) { return }
-  @rundown.interrupt(@now + 1, part)
-  @report(:game, "{reason} (+{minutes_and_seconds(part.length)})")
+  var rundown = copy @rundown
+  rundown.interrupt(@now + 1, part)
+  @report(rundown, :game, "{reason} (+{minutes_and_seconds(part.length)})")
 }
 
 // The officials control each break that leads back into play.
@@ -108,20 +155,23 @@ fn Evening.let_officials_time_break(edit self) {
   }
 
   if call.length == next.length { return }
-  @rundown.resize(next.id, call.length)
+  var rundown = copy @rundown
+  rundown.resize(next.id, call.length)
   verb = if call.length < next.length { "trim" } else { "stretch" }
-  @report(:game, "Officials {verb} the break to {minutes_and_seconds(call.length)}")
+  @report(rundown, :game, "Officials {verb} the break to {minutes_and_seconds(call.length)}")
 }
 
 fn Evening.restart_play_early(edit self) {
+  claim @traffic.on_air is none and @now == old @now
+
   seconds_early = @rundown.at(@now).end() - @now
-  @end_break_now()
-  @report(:game, "Play restarts {seconds_early} seconds early")
+  var rundown = copy @rundown
+  @end_break_now(edit rundown)
+  @report(rundown, :game, "Play restarts {seconds_early} seconds early")
 }
 
-fn Evening.end_break_now(edit self) {
-  current = @rundown.at(@now)
-  @rundown.resize(current.id, @now - current.start)
+fn Evening.end_break_now(edit self, edit rundown: Rundown) {
+  rundown.cut_short(@now)
   @early_restart = none
 }
 
@@ -141,45 +191,77 @@ pub fn Evening.allows(self, command: Command) -> Bool {
 
 // A command that isn't allowed, such as one that comes too late, does nothing.
 pub fn Evening.obey(edit self, command: Command) {
+  // No command changes what has already gone out, or the bill for it.
+  claim @now == old @now and @traffic.playouts() == old @traffic.playouts()
+
+  // The channel leaves a break at once.
+  claim if command is :cut_to_news { @traffic.on_air is none }
+  claim if command is :cancel_break(id) {
+    @traffic.on_air?.plan.slot.id != id and every plan in @traffic.planned { plan.slot.id != id }
+  }
+
   if not @allows(command) { return }
-  headline = @change_rundown(command)
-  @report(:coordinator, headline)
+  var rundown = copy @rundown
+  headline = @change_rundown(edit rundown, command)
+  @report(rundown, :coordinator, headline)
 }
 
 // Returns a headline for what it did.
-fn Evening.change_rundown(edit self, command: Command) -> Text {
+fn Evening.change_rundown(edit self, edit rundown: Rundown, command: Command) -> Text {
+  proved require rundown == @rundown
+  claim @now == old @now and @traffic == old @traffic
+  claim every bulletin in rundown.bulletins { bulletin.start <= @now }
+  claim if command is :cut_to_news and @now < closing_time { rundown.has_news_at(@now) }
+  claim if command is :cancel_break(id) { rundown.is_done_with(id, @now) }
+
   match command {
     :force_overtime => {
       @game.force_tie()
-      @rundown.add_overtime(@game.next_overtime())
+      rundown.add_overtime(@game.next_overtime())
       "You forced overtime"
     }
     :cancel_break(id) if @is_on_air(id) => {
-      @end_break_now()
+      @end_break_now(edit rundown)
       "You canceled the break on the air"
     }
     :cancel_break(id) => {
-      @rundown.set_canceled(id, true)
-      "You canceled the {short_time(@rundown.segment(id).start)} break"
+      rundown.set_canceled(id, true)
+      "You canceled the {short_time(rundown.segment(id).start)} break"
     }
     :restore_break(id) => {
-      @rundown.set_canceled(id, false)
-      "You restored the {short_time(@rundown.segment(id).start)} break"
+      rundown.set_canceled(id, false)
+      "You restored the {short_time(rundown.segment(id).start)} break"
     }
     :cut_to_news => {
-      @rundown.add_bulletin(Span { start: @now, end: min(@now + bulletin_length, closing_time) })
+      rundown.add_bulletin(Span { start: @now, end: min(@now + bulletin_length, closing_time) })
       "You cut away for news"
     }
     :end_news => {
-      @rundown.end_bulletin(@now)
+      rundown.end_bulletin(@now)
       "You came back from the news"
     }
   }
 }
 
-fn Evening.report(edit self, source: Source, headline: Str) {
+// Puts a changed rundown into effect.
+fn Evening.report(edit self, take rundown: Rundown, source: Source, headline: Str) {
+  proved require every bulletin in rundown.bulletins { bulletin.start <= @now }
+  claim @rundown == old rundown
+  claim @now == old @now and @traffic.playouts() == old @traffic.playouts()
+
+  // A break stays on the air unless the change took the channel away from it.
+  claim if old @traffic.on_air is some(playout)
+      and @rundown.offers(playout.plan.slot)
+      and not @rundown.has_news_at(@now) {
+    @traffic.on_air == playout
+  }
+
   before = copy @traffic
-  if @is_in_news() or not @is_on_air(@rundown.at(@now).id) { @traffic.leave_break() }
+  @rundown = rundown
+  if before.on_air is some(playout) and not @rundown.is_showing(playout.plan.slot, @now) {
+    @traffic.leave_break()
+  }
+
   @traffic.refill(@rundown.slots_after(@now))
   moved = moves.between(before, @traffic, @rundown)
   @entries.push(Entry { time: @now, source, headline, moves: moved })

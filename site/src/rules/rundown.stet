@@ -36,6 +36,13 @@ pub spec fn Rundown.offers(self, slot: Slot) -> Bool {
     and any segment in @segments { is_open_as(segment, slot) }
 }
 
+// Whether the segment with this id has no airtime from `time` on.
+pub spec fn Rundown.is_done_with(self, id: Int, time: Int) -> Bool {
+  every segment in @segments {
+    segment.id != id or segment.is_canceled or segment.start + segment.length <= time
+  }
+}
+
 spec fn is_open_as(segment: Segment, slot: Slot) -> Bool {
   segment.kind is :commercials(_)
     and not segment.is_canceled
@@ -59,7 +66,12 @@ fn Rundown.index_of(self, id: Int) -> Int {
   @segments.find_where(segment => segment.id == id) else panic("segments are never removed")
 }
 
-pub fn Rundown.at(self, time: Int) -> read Segment { @segments[@index_at(time)] }
+pub fn Rundown.at(self, time: Int) -> read Segment {
+  claim @segments.has(result)
+  claim if time >= 0 { result.start <= time < result.start + result.airtime() }
+
+  @segments[@index_at(time)]
+}
 
 pub fn Rundown.segment(self, id: Int) -> read Segment { @segments[@index_of(id)] }
 
@@ -76,8 +88,27 @@ pub fn Rundown.loss(self, segment: Segment) -> Loss? {
   none
 }
 
+// Whether the channel is with this break at `time`.
+pub fn Rundown.is_showing(self, slot: Slot, time: Int) -> Bool {
+  claim if time >= 0 {
+    result
+      == (@offers(slot)
+        and slot.start <= time < slot.start + slot.length
+        and not @has_news_at(time))
+  }
+
+  segment = @at(time)
+  segment.is_break()
+    and (segment.id, segment.start, segment.length) == (slot.id, slot.start, slot.length)
+    and @loss(segment) is none
+    and @bulletin_at(time) is none
+}
+
 // A break that can't start on time stays lost, even if the reason goes away afterward.
 pub fn Rundown.note_missed_break(edit self, now: Int) {
+  claim @bulletins == old @bulletins
+  claim every slot: Slot { @offers(slot) == old @offers(slot) }
+
   index = @index_at(now)
   if @segments[index].is_break() and @segments[index].start == now {
     @segments[index].missed = @loss(@segments[index])
@@ -124,11 +155,31 @@ fn insert(edit segments: List<Segment>, index: Int, parts: [Part]) {
 }
 
 pub fn Rundown.resize(edit self, id: Int, length: Int) {
+  claim @bulletins == old @bulletins
+
   @segments[@index_of(id)].length = length
   slide(edit @segments)
 }
 
+// Ends whatever is on at `time`.
+pub fn Rundown.cut_short(edit self, time: Int) {
+  claim @bulletins == old @bulletins
+  claim every was in old @segments {
+    if was.start <= time < was.start + was.airtime() { @is_done_with(was.id, time) }
+  }
+
+  index = @index_at(time)
+  @segments[index].length = time - @segments[index].start
+  slide(edit @segments)
+  prove every i in 0..=index { @segments[i].start == (old @segments)[i].start }
+}
+
 pub fn Rundown.set_canceled(edit self, id: Int, is_canceled: Bool) {
+  claim @bulletins == old @bulletins
+  claim every segment in @segments {
+    if segment.id == id { segment.is_canceled == is_canceled }
+  }
+
   @segments[@index_of(id)].is_canceled = is_canceled
   slide(edit @segments)
 }

@@ -28,18 +28,31 @@ pub spec fn Traffic.slots(self) -> [Slot] { @planned.map(plan => plan.slot) }
 
 pub fn Traffic.new(sold: [Spot], slots: [Slot]) -> Traffic {
   proved require sold.all_distinct(spot => spot.id) and slots.all_distinct(slot => slot.id)
+  claim result.sold == sold and result.slots() == slots
+  claim result.on_air is none and result.aired.is_empty()
 
   Traffic { sold, unaired: sold, planned: packing.repack([], slots, sold) }
 }
 
 pub fn Traffic.refill(edit self, slots: [Slot]) {
   proved require slots.all_distinct(slot => slot.id)
+  claim @slots() == slots
+  claim @sold == old @sold and @on_air == old @on_air and @aired == old @aired
 
   @planned = packing.repack(@planned, slots, @unaired)
 }
 
 // Puts the next break on the air, if it's due at this very second.
 pub fn Traffic.roll(edit self, now: Int) {
+  claim if (old @planned).first() is some(plan) and plan.slot.start == now {
+    @on_air is some(playout)
+      and playout.plan == plan
+      and playout.seconds == 0
+      and @planned == (old @planned)[1..]
+  } else {
+    identical(self, old self)
+  }
+
   if @planned.first()?.slot.start != now { return }
   @leave_break()
   plan = @planned.remove(0)
@@ -49,6 +62,13 @@ pub fn Traffic.roll(edit self, now: Int) {
 }
 
 pub fn Traffic.run_one_second(edit self) {
+  claim @planned == old @planned
+  claim if old @on_air is some(was) and was.seconds + 1 < was.plan.slot.length {
+    @on_air is some(playout) and playout.plan == was.plan and playout.seconds == was.seconds + 1
+  } else {
+    @on_air is none
+  }
+
   if edit @on_air is some(playout) {
     playout.run_one_second()
     if playout.is_finished() { @leave_break() }
