@@ -1,4 +1,5 @@
 // Where the evening's money stands.
+import ./evening { Evening }
 import ./playout { Airing, Playout }
 import ./spots { Spot }
 import ./traffic { Traffic }
@@ -32,6 +33,12 @@ pub fn Accounts.of(traffic: Traffic) -> Accounts {
     to_come: worth(in_this_break + traffic.planned.flat_map(plan => plan.spots)),
     unplaced: worth(traffic.waiting()),
   }
+}
+
+// The report's "revenue lost" and "airings owed" are all that was sold and didn't air in full.
+pub proof fn nothing_is_left_to_come(evening: Evening) {
+  require evening.is_over()
+  claim Accounts.of(evening.traffic).to_come == Tally { count: 0, dollars: 0 }
 }
 
 spec fn finished_elsewhere(playouts: [Playout]) -> [Spot] {

@@ -1,7 +1,7 @@
 // An advertiser checks its bill against a recording of the channel. These tests do the same, by
 // watching each second of an evening while a coordinator does their worst.
 import ./clock { closing_time, exact_time }
-import ./evening { Command, Evening }
+import ./evening { Command }
 import ./records
 
 type Meddling = overtime | cancel(u8) | cancel_on_air | restore | news | end_news

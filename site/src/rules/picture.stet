@@ -1,3 +1,4 @@
+import ./clock { closing_time }
 import ./cues { Item }
 import ./evening { Evening }
 import ./segments { Show }
@@ -14,6 +15,14 @@ const headlines: List<Text> = [
 ]
 
 pub fn picture(evening: Evening) -> Picture {
+  // No viewer sees a spot outside its hours, in place of the news, or after closing time.
+  claim if result is :commercial(:spot(spot)) { spot.hours.start <= evening.now < spot.hours.end }
+  claim (result is :news(_)) == evening.rundown.has_news_at(evening.now)
+  claim if result is :commercial(_) { evening.now < closing_time }
+
+  // Every second that a break counts as run is a second that it's on the screen.
+  claim (result is :commercial(_)) == (evening.traffic.on_air is not none)
+
   if evening.traffic.on_air?.current_cue() is some(cue) { return :commercial(cue.item) }
   if evening.is_in_news() {
     return :news(headlines[(evening.rundown.bulletins.size - 1) % headlines.size])

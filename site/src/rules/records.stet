@@ -7,6 +7,7 @@ import ./playout { Airing, Playout }
 import ./segments { Segment }
 import ./spot_history
 import ./spots { Spot }
+import ./traffic { counted_once }
 
 pub table Outcome | label: Str {
   aired           | "Aired"
@@ -97,8 +98,31 @@ fn outcome_of(airing: Airing, segment: Segment) -> Outcome {
 pub data OwedLine { spot_id: Int, title: Text, length: Int, hours: Text, reason: Text, price: Int }
 pub OwedLine is fields.Fields
 
+spec fn is_billed_or_owed(spot: Spot, billed: [Spot], lines: [OwedLine]) -> Bool {
+  billed.count_of(spot) + lines.count(line => line.spot_id == spot.id) == 1
+}
+
 pub fn owed(evening: Evening) -> List<OwedLine> {
-  evening.traffic.waiting().map(spot => OwedLine {
+  // At closing time, each spot that was sold has been billed once or is owed once, and not both.
+  spec billed = evening.traffic.finished_spots()
+  claim if evening.now == closing_time {
+    every spot in evening.traffic.sold { is_billed_or_owed(spot, billed, result) }
+  }
+
+  claim if evening.now == closing_time {
+    result.sum(line => line.price)
+      == evening.traffic.sold.sum(it => it.price) - billed.sum(it => it.price)
+  }
+
+  claim every line in result {
+    any spot in evening.traffic.sold {
+      line.spot_id == spot.id and line.length == spot.length and line.price == spot.price
+    }
+  }
+
+  waiting = evening.traffic.waiting()
+  prove if evening.now == closing_time { evening.traffic.spots_to_come().is_empty() }
+  lines = waiting.map(spot => OwedLine {
     spot_id: spot.id,
     title: spot.advertiser.brand,
     length: spot.length,
@@ -106,6 +130,34 @@ pub fn owed(evening: Evening) -> List<OwedLine> {
     reason: last_reason(evening, spot),
     price: spot.price,
   })
+
+  prove every spot in evening.traffic.sold {
+    if evening.now == closing_time { is_billed_or_owed(spot, billed, lines) }
+  } by {
+    billed_or_owed(evening.traffic.sold, billed, waiting, lines, spot)
+  }
+
+  lines
+}
+
+proof fn billed_or_owed(
+  sold: [Spot],
+  billed: [Spot],
+  waiting: [Spot],
+  lines: [OwedLine],
+  spot: Spot,
+) {
+  require sold.all_distinct(it => it.id), sold.has(spot), is_permutation(sold, billed + waiting)
+  require lines.size == waiting.size, every i, line in lines { line.spot_id == waiting[i].id }
+  claim is_billed_or_owed(spot, billed, lines)
+
+  counted_once(sold, spot)
+  permutation_count_of(sold, billed + waiting, spot)
+  prove every other in waiting { sold.has(other) }
+  prove every i, line in lines { (line.spot_id == spot.id) == (waiting[i] == spot) }
+  prove every n in 0..=lines.size {
+    lines[..n].count(line => line.spot_id == spot.id) == waiting[..n].count_of(spot)
+  }
 }
 
 fn last_reason(evening: Evening, spot: Spot) -> Text {

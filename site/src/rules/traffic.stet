@@ -17,6 +17,8 @@ pub type Traffic {
   claim is_permutation(@sold, finished_in(@aired) + spots_in(@on_air) + @unaired)
   // The breaks to come have only spots that need an airing, and none of those twice.
   claim draws_from(@planned, @unaired) and shares_no_spot(@planned)
+  // Neither what was sold nor what has aired is ever rewritten.
+  claim every method { @sold == old @sold and (old @aired).is_prefix_of(@aired) }
 
 spec fn finished_in(playouts: [Playout]) -> [Spot] { playouts.flat_map(it => it.finished_spots()) }
 
@@ -67,6 +69,16 @@ pub fn Traffic.run_one_second(edit self) {
     @on_air is some(playout) and playout.plan == was.plan and playout.seconds == was.seconds + 1
   } else {
     @on_air is none
+  }
+
+  // Only the break that's on the air gains a second.
+  claim if old @on_air is some(was) {
+    @playouts().size == old @aired.size + 1
+      and @playouts().last() is some(playout)
+      and playout.plan == was.plan
+      and playout.seconds == min(was.seconds + 1, was.plan.slot.length)
+  } else {
+    identical(self, old self)
   }
 
   if edit @on_air is some(playout) {
@@ -156,7 +168,7 @@ proof fn taken_out(spots: [Spot], taken: [Spot]) {
   }
 }
 
-proof fn counted_once(spots: [Spot], spot: Spot) {
+pub proof fn counted_once(spots: [Spot], spot: Spot) {
   require spots.all_distinct(it => it)
   claim spots.count_of(spot) <= 1
 }
