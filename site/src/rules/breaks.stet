@@ -61,7 +61,16 @@ pub fn Break.revenue(self) -> Int { @spots.sum(spot => spot.price) }
 
 pub fn Break.unsold_seconds(self) -> Int { @promos.sum(promo => promo.length) }
 
+pub spec fn Break.could_take(self, spot: Spot) -> Bool {
+  spot.hours.start <= @slot.start
+    and @slot.start + @slot.length <= spot.hours.end
+    and @spots.all(other => other.advertiser.trade != spot.advertiser.trade)
+    and @spots.sum(other => other.length) + spot.length <= @slot.length
+}
+
 pub fn Break.obstacle(self, spot: Spot) -> Obstacle? {
+  claim (result is none) == @could_take(spot)
+
   if not @slot.is_in_hours_of(spot) { return :outside_hours }
   if @spots.any(other => other.competes_with(spot)) { return :rival }
   if spot.length > @unsold_seconds() { return :full }
@@ -71,11 +80,7 @@ pub fn Break.obstacle(self, spot: Spot) -> Obstacle? {
 // Puts the spot in place of some promos, and returns false if a rule forbids that.
 pub fn Break.add(edit self, spot: Spot) -> Bool {
   // A spot is never turned away without a reason.
-  claim result
-    == (spot.hours.start <= @slot.start
-      and @slot.start + @slot.length <= spot.hours.end
-      and (old @spots).all(other => other.advertiser.trade != spot.advertiser.trade)
-      and (old @spots).sum(other => other.length) + spot.length <= @slot.length)
+  claim result == old @could_take(spot)
   claim if result { @spots == old @spots + [spot] } else { identical(self, old self) }
   claim @slot == old @slot
 
@@ -98,6 +103,7 @@ pub fn Break.without(self, spot: Spot) -> Break {
 pub fn Break.dearest_first(self) -> Break {
   claim result.slot == @slot and is_permutation(result.spots, @spots)
   claim is_dearest_first(result.spots)
+  claim every spot: Spot { result.could_take(spot) == @could_take(spot) }
 
   var spots = @spots.sorted_by(spot => spot.id)
   prove every a in spots {

@@ -33,6 +33,10 @@ spec fn is_unplaced(breaks: [Break], spot: Spot) -> Bool {
   every plan in breaks { lacks(plan, spot) }
 }
 
+spec fn fits_nowhere(breaks: [Break], spot: Spot) -> Bool {
+  every plan in breaks { not plan.could_take(spot) }
+}
+
 // Returns a break for each slot. A spot stays where it was in `before` unless there's a reason to
 // move it, since every move has to be explained to an advertiser.
 pub fn repack(before: [Break], slots: [Slot], unaired: [Spot]) -> List<Break> {
@@ -46,27 +50,43 @@ pub fn repack(before: [Break], slots: [Slot], unaired: [Spot]) -> List<Break> {
   claim draws_from(result, unaired)
   claim shares_no_spot(result)
 
+  // No spot is left out while a break could take it in place of promos.
+  claim every spot in unaired {
+    if is_unplaced(result, spot) { fits_nowhere(result, spot) }
+  }
+
   var packer = Packer { slots, unaired, breaks: carry_over(before, slots) }
 
-  // This ends, because each round but the last earns more.
+  // This ends, because each round but the last earns more, or earns the same from more spots.
   loop {
     while packer.send_one_home() {}
-    revenue = packer.revenue()
+    spec at_first = packer.breaks
+    var has_changed = false
     waiting = packer.waiting()
     for at, spot in waiting {
       invariant packer.slots == slots and packer.unaired == unaired
       invariant every i in at..waiting.size { is_unplaced(packer.breaks, waiting[i]) }
+      invariant has_changed or packer.breaks == at_first
+      invariant has_changed or every i in 0..at { fits_nowhere(at_first, waiting[i]) }
 
-      packer.find_room(spot)
+      if packer.find_room(spot) { has_changed = true }
     }
 
-    packer.outbid_once()
-    if packer.revenue() == revenue { break }
+    if packer.outbid_once() { has_changed = true }
+    if not has_changed { break }
+  }
+
+  prove every spot in unaired {
+    if is_unplaced(packer.breaks, spot) { fits_nowhere(packer.breaks, spot) }
   }
 
   ordered = packer.breaks.map(plan => plan.dearest_first())
   prove every i, plan in ordered {
     every spot in plan.spots { packer.breaks[i].spots.has(spot) }
+  }
+
+  prove every i, plan in packer.breaks {
+    every spot in plan.spots { ordered[i].spots.has(spot) }
   }
 
   ordered
@@ -99,12 +119,13 @@ spec fn is_carried_over(plan: Break, before: [Break]) -> Bool {
   }
 }
 
-fn Packer.revenue(self) -> Int { @breaks.sum(plan => plan.revenue()) }
-
 // The spots that have no place, dearest first.
 fn Packer.waiting(self) -> List<Spot> {
   claim result.all_distinct(spot => spot.id)
   claim every spot in result { @unaired.has(spot) and is_unplaced(@breaks, spot) }
+  claim every spot in @unaired {
+    if is_unplaced(@breaks, spot) { result.has(spot) }
+  }
 
   @unaired.filter(spot => break_with(@breaks, spot) is none).sorted_by(spot => -spot.price)
 }
@@ -129,23 +150,22 @@ fn Packer.first_opening(self, spot: Spot) -> Int? {
 }
 
 // Places the spot if that takes no more than moving one other spot to another break.
-fn Packer.find_room(edit self, spot: Spot) {
+fn Packer.find_room(edit self, spot: Spot) -> Bool {
   proved require @unaired.has(spot) and is_unplaced(@breaks, spot)
+  claim result or (identical(self, old self) and fits_nowhere(@breaks, spot))
   claim @slots == old @slots and @unaired == old @unaired
   claim every idle in @unaired {
     if idle.id != spot.id and is_unplaced(old @breaks, idle) { is_unplaced(@breaks, idle) }
   }
 
-  if @first_opening(spot) is some(opening) {
-    _ = @breaks[opening].add(spot)
-    return
-  }
-
+  if @first_opening(spot) is some(opening) { return @breaks[opening].add(spot) }
   for index in 0..@breaks.size {
     invariant identical(self, old self)
 
-    if @slots[index].is_in_hours_of(spot) and @make_way(index, spot) { return }
+    if @slots[index].is_in_hours_of(spot) and @make_way(index, spot) { return true }
   }
+
+  false
 }
 
 fn Packer.make_way(edit self, index: Int, spot: Spot) -> Bool {
@@ -170,7 +190,8 @@ fn Packer.make_way(edit self, index: Int, spot: Spot) -> Bool {
 
 // Finds a break that would earn more with some waiting spots in place of its own. It stops at one,
 // so that the spots put out can look for free room before they put out others.
-fn Packer.outbid_once(edit self) {
+fn Packer.outbid_once(edit self) -> Bool {
+  claim result or identical(self, old self)
   claim @slots == old @slots and @unaired == old @unaired
 
   waiting = @waiting()
@@ -180,7 +201,9 @@ fn Packer.outbid_once(edit self) {
     richer = Break.of(slot, best_mix(@breaks[index].spots + bidders, slot.length))
     if richer.revenue() > @breaks[index].revenue() {
       @breaks[index] = richer
-      return
+      return true
     }
   }
+
+  false
 }
