@@ -34,3 +34,8 @@ pub table Advertiser | trade: Trade | brand: Str | slogan: Str {
   doze               | :beds        | "Doze"     | "Sleep through overtime."
   nimbus             | :beds        | "Nimbus"   | "A cloud, in a box."
 }
+
+// The proof that rivals are kept apart takes this table on trust.
+test "each advertiser is listed beside its one rival" {
+  expect Advertiser.all.map(it => it.trade) == Trade.all.flat_map(trade => [trade, trade])
+}

@@ -98,3 +98,35 @@ test "in game 18, Nonna's at $58.89 a second runs before Chirp at $58.33" {
   close = late?.plan.spots.filter(spot => spot.price / spot.length == 58) else []
   expect close.map(spot => "{spot.label()} {spot.price}") == ["Nonna's :45 2650", "Chirp :30 1750"]
 }
+
+test "a break runs as long as the officials say, and the log says which way it changed" {
+  var evening = Evening(6), trimmed = 0, stretched = 0
+  while not evening.is_over() {
+    (expected, known) = (evening.traffic.planned.first()?.slot, evening.entries.size)
+    evening.advance(1)
+    slot = expected else continue
+    if slot.start != evening.now { continue }
+    aired = evening.traffic.on_air?.plan.slot else panic("the break is due")
+    if evening.rundown.at(aired.end()).kind is not :play(_) {
+      expect aired == slot
+      continue
+    }
+
+    expect aired.length == evening.game.call_break(slot.length).length
+    headlines = evening.entries[known..].map(entry => entry.headline)
+    length = minutes_and_seconds(aired.length)
+    expect headlines.has("Officials trim the break to {length}") == (aired.length < slot.length)
+    expect headlines.has("Officials stretch the break to {length}") == (aired.length > slot.length)
+    trimmed += Int(aired.length < slot.length)
+    stretched += Int(aired.length > slot.length)
+  }
+
+  expect trimmed > 0 and stretched > 0
+}
+
+test "the final buzzer names the winner, and overtime can no longer be forced" {
+  var evening = Evening(6)
+  while not evening.game.is_over and not evening.is_over() { evening.advance(1) }
+  expect evening.entries.last()?.headline == "Herons win, 84–82"
+  expect not evening.is_over() and not evening.allows(:force_overtime)
+}

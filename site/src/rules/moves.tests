@@ -56,3 +56,13 @@ test "leaving a break rebooks the spot that was cut off and the one behind it, a
     == [(2, some(Cause.cut_off), some(second.id)), (3, some(Cause.never_reached), some(second.id))]
   expect after.airings().map(airing => airing.charge()) == [1000, 0]
 }
+
+test "a spot that moves over for a bumped one made way, and wasn't outbid" {
+  third = printed.slots_after(0)[2]
+  flexible = spot(1, :bison, booked_break: first.id)
+  early = spot(2, :volta, until: 900, booked_break: second.id)
+  var rundown = printed
+  rundown.set_canceled(second.id, true)
+  expect moves_for([flexible, early], printed, rundown)
+    == [(2, some(Cause.canceled), some(first.id)), (1, some(Cause.made_way), some(third.id))]
+}

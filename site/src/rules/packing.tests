@@ -33,6 +33,17 @@ test "a dearer spot takes a cheaper one's place, but an equal one doesn't" {
   expect repack([], [slot(0, 100)], sold)[0].spots[0].id == if price > 1000 { 2 } else { 1 }
 }
 
+test "of two bumped spots, the dearer gets the earlier room" {
+  sold = [spot(1, :bison, 60, 900, booked_break: 9), spot(2, :fizzo, 60, 1000, booked_break: 9)]
+  expect ids(repack([], two_slots, sold)) == [[2], [1]]
+}
+
+test "a replacement airing stays put when an earlier break opens up" {
+  sold = [spot(1, :bison, booked_break: 9)]
+  before = repack([], [slot(1, 500)], sold)
+  expect ids(repack(before, two_slots, sold)) == [[], [1]]
+}
+
 test "a shortened break keeps the mix that earns most" {
   sold = [spot(1, :bison, 30, 900), spot(2, :fizzo, 15, 500), spot(3, :hops, 15, 500)]
   before = repack([], [slot(0, 100)], sold)

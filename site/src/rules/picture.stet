@@ -22,6 +22,7 @@ pub fn picture(evening: Evening) -> Picture {
 
   // Every second that a break counts as run is a second that it's on the screen.
   claim (result is :commercial(_)) == (evening.traffic.on_air is not none)
+  claim if result is :commercial(item) { evening.traffic.on_air?.current_cue()?.item == item }
 
   if evening.traffic.on_air?.current_cue() is some(cue) { return :commercial(cue.item) }
   if evening.is_in_news() {

@@ -12,3 +12,13 @@ test "everything that's sold fits where it was booked, and leaves little room" (
 
   for id, spot in sold { expect spot.id == id and spot.price > 0 }
 }
+
+test "toys are sold only for before eight, and beer only for after" (seed: u16) {
+  for spot in sell(Rundown.as_printed().slots_after(0), seed) {
+    match spot.advertiser {
+      :klix | :wobble => expect spot.hours == Span { start: 0, end: 3600 }
+      :old_oar | :tundra => expect spot.hours == Span { start: 3600, end: 10_800 }
+      else => expect spot.hours.label() is "7:00–10:00" | "7:00–8:00" | "8:00–9:00" | "9:00–10:00"
+    }
+  }
+}

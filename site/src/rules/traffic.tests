@@ -10,3 +10,8 @@ test "a break that's still on when the next one rolls gives up its spots, and lo
   expect traffic.airings().map(airing => airing.charge()) == [1000, 0]
   expect traffic.waiting() == [sold[1]]
 }
+
+test "the spots with no room are listed dearest first" {
+  sold = [spot(3, :hops), spot(1, :bison), spot(2, :fizzo, price: 1050)]
+  expect Traffic(sold, []).waiting().map(it => it.id) == [2, 1, 3]
+}

@@ -1,0 +1,41 @@
+import ./spot_history { standing }
+
+// In game 6, the first break opens with Doze :30 for $4,250, and then Lagoon :45 for $4,050. This
+// cuts to the news with one second of Lagoon to go, and stays there all night.
+fn all_news() -> Evening {
+  var evening = Evening(6)
+  evening.advance(90 + 30 + 44)
+  while not evening.is_over() {
+    evening.obey(:end_news)
+    evening.obey(:cut_to_news)
+    evening.advance(500)
+  }
+
+  evening
+}
+
+test "the as-run sheet bills nothing for a spot that was one second short" {
+  expect csv.rows(as_run_csv(as_run(all_news())), ',') == [
+    ["Time", "Break", "Item", "Length", "Seconds aired", "Outcome", "Billed"],
+    ["7:01:30 PM", "Pregame", "Doze", "30", "30", "Aired", "4250"],
+    ["7:02:00 PM", "Pregame", "Lagoon", "45", "44", "Cut off", "0"],
+  ]
+}
+
+test "the sheet of airings owed has that spot, with its terms" {
+  // It's rebooked for 7:20, and then loses that place to its rival Tern Air, which pays $8,400.
+  lines = owed(all_news())
+  expect lines.size == 80
+  expect csv.rows(owed_csv(lines.filter(it => it.title == "Lagoon" and it.price == 4050)), ',') == [
+    ["Advertiser", "Length", "Permitted hours", "Reason", "Price"],
+    ["Lagoon", "45", "7:00–8:00", "Outbid for its place", "4050"],
+  ]
+}
+
+test "that spot's card agrees with the sheets" {
+  evening = all_news()
+  expect evening.traffic.aired[0].plan.spots[..2].map(spot => standing(evening, spot)) == [
+    "Aired in full at 7:01:30, and billed $4,250.",
+    "Never aired in full. It isn't billed, and an airing is owed.",
+  ]
+}
