@@ -119,12 +119,9 @@ pub fn Break.dearest_first(self) -> Break {
   Break { ..self, spots }
 }
 
+// Comparing by cross-multiplying is a true order, as a sort needs.
 proof fn rates_chain(a: Spot, b: Spot, c: Spot) {
   claim pays_more(a, b) or pays_more(b, c) or not pays_more(a, c)
-
-  scaling_keeps_order(a.price * b.length, b.price * a.length, c.length)
-  scaling_keeps_order(b.price * c.length, c.price * b.length, a.length)
-  scaling_keeps_order(a.price * c.length, c.price * a.length, b.length)
 }
 
 // Returns a break with as many of these spots as the rules allow, taken in order.

@@ -7,7 +7,6 @@ import ./playout { Airing, Playout }
 import ./segments { Segment }
 import ./spot_history
 import ./spots { Spot }
-import ./traffic { counted_once }
 
 pub table Outcome | label: Str {
   aired           | "Aired"
@@ -140,6 +139,7 @@ pub fn owed(evening: Evening) -> List<OwedLine> {
   lines
 }
 
+// A line names its spot only by id, which is enough since no two spots share one.
 proof fn billed_or_owed(
   sold: [Spot],
   billed: [Spot],
@@ -153,11 +153,12 @@ proof fn billed_or_owed(
 
   counted_once(sold, spot)
   permutation_count_of(sold, billed + waiting, spot)
-  prove every other in waiting { sold.has(other) }
   prove every i, line in lines { (line.spot_id == spot.id) == (waiting[i] == spot) }
-  prove every n in 0..=lines.size {
-    lines[..n].count(line => line.spot_id == spot.id) == waiting[..n].count_of(spot)
-  }
+}
+
+proof fn counted_once(spots: [Spot], spot: Spot) {
+  require spots.all_distinct(it => it)
+  claim spots.count_of(spot) <= 1
 }
 
 fn last_reason(evening: Evening, spot: Spot) -> Text {

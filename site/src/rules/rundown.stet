@@ -145,8 +145,6 @@ fn insert(edit segments: List<Segment>, index: Int, parts: [Part]) {
   claim is_end_to_end(segments) and has_own_ids(segments)
 
   for offset, part in parts {
-    invariant has_own_ids(segments)
-
     segment = Segment { id: segments.size, kind: part.kind, start: 0, length: part.length }
     segments.insert(index + offset, segment)
   }

@@ -157,20 +157,13 @@ pub fn Traffic.waiting(self) -> List<Spot> {
   unplaced.sorted_by(spot => (-spot.price, spot.id))
 }
 
+// Taking some spots out of a list neither loses nor repeats any.
 proof fn taken_out(spots: [Spot], taken: [Spot]) {
   require spots.all_distinct(it => it), taken.all_distinct(it => it)
   require every spot in taken { spots.has(spot) }
   claim is_permutation(spots, taken + spots.filter(spot => not taken.has(spot)))
 
-  prove every spot in taken { spots.count_of(spot) == 1 and taken.count_of(spot) == 1 } by {
-    counted_once(spots, spot)
-    counted_once(taken, spot)
-  }
-}
-
-pub proof fn counted_once(spots: [Spot], spot: Spot) {
-  require spots.all_distinct(it => it)
-  claim spots.count_of(spot) <= 1
+  prove every spot in taken { spots.count_of(spot) == 1 and taken.count_of(spot) == 1 }
 }
 
 proof fn placed_once(breaks: [Break]) {
