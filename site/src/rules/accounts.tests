@@ -83,6 +83,16 @@ fn check_record(evening: Evening, tape: [Sighting]) {
   }
 }
 
+// Only the news takes a break off the air before the rundown's own end for it.
+fn check_endings(evening: Evening) {
+  for playout in evening.traffic.aired {
+    segment = evening.rundown.segment(playout.plan.slot.id)
+    left_at = segment.start + playout.seconds
+    expect segment.start == playout.plan.slot.start and left_at <= segment.end()
+    expect left_at == segment.end() or evening.rundown.bulletins.any(it => it.start == left_at)
+  }
+}
+
 test "the bill and the record match a recording of the channel" (seed: u16, turns: [Turn; 16]) {
   set_time_limit(120s)
   var evening = Evening(seed), tape = List<Sighting>()
@@ -99,4 +109,21 @@ test "the bill and the record match a recording of the channel" (seed: u16, turn
   watch(edit evening, edit tape, closing_time)
   check_bill(evening, tape)
   check_record(evening, tape)
+  check_endings(evening)
+}
+
+test "they also match after any two commands in the same second, at the edges of a break" {
+  set_time_limit(120s)
+
+  // In game 6, a timeout begins at 373 seconds, and play restarts early at 401.
+  time = each(372, 373, 374, 400, 401)
+  choices: List<Meddling> = [:overtime, :cancel(2), :cancel_on_air, :restore, :news, :end_news]
+  var evening = Evening(6), tape = List<Sighting>()
+  watch(edit evening, edit tape, time)
+  for _ in 0..2 { evening.obey(command_for(choices[each(0..6)], evening)) }
+  check_bill(evening, tape)
+  watch(edit evening, edit tape, closing_time)
+  check_bill(evening, tape)
+  check_record(evening, tape)
+  check_endings(evening)
 }

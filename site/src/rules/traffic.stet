@@ -1,5 +1,5 @@
 // The advertising log: the breaks that have aired, the one that's on, and those to come.
-import ./breaks { Break, Slot }
+import ./breaks { Break, Slot, is_dearest_first }
 import ./packing { draws_from, shares_no_spot }
 import ./playout { Airing, Playout }
 import ./spots { Spot }
@@ -17,6 +17,8 @@ pub type Traffic {
   claim is_permutation(@sold, finished_in(@aired) + spots_in(@on_air) + @unaired)
   // The breaks to come have only spots that need an airing, and none of those twice.
   claim draws_from(@planned, @unaired) and shares_no_spot(@planned)
+  // Each of them runs its dearest seconds first.
+  claim every plan in @planned { is_dearest_first(plan.spots) }
   // Neither what was sold nor what has aired is ever rewritten.
   claim every method { @sold == old @sold and (old @aired).is_prefix_of(@aired) }
 
@@ -104,6 +106,9 @@ pub fn Traffic.nearest_slot(self) -> Slot? {
 
 // Every break that has gone on the air, in order.
 pub fn Traffic.playouts(self) -> List<Playout> {
+  claim @aired.is_prefix_of(result) and result.size <= @aired.size + 1
+  claim result.get(@aired.size) == @on_air
+
   if @on_air is some(playout) { @aired + [playout] } else { @aired }
 }
 
