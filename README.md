@@ -21,20 +21,33 @@ Click a spot for its terms and its history. At 10:00 you get the record of what 
 
 ## The rules
 
-These are proved, for any spots and any break.
+These are proved, for any game and any commands.
 
 - **Every planned break is filled to the exact second** by its spots and promos, which follow each other with no gap or overlap.
 - **Competing advertisers never share a break.** Two advertisers compete if they're in the same trade.
-- **No spot is placed outside its permitted hours,** for even a second.
-- **A spot that's cut off partway is charged nothing,** and one that's recorded as running to its end is charged its price. No line of the as-run record has a charge beside something that was cut short.
-- A break refuses a spot only for its hours, its trade or a lack of room. A repack returns one break for each slot that it's given, with that slot's time and length.
+- **No spot is placed or shown outside its permitted hours,** for even a second.
+- **A spot that's cut off partway is never billed.** The billed total is the price of just those spots that ran to their last second, and the rebooked total is the part of it that aired in another break.
+- **At 10:00, each spot that was sold has been billed once or is owed once.** The revenue lost is what was sold less what was billed. Until then, the billed, still-to-air and at-risk figures add up to what was sold.
+- No spot is planned in two breaks, or planned again once it's been billed. A repack leaves none out while a break could take it in place of promos, and a break refuses one only for its hours, its trade or a lack of room.
+- Within a break, the spots that pay most for each second go first, however close the rates, and promos go last.
+- The planned breaks are just those that the sliding schedule can still air, at its times and lengths. As the clock reaches one, it goes on the air as planned, and then keeps step with the clock.
+- A break comes off the air at once for news, a cancellation or an early restart. Nothing from a break is shown during the news, or from 10:00 on.
+- A break's lines in the as-run record are just the spots and promos that began, each once and in order, and cover every second that it ran. A spot that ran in full has its price, and says "Aired" in its booked break or "Replacement" in another. One that didn't says "Cut off", with no charge. The record's charges add up to the bill.
+
+The proofs stop in these places.
+
+- They're about the values in site/src/rules, and not about what the page draws or downloads.
+- They take on trust each advertiser's trade, and each spot's length, price and hours.
+- They say nothing of a call that panics or never ends, and it isn't proved that the packer ends. Eight claims also assume that a function they call returns: `running_order`, `Playout.airings`, `Playout.current_cue` or `Accounts.of`.
 
 These are only tested.
 
-- That the breaks follow the sliding schedule, go on the air at their planned second, and stop when the channel leaves them. Generated evenings, with generated meddling, are watched second by second, and the record and the bill have to match what was seen.
-- That the totals are right, and that every spot ends up either billed once or owed.
-- The choice of spots. The best mix for one break is compared with trying every mix. Across the evening the packer is greedy, so it may not find the most revenue possible.
-- The game, the reasons that are given for each move, and all that the page draws.
+- How far each stoppage, overtime or official's call moves the schedule, and that none of them ends a break without cause. Generated evenings, with generated meddling, are watched second by second, and the record and the bill have to match what was seen.
+- The times, names and reasons in the two records, the order of the breaks in the as-run record, and the CSV files.
+- Which spot gets which break, and the order of two that pay the same rate. The best mix for one break is compared with trying every mix. Across the evening the packer is greedy, so it may not find the most revenue possible.
+- The game, what's sold, the reasons that are given for each move, the comparison with leaving the game alone, and all that the page draws.
+
+A few things are checked at run time, and would panic: that no segment's length is negative, that no play follows the final buzzer, that an owed spot has a reason, and any sum, index or range that the compiler couldn't prove safe.
 
 ## Where the brief was silent
 
@@ -42,12 +55,12 @@ These are only tested.
 - A whole break has to be within a spot's hours, and an advertiser doesn't run twice in one.
 - The officials may change a break's length as it begins, which leaves time to refill it. They may also restart play early, which doesn't.
 - A bumped spot takes free room first, then has one other spot move, and then outbids cheaper ones. It goes back to its booked break if that has room again.
-- Within a break, the spots that pay most for each second go first, and promos go last.
+- A break runs its dearest seconds first, so an early end takes its cheapest. Of two spots at the same rate, the one that was sold first leads.
 - A replacement airing tonight is billed in full. A spot that never airs in full counts as revenue lost, and as one airing owed.
 - Games come in a fixed order, and nothing is saved, so a reload starts the first one again.
 
 ## The code
 
-site/src/rules has the rules, with no vars or views. Start at breaks.stet, whose type carries the first three, and playout.stet, which has the fourth. evening.stet joins the game, the rundown and the packer. site/src/studio.stet has the page's state, and site/src/views draws it.
+site/src/rules has the rules, with no vars or views. Start at breaks.stet, whose type carries the first three, and playout.stet, which has the fourth. traffic.stet's type keeps each spot in one place. evening.stet joins the game, the rundown and the packer, and its type ties the breaks to the clock. site/src/studio.stet has the page's state, and site/src/views draws it.
 
 The page uses Stet's look, icons, data tables, tabs, dialog, tooltips and shortcuts. The live log isn't a data table, since its rows are drawings in a fixed order. There are no toasts, since changes come every few seconds and are worth keeping in a list.
