@@ -53,6 +53,8 @@ pub type Evening {
   claim if @traffic.on_air is some(playout) {
     @rundown.offers(playout.plan.slot) and not @rundown.has_news_at(@now)
   }
+  // A break that has ended is never credited with a second that the clock hasn't reached.
+  claim every playout in @traffic.aired { playout.plan.slot.start + playout.seconds <= @now }
 
 pub fn Evening.new(seed: Int) -> Evening {
   rundown = Rundown.as_printed()
