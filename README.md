@@ -28,9 +28,9 @@ These are proved, for any game and any commands.
 - **No spot is placed or shown outside its permitted hours,** for even a second.
 - **A spot that's cut off partway is never billed.** The billed total is the price of just those spots that ran to their last second, and the rebooked total is the part of it that aired in another break.
 - **At 10:00, each spot that was sold has been billed once or is owed once.** The revenue lost is what was sold less what was billed. Until then, the billed, still-to-air and at-risk figures add up to what was sold.
-- No spot is planned in two breaks, or planned again once it's been billed. A repack leaves none out while a break could take it in place of promos, and a break refuses one only for its hours, its trade or a lack of room.
+- No spot is planned in two breaks, or planned again once it's been billed. No bumped spot waits while a break to come could take it in place of promos, and a break refuses one only for its hours, its trade or a lack of room.
 - Within a break, the spots that pay most for each second go first, however close the rates, and promos go last.
-- The planned breaks are just those that the sliding schedule can still air, at its times and lengths. As the clock reaches one, it goes on the air as planned, and then keeps step with the clock.
+- The planned breaks are just those that the sliding schedule can still air, at its times and lengths. As the clock reaches one, it goes on the air as planned, and then keeps step with the clock. Once it has ended, it's never credited with a second that the clock hasn't reached.
 - A break comes off the air at once for news, a cancellation or an early restart. Nothing from a break is shown during the news, or from 10:00 on.
 - A break's lines in the as-run record are just the spots and promos that began, each once and in order, and cover every second that it ran. A spot that ran in full has its price, and says "Aired" in its booked break or "Replacement" in another. One that didn't says "Cut off", with no charge. The record's charges add up to the bill.
 

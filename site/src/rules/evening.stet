@@ -45,6 +45,8 @@ pub type Evening {
     if @now < slot.start and @rundown.offers(slot) { @traffic.slots().has(slot) }
   }
   claim are_in_order(@traffic.slots())
+  // A bumped spot never waits while a break to come could take it in place of promos.
+  claim @traffic.leaves_none_out()
   // A break that's on the air is exactly as far in as its planned start says, and the channel is
   // still with it.
   claim if @traffic.on_air is some(playout) {

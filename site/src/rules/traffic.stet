@@ -30,17 +30,26 @@ spec fn spots_in(on_air: Playout?) -> [Spot] {
 
 pub spec fn Traffic.slots(self) -> [Slot] { @planned.map(plan => plan.slot) }
 
+// Each spot that needs an airing has a place, or else no break to come could take it.
+pub spec fn Traffic.leaves_none_out(self) -> Bool {
+  every spot in @unaired {
+    (any plan in @planned { plan.spots.has(spot) })
+      or every plan in @planned { not plan.could_take(spot) }
+  }
+}
+
 pub fn Traffic.new(sold: [Spot], slots: [Slot]) -> Traffic {
   proved require sold.all_distinct(spot => spot.id) and slots.all_distinct(slot => slot.id)
   claim result.sold == sold and result.slots() == slots
   claim result.on_air is none and result.aired.is_empty()
+  claim result.leaves_none_out()
 
   Traffic { sold, unaired: sold, planned: packing.repack([], slots, sold) }
 }
 
 pub fn Traffic.refill(edit self, slots: [Slot]) {
   proved require slots.all_distinct(slot => slot.id)
-  claim @slots() == slots
+  claim @slots() == slots and @leaves_none_out()
   claim @sold == old @sold and @on_air == old @on_air and @aired == old @aired
 
   @planned = packing.repack(@planned, slots, @unaired)
@@ -57,6 +66,8 @@ pub fn Traffic.roll(edit self, now: Int) {
     identical(self, old self)
   }
 
+  claim if old @on_air is none and old @leaves_none_out() { @leaves_none_out() }
+
   if @planned.first()?.slot.start != now { return }
   @leave_break()
   plan = @planned.remove(0)
@@ -66,7 +77,7 @@ pub fn Traffic.roll(edit self, now: Int) {
 }
 
 pub fn Traffic.run_one_second(edit self) {
-  claim @planned == old @planned
+  claim @planned == old @planned and @unaired == old @unaired
   claim if old @on_air is some(was) and was.seconds + 1 < was.plan.slot.length {
     @on_air is some(playout) and playout.plan == was.plan and playout.seconds == was.seconds + 1
   } else {
