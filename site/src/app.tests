@@ -317,3 +317,50 @@ test "an airing is owed for the last thing that happened to its spot" {
   expect history[history.size - 1].ends_with("{reason} No room") and not history[1].contains(reason)
   expect tab.is_visible("Never aired in full. It isn't billed, and an airing is owed.")
 }
+
+// Returns false if the key doesn't bring the focus to the target.
+fn reaches(tab: BrowserTab, key: Str, target: Str) -> Bool {
+  for _ in 0..40 {
+    tab.press(key)
+    if tab.is_focused(target) { return true }
+  }
+
+  false
+}
+
+fn tooltip(tab: BrowserTab) -> List<Text> {
+  wait(1s)
+  tab.texts(css("[role=tooltip]"))
+}
+
+test "the keyboard can find out which promo is planned" {
+  tab = open_tab("/")
+  expect reaches(tab, "tab", css("#break-1 .promo", text: "Promo 20s"))
+  expect tooltip(tab) == ["Promo: Pro Darts: The Final, 20s"]
+}
+
+test "the keyboard can find out when halftime has slid to" {
+  tab = open_tab("/")
+  tab.click("Cancel the 7:11 break")
+  tab.focus("Skip to 10:00")
+  expect reaches(tab, "tab", css("#actual .bar:first-child"))
+  expect reaches(tab, "right", css("#actual [data-tip^='The Halftime Report']"))
+  expect tooltip(tab) == ["The Halftime Report, 7:56:30"]
+}
+
+test "the keyboard can get to a log whose rows have no buttons, to scroll it" {
+  set_time_limit(120s)
+  tab = open_tab("/")
+  tab.click("Fast")
+  tab.click("Cut to news")
+  tab.click("Go on air")
+  while tab.count(css(".break button")) > 0 {
+    wait(2s)
+    tab.press("n")
+    tab.press("n")
+  }
+
+  tab.click("Pause")
+  expect tab.count(css(".lost")) > 19
+  expect reaches(tab, "tab", css(".log ol"))
+}
