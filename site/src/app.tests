@@ -364,3 +364,37 @@ test "the keyboard can get to a log whose rows have no buttons, to scroll it" {
   expect tab.count(css(".lost")) > 19
   expect reaches(tab, "tab", css(".log ol"))
 }
+
+fn focused_tip(tab: BrowserTab) -> Text? {
+  target = css("[data-tip]:focus")
+  if tab.count(target) == 0 { return none }
+  tab.attribute(target, "data-tip")
+}
+
+// Goes once round the page with Tab, and from each stop as far as the right arrow leads.
+fn count_tips_by_keyboard(tab: BrowserTab, first_stop: Str) -> Int {
+  var count = 0
+  tab.focus(first_stop)
+  loop {
+    tab.press("tab")
+    if tab.is_focused(first_stop) { return count }
+    var last: Text? = none
+    while focused_tip(tab) is some(tip) and last != tip {
+      count += 1
+      last = tip
+      tab.press("right")
+    }
+  }
+}
+
+test "the keyboard reaches every tooltip, on both screens" {
+  set_time_limit(120s)
+  is_over = each(false, true)
+  tab = open_tab("/")
+  for _ in 0..17 { tab.press("b") }
+  for letter in ["c", "c", "o", "n"] { tab.press(letter) }
+  expect [".promo", ".stoppage", ".gone", ".news"].all(kind => tab.count(css(kind)) > 0)
+  if is_over { tab.click("Skip to 10:00") }
+  tips = tab.count(css("[data-tip]"))
+  expect count_tips_by_keyboard(tab, if is_over { "Next game" } else { "Resume" }) == tips
+}
