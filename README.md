@@ -17,7 +17,7 @@ Press **Go on air** (P). An evening takes about five minutes, or you can skip to
 - **Cancel break** (C) drops the one that's on the air, or else the next, and wins back its time. The log has a button for each break too, and can restore one until its time comes.
 - **Cut to news** (N) leaves for up to ten minutes. The game goes on unseen, and any break that starts meanwhile is lost.
 
-Click a spot for its terms and its history. At 10:00 you get the record of what aired, the revenue lost and the airings owed, with CSV downloads, and learn whether your calls did better than leaving the same game alone.
+Click a spot for its terms and its history. Hover over a promo or a bar of the timeline for its name, or Tab to it, and go along the timeline with the arrow keys. At 10:00 you get the record of what aired, the revenue lost and the airings owed, with CSV downloads, and learn whether your calls did better than leaving the same game alone.
 
 ## The rules
 
@@ -63,4 +63,4 @@ A few things are checked at run time, and would panic: that no segment's length 
 
 site/src/rules has the rules, with no vars or views. Start at breaks.stet, whose type carries the first three, and playout.stet, which has the fourth. traffic.stet's type keeps each spot in one place. evening.stet joins the game, the rundown and the packer, and its type ties the breaks to the clock. site/src/studio.stet has the page's state, and site/src/views draws it.
 
-The page uses Stet's look, icons, data tables, tabs, dialog, tooltips and shortcuts. The live log isn't a data table, since its rows are drawings in a fixed order. There are no toasts, since changes come every few seconds and are worth keeping in a list.
+The page uses Stet's look, icons, data tables, tabs, dialog, tooltips, shortcuts and list keys. The live log isn't a data table, since its rows are drawings in a fixed order. There are no toasts, since changes come every few seconds and are worth keeping in a list.

@@ -362,7 +362,8 @@ test "the keyboard can get to a log whose rows have no buttons, to scroll it" {
 
   tab.click("Pause")
   expect tab.count(css(".lost")) > 19
-  expect reaches(tab, "tab", css(".log ol"))
+  tab.press_in(css(".entry:last-child summary"), "tab")
+  expect tab.is_focused(css(".log ol"))
 }
 
 fn focused_tip(tab: BrowserTab) -> Text? {

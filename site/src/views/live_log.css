@@ -11,6 +11,7 @@
 .legend .moved { box-shadow: inset 0 0 0 1.5px var(--trade-ink); }
 .legend .filler { background: var(--promo-stripes); }
 
+ol:focus-visible { outline-offset: -2px; }
 .break { margin: 0; padding: 0.25rem 0.8rem 0.6rem; border-bottom: 1px solid var(--border); }
 .heading { display: flex; align-items: center; gap: 0 0.6rem; min-height: 1.9rem; }
 time { font: 700 0.85rem var(--digits); }

@@ -17,7 +17,7 @@ pub view LiveLog() {
         <span><i class="filler"></i>"Promo"</span>
       </p>
     </header>
-    <ol class="scrolls" tabindex="-1">
+    <ol class="scrolls" tabindex="0" aria-label="Breaks">
       for row in log_rows(studio.evening) { <Row row={row}/> }
     </ol>
   </section>

@@ -16,6 +16,7 @@
 #printed .pod { inset-block: 62% 0; }
 .bar.gone { background: var(--tally); }
 .bar.news { border: 1px solid var(--tally); background: #c81e1e77; }
+.bar:focus-visible { outline: 2px solid white; outline-offset: 0; }
 
 svg { display: block; width: 100%; height: 2rem; }
 path { fill: none; stroke: var(--amber); stroke-opacity: 0.6; transition: d 0.5s; vector-effect: non-scaling-stroke; }
