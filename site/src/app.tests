@@ -399,3 +399,22 @@ test "the keyboard reaches every tooltip, on both screens" {
   tips = tab.count(css("[data-tip]"))
   expect count_tips_by_keyboard(tab, if is_over { "Next game" } else { "Resume" }) == tips
 }
+
+fn search(tab: BrowserTab, words: Str) -> List<Text> {
+  tab.type("Search", words)
+  wait(1s)
+  tab.texts(css("tbody tr"))
+}
+
+test "an airing that's owed is found by its price, as the table writes it" {
+  tab = open_tab("/")
+  tab.click("Skip to 10:00")
+  expect search(tab, "$5,300") == ["Chirp 60 7:00–8:00 Its break was shortened $5,300"]
+}
+
+test "a spot that was cut off is found by its seconds, as the table writes them" {
+  tab = open_tab("/")
+  tab.click("Skip to 10:00")
+  tab.click("What aired")
+  expect search(tab, "58 of 60") == ["8:03:37 Q2 second break Lagoon Cut off 58 of 60 $0"]
+}
