@@ -3,7 +3,7 @@
 //   7:11:40  Koko :15 $1,500, Volta :60 $6,500, Nimbus :15 $1,450, Orbit :30 $3,350
 //   7:20:20  Hops :30 $3,800, Klix :20 $2,000, Orbit :20 $2,750, Anvil :20 $1,700, Bison :30 $3,000
 import csv
-import test_tabs { BrowserTab, css, open_tab, wait }
+import test_tabs { BrowserTab, css, open_tab, role, wait }
 import ./rules/evening { Evening }
 
 with test_tabs
@@ -417,4 +417,15 @@ test "a spot that was cut off is found by its seconds, as the table writes them"
   tab.click("Skip to 10:00")
   tab.click("What aired")
   expect search(tab, "58 of 60") == ["8:03:37 Q2 second break Lagoon Cut off 58 of 60 $0"]
+}
+
+// A row has to have every word of a search, so this tries all of its cells at once.
+test "each row of each table is found by all that it shows" {
+  set_time_limit(120s)
+  tab = open_tab("/")
+  tab.click("Skip to 10:00")
+  tab.click(role(:tab, each("Airings owed", "What aired")))
+  rows = tab.texts(css("tbody tr"))
+  expect rows.size > 10
+  for row in rows { expect search(tab, row).has(row) }
 }
