@@ -416,7 +416,12 @@ test "a spot that was cut off is found by its seconds, as the table writes them"
   tab = open_tab("/")
   tab.click("Skip to 10:00")
   tab.click("What aired")
-  expect search(tab, "58 of 60") == ["8:03:37 Q2 second break Lagoon Cut off 58 of 60 $0"]
+
+  // Each word is looked for by itself, and the second row has all three.
+  expect search(tab, "58 of 60") == [
+    "8:03:37 Q2 second break Lagoon Cut off 58 of 60 $0",
+    "8:55:58 End of Q3 Doze Aired 30 of 30 $4,600",
+  ]
 }
 
 // A row has to have every word of a search, so this tries all of its cells at once.
@@ -428,4 +433,16 @@ test "each row of each table is found by all that it shows" {
   rows = tab.texts(css("tbody tr"))
   expect rows.size > 10
   for row in rows { expect search(tab, row).has(row) }
+}
+
+test "what aired can be filtered by outcome, and sorted by the amount billed" {
+  tab = open_tab("/")
+  tab.click("Skip to 10:00")
+  tab.click("What aired")
+  tab.click(role(:button, "Billed"))
+  tab.click(role(:button, "Billed"))
+  expect tab.texts(css("tbody tr"))[0].ends_with("Tern Air Replacement 60 of 60 $8,400")
+  tab.click("Filter by Outcome")
+  tab.click(role(:checkbox, "Cut off"))
+  expect tab.texts(css("tbody .badge")) == List.filled(5, Text("Cut off"))
 }
