@@ -2,6 +2,7 @@
 // watching each second of an evening while a coordinator does their worst.
 import ./clock { closing_time, exact_time }
 import ./evening { Command }
+import ./log_rows { log_rows }
 import ./records
 
 type Meddling = overtime | cancel(u8) | cancel_on_air | restore | news | end_news
@@ -57,6 +58,15 @@ fn check_bill(evening: Evening, tape: [Sighting]) {
   }
 }
 
+// The live log has a row for the break that's on the air, and for each one to come.
+fn check_log(evening: Evening) {
+  rows = log_rows(evening)
+  expect rows.filter_map(row => if row.status is :planned(plan) { plan } else { none })
+    == evening.traffic.planned
+  expect rows.first_where(row => row.status is :on_air(_))?.id
+    == evening.traffic.on_air?.plan.slot.id
+}
+
 fn verdict(seen: Sighting) -> Text {
   if seen.seconds < seen.spot.length { return "Cut off" }
   if seen.break_id == seen.spot.booked_break { "Aired" } else { "Replacement" }
@@ -81,6 +91,13 @@ fn check_record(evening: Evening, tape: [Sighting]) {
   for spot in evening.traffic.sold {
     expect owed.has(spot) != tape.any(seen => seen.spot == spot and seen.seconds == spot.length)
   }
+
+  // An airing is owed only for a move that left its spot with no place.
+  moves = evening.entries.flat_map(entry => entry.moves)
+  for line in records.owed(evening) {
+    last = moves.last_where(move => move.spot.id == line.spot_id) else panic("it never moved")
+    expect last.to is none and last.cause is some(cause) and cause.label == line.reason
+  }
 }
 
 // Only the news takes a break off the air before the rundown's own end for it.
@@ -104,6 +121,7 @@ test "the bill and the record match a recording of the channel" (seed: u16, turn
 
     evening.obey(command_for(turn.meddling, evening))
     check_bill(evening, tape)
+    check_log(evening)
   }
 
   watch(edit evening, edit tape, closing_time)
@@ -122,6 +140,7 @@ test "they also match after any two commands in the same second, at the edges of
   watch(edit evening, edit tape, time)
   for _ in 0..2 { evening.obey(command_for(choices[each(0..6)], evening)) }
   check_bill(evening, tape)
+  check_log(evening)
   watch(edit evening, edit tape, closing_time)
   check_bill(evening, tape)
   check_record(evening, tape)
