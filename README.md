@@ -9,12 +9,22 @@ You're the traffic coordinator at Channel 47. Tonight's commercials were sold fo
 
 The page has no server. It's written in Stet, whose pages are experimental, and has been tried only in Chromium.
 
+## Open questions for the owner
+
+The brief doesn't settle these. Each says what the page does today, and what it could do.
+
+1. **Should undoing a call put the log back as it was?** Restoring a break repacks from wherever the spots have gone, so it can leave more at risk than before. In the first game, press Next break three times, then cancel and restore the 8:27 break, and $0 at risk becomes $2,000. Of 892 such undos in ten games, 106 left more at risk and 172 left less. The packer could keep the earlier plan, or search harder, which would move more spots. At 8:00, 60 random restarts beat its plan in 19 of 50 games, by at most $2,350.
+2. **May a spot air in a break that's only partly within its hours?** Today the whole break has to be. In 4 of 50 games left alone, an owed spot would have fitted in place of promos, with all its own seconds in hours. One is Nimbus :45, for $5,650, in game 33's 7:59:50 break. Allowing it would mean that a break can't always run its dearest seconds first.
+3. **Should a break be joined late, or run in part?** One that starts even a second before the news ends is lost whole, and so is one that would end a second after 10:00. What's left of it could be refilled.
+4. **Should an evening be kept?** A reload loses it without warning, and Next game and Replay discard its report. The page could save the game's number and your calls, and replay them.
+5. **May a bumped spot take the place of one whose own break is fine?** It does if that earns more, and 8 of the 11 airings owed in the first game, left alone, were outbid. Bookings could be firm instead, with bumped spots taking only free room.
+
 ## Using it
 
 Press **Go on air** (P). An evening takes about five minutes, or you can skip to the next break (B) or to the end.
 
 - **Force overtime** (O) has the game end in a tie. That adds two short breaks, and pushes the later ones back.
-- **Cancel break** (C) drops the one that's on the air, or else the next, and wins back its time. The log has a button for each break too, and can restore one until its time comes.
+- **Cancel break** (C) drops the one that's on the air, or else the next, and wins back its time. The log has a button for each break that can still air, and can restore a canceled one until its time comes.
 - **Cut to news** (N) leaves for up to ten minutes. The game goes on unseen, and any break that starts meanwhile is lost.
 
 Click a spot for its terms and its history. Hover over a promo or a bar of the timeline for its name, or Tab to it, and go along the timeline with the arrow keys. At 10:00 you get the record of what aired, the revenue lost and the airings owed, with CSV downloads, and learn whether your calls did better than leaving the same game alone.
@@ -54,7 +64,7 @@ A few things are checked at run time, and would panic: that no segment's length 
 - The log closes at 10:00, even if the game hasn't ended. A break that would end later doesn't air.
 - A whole break has to be within a spot's hours, and an advertiser doesn't run twice in one.
 - The officials may change a break's length as it begins, which leaves time to refill it. They may also restart play early, which doesn't.
-- A bumped spot takes free room first, then has one other spot move, and then outbids cheaper ones. It goes back to its booked break if that has room again.
+- A bumped spot takes free room first, then has one other spot move, and then outbids others if their break would earn more. So two cheaper spots can put out a dearer one. It goes back to its booked break if that has room again.
 - A break runs its dearest seconds first, so an early end takes its cheapest. Of two spots at the same rate, the one that was sold first leads.
 - A replacement airing tonight is billed in full. A spot that never airs in full counts as revenue lost, and as one airing owed.
 - Games come in a fixed order, and nothing is saved, so a reload starts the first one again.
