@@ -111,6 +111,9 @@ fn Evening.tick(edit self) {
   }
 
   @traffic.run_one_second()
+
+  // Only a break that has just finished has joined those that aired.
+  prove every playout in @traffic.aired { playout.plan.slot.start + playout.seconds <= @now + 1 }
   @now += 1
   @rundown.note_missed_break(@now)
   @traffic.roll(@now)

@@ -66,6 +66,7 @@ pub fn Traffic.roll(edit self, now: Int) {
     identical(self, old self)
   }
 
+  claim if old @on_air is none { @aired == old @aired }
   claim if old @on_air is none and old @leaves_none_out() { @leaves_none_out() }
 
   if @planned.first()?.slot.start != now { return }
