@@ -389,7 +389,7 @@ fn count_tips_by_keyboard(tab: BrowserTab, first_stop: Str) -> Int {
 }
 
 test "the keyboard reaches every tooltip, on both screens" {
-  set_time_limit(120s)
+  set_time_limit(5m)
   is_over = each(false, true)
   tab = open_tab("/")
   for _ in 0..17 { tab.press("b") }

@@ -12,7 +12,11 @@ pub view BreakStrip(plan: Break, played: Int? = none, is_over: Bool = false) {
       <div class="block" style.width="{share(plan, cue.item.length())}%">
         match cue.item {
           :spot(spot) => <SpotBlock spot={spot} is_replacement={spot.booked_break != plan.slot.id}/>
-          :promo(promo) => <span class="promo" tabindex="0" data-tip="Promo: {promo.title}, {promo.length}s">
+          :promo(promo) => <span
+            class="promo"
+            tabindex="0"
+            data-tip="Promo: {promo.title}, {promo.length}s"
+          >
             <span class="sr-only">"Promo "</span> "{promo.length}s"
           </span>
         }

@@ -50,6 +50,7 @@ pub view AsRunTable() {
     seconds: "{line.seconds_aired} of {line.length}",
     billed: dollars(line.billed),
   })
+
   live outcomes = Outcome.all.map(it => FilterOption { value: it.name, label: it.label })
   live columns = [
     data_table.column("line.time", "Time"),

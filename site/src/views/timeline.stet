@@ -20,7 +20,9 @@ pub view Timeline() {
     </div>
     <div class="chart">
       for time in 0..@span by half_hour {
-        <span class="tick" aria-hidden="true" style.left="{percent(time, @span)}%">{short_time(time)}</span>
+        <span class="tick" aria-hidden="true" style.left="{percent(time, @span)}%">
+          {short_time(time)}
+        </span>
       }
       <Lane id="printed" label="Printed" rundown={printed} span={@span}/>
       <Threads rundown={@rundown} span={@span}/>
@@ -62,7 +64,13 @@ fn bars_of(rundown: Rundown) -> List<Bar> {
   }
 
   for i, news in rundown.bulletins {
-    bars.push(Bar { name: "news {i}", look: :news, title: "News", start: news.start, end: news.end })
+    bars.push(Bar {
+      name: "news {i}",
+      look: :news,
+      title: "News",
+      start: news.start,
+      end: news.end,
+    })
   }
 
   bars
