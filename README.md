@@ -9,16 +9,6 @@ You're the traffic coordinator at Channel 47. Tonight's commercials were sold fo
 
 The page has no server. It's written in Stet, whose pages are experimental, and has been tried only in Chromium.
 
-## Open questions for the owner
-
-The brief doesn't settle these. Each says what the page does today, and what it could do.
-
-1. **Should undoing a call put the log back as it was?** Restoring a break repacks from wherever the spots have gone, so it can leave more at risk than before. In the first game, press Next break three times, then cancel and restore the 8:27 break, and $0 at risk becomes $2,000. Of 892 such undos in ten games, 106 left more at risk and 172 left less. The packer could keep the earlier plan, or search harder, which would move more spots. At 8:00, 60 random restarts beat its plan in 19 of 50 games, by at most $2,350.
-2. **May a spot air in a break that's only partly within its hours?** Today the whole break has to be. In 4 of 50 games left alone, an owed spot would have fitted in place of promos, with all its own seconds in hours. One is Nimbus :45, for $5,650, in game 33's 7:59:50 break. Allowing it would mean that a break can't always run its dearest seconds first.
-3. **Should a break be joined late, or run in part?** One that starts even a second before the news ends is lost whole, and so is one that would end a second after 10:00. What's left of it could be refilled.
-4. **Should an evening be kept?** A reload loses it without warning, and Next game and Replay discard its report. The page could save the game's number and your calls, and replay them.
-5. **May a bumped spot take the place of one whose own break is fine?** It does if that earns more, and 8 of the 11 airings owed in the first game, left alone, were outbid. Bookings could be firm instead, with bumped spots taking only free room.
-
 ## Using it
 
 Press **Go on air** (P). An evening takes about five minutes, or you can skip to the next break (B) or to the end.
@@ -28,6 +18,23 @@ Press **Go on air** (P). An evening takes about five minutes, or you can skip to
 - **Cut to news** (N) leaves for up to ten minutes. The game goes on unseen, and any break that starts meanwhile is lost.
 
 Click a spot for its terms and its history. Hover over a promo or a bar of the timeline for its name, or Tab to it, and go along the timeline with the arrow keys. At 10:00 you get the record of what aired, the revenue lost and the airings owed, with CSV downloads, and learn whether your calls did better than leaving the same game alone.
+
+## Taking a call back
+
+You can try a call, read what it costs, and take it back for nothing.
+
+- A *stretch* lasts until the game adds to the list of changes, a break goes on the air, or one is cut short. The clock may run. A break that runs to its end doesn't end a stretch, and nor does one whose time passes while it's canceled or lost to news.
+- Whenever your calls bring the breaks to come back to the times and lengths that they had earlier in the stretch, the log is again exactly as it was then. That holds for any number of calls, in any order, and even if a fresh packing would earn more. In all other cases the breaks are refilled.
+- What went out is never undone, so a spot that was cut off stays unbilled.
+- Every call stays in the list of changes, with the spots that it moved. A spot that gives up a place only because the log came back says "The earlier log was put back". If that's its last move and leaves it with no room, the report gives that as the reason it's owed, and its card has the rest.
+
+## Keeping the evening
+
+- One evening is kept in the browser. Opening the page brings it back, paused at the second that it had reached, or at its report. It goes on just as it would have, and a call can still be taken back. The speed, the report's tab and an open card aren't kept.
+- Next game and Replay replace what's kept, with no warning.
+- Open tabs don't disturb each other, and the one that changed its evening last is kept. Opening a tab, pausing, or pressing a key that does nothing isn't a change.
+- If nothing is kept, or it can't be read, the first game opens at 7:00:00.
+- If the browser refuses a save, the page goes on, and one line says so until a save works. Whatever was kept before stays kept.
 
 ## The rules
 
@@ -48,7 +55,7 @@ The proofs stop in these places.
 
 - They're about the values in site/src/rules, and not about what the page draws or downloads.
 - They take on trust each advertiser's trade, and each spot's length, price and hours.
-- They say nothing of a call that panics or never ends, and it isn't proved that the packer ends. Eight claims also assume that a function they call returns: `running_order`, `Playout.airings`, `Playout.current_cue` or `Accounts.of`.
+- They say nothing of a call that panics or never ends, and the owner has agreed that it's only tested that the packer ends and that nothing panics. Eight claims also assume that a function they call returns: `running_order`, `Playout.airings`, `Playout.current_cue` or `Accounts.of`.
 
 These are only tested.
 
@@ -61,13 +68,14 @@ A few things are checked at run time, and would panic: that no segment's length 
 
 ## Where the brief was silent
 
-- The log closes at 10:00, even if the game hasn't ended. A break that would end later doesn't air.
+- The log closes at 10:00, even if the game hasn't ended.
+- A break that starts during the news, or would end after 10:00, is lost whole.
 - A whole break has to be within a spot's hours, and an advertiser doesn't run twice in one.
 - The officials may change a break's length as it begins, which leaves time to refill it. They may also restart play early, which doesn't.
-- A bumped spot takes free room first, then has one other spot move, and then outbids others if their break would earn more. So two cheaper spots can put out a dearer one. It goes back to its booked break if that has room again.
+- A bumped spot takes free room first, then has one other spot move, and then outbids others if their break would earn more. So it may put out a spot whose own break is fine, and two cheaper spots can put out a dearer one. It goes back to its booked break if that has room again.
 - A break runs its dearest seconds first, so an early end takes its cheapest. Of two spots at the same rate, the one that was sold first leads.
 - A replacement airing tonight is billed in full. A spot that never airs in full counts as revenue lost, and as one airing owed.
-- Games come in a fixed order, and nothing is saved, so a reload starts the first one again.
+- Games come in a fixed order.
 
 ## The code
 
