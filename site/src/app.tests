@@ -105,10 +105,10 @@ test "the revenue agrees with the log and with the list of bumped spots" {
   expect tab.texts(css("#to-come dd")) == ["81 spots", "$267,850"]
   expect tab.is_visible("Every spot has a place, for now. Click one in the log to see its terms.")
   for _ in 0..4 { tab.click("Cancel break") }
-  at_risk = total(tab.texts(css("#unplaced")))
-  expect at_risk > 0 and at_risk == total(tab.texts(css(".bumped")))
-  expect total(tab.texts(css("#to-come"))) == 267_850 - at_risk
-  expect total(tab.texts(css(".break:not(.lost) .summary"))) == 267_850 - at_risk
+  unplaced = at_risk(tab)
+  expect unplaced > 0 and unplaced == total(tab.texts(css(".bumped")))
+  expect total(tab.texts(css("#to-come"))) == 267_850 - unplaced
+  expect total(tab.texts(css(".break:not(.lost) .summary"))) == 267_850 - unplaced
 }
 
 test "with every break canceled, every spot is at risk" {
@@ -445,4 +445,82 @@ test "what aired can be filtered by outcome, and sorted by the amount billed" {
   tab.click("Filter by Outcome")
   tab.click(role(:checkbox, "Cut off"))
   expect tab.texts(css("tbody .badge")) == List.filled(5, Text("Cut off"))
+}
+
+fn at_risk(tab: BrowserTab) -> Int { total(tab.texts(css("#unplaced"))) }
+
+// Each row of the log, and each spot that has no room.
+fn whole_log(tab: BrowserTab) -> List<Text> { tab.texts(css(".break, .bumped")) }
+
+fn open_at_third_break() -> BrowserTab {
+  tab = open_tab("/")
+  for _ in 0..3 { tab.click("Next break") }
+  expect tab.texts(css("#clock")) == ["7:14:35"] and at_risk(tab) == 0
+  tab
+}
+
+test "restoring a break puts the log back as it was" {
+  tab = open_at_third_break()
+  before = whole_log(tab)
+  tab.click("Cancel the 8:27 break")
+  expect at_risk(tab) == 4250
+  tab.click("Restore the 8:27 break")
+  expect at_risk(tab) == 0 and whole_log(tab) == before
+}
+
+test "a call that was taken back makes no difference to the night" {
+  tab = open_tab("/")
+  tab.click("Cancel the 7:29 break")
+  tab.click("Restore the 7:29 break")
+  tab.click("Skip to 10:00")
+  expect tab.texts(css(".headline dd")) == ["$28,500", "11"]
+  expect tab.texts(css("#comparison"))[0].ends_with("Your calls made no difference.")
+}
+
+test "two calls can be taken back in the order that they were made" {
+  tab = open_at_third_break()
+  before = whole_log(tab)
+  tab.click("Cancel the 8:27 break")
+  tab.click("Cancel the 7:40 break")
+  expect at_risk(tab) == 12_500
+  tab.click("Restore the 8:25 break")
+  tab.click("Restore the 7:40 break")
+  expect at_risk(tab) == 0 and whole_log(tab) == before
+  expect tab.texts(css(".entry.yours h3")) == [
+    "You restored the 7:40 break",
+    "You restored the 8:25 break",
+    "You canceled the 7:40 break",
+    "You canceled the 8:27 break",
+  ]
+}
+
+test "ending the news puts the log back, at once or after 30 seconds" {
+  set_time_limit(120s)
+  tab = open_tab("/")
+  while tab.texts(css("#clock"))[0] < "7:35:00" { tab.click("Next break") }
+  tab.click("Fast")
+  tab.click("Resume")
+  while tab.texts(css("#clock"))[0] < "7:39:00" { wait(100ms) }
+  tab.click("Pause")
+  before = whole_log(tab)
+  expect at_risk(tab) == 1850
+  tab.click("Cut to news")
+  expect at_risk(tab) == 11_950
+  if each(false, true) {
+    tab.click("Normal")
+    tab.click("Resume")
+    wait(550ms)
+    tab.click("Pause")
+  }
+
+  tab.click("End the news")
+  expect at_risk(tab) == 1850 and whole_log(tab) == before
+}
+
+test "ending the news doesn't undo a break that it cut short" {
+  tab = open_during_lagoon()
+  tab.click("Cut to news")
+  tab.click("End the news")
+  expect tab.texts(css("#break-1 .summary")) == ["Ran 0:40 of 2:00 · $4,250 billed"]
+  expect at_risk(tab) == 2000
 }
