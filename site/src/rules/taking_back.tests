@@ -1,0 +1,129 @@
+// A coordinator tries calls and takes them back, and notes each log that the stretch has shown.
+import ./breaks { Break, Slot }
+import ./clock { closing_time }
+import ./packing
+import ./spots { Spot }
+
+// Only a few breaks are picked from, so that the calls often come back to an earlier log.
+type Pick = Int where 0 <= it <= 3
+type Step = toggle_near(Pick) | toggle_last | toggle_news | overtime | wait(u8) | next_break
+type Start = Int where 0 <= it < closing_time
+
+data Noted { slots: List<Slot>, planned: List<Break>, at_risk: List<Spot> }
+
+fn note(evening: Evening) -> Noted {
+  Noted {
+    slots: evening.rundown.slots_after(evening.now),
+    planned: evening.traffic.planned,
+    at_risk: evening.traffic.waiting(),
+  }
+}
+
+fn is_refilled(before: Evening, after: Evening) -> Bool {
+  after.traffic.planned
+    == packing.repack(before.traffic.planned, note(after).slots, after.traffic.unaired)
+}
+
+fn wait_one_second(edit evening: Evening, edit stretch: List<Noted>) {
+  (planned, entries) = (evening.traffic.planned.size, evening.entries.size)
+  evening.advance(1)
+  if evening.entries.size > entries or evening.traffic.planned.size < planned {
+    stretch = [note(evening)]
+  }
+}
+
+fn call(edit evening: Evening, edit stretch: List<Noted>, command: Command) {
+  if not evening.allows(command) { return }
+  before = copy evening
+  evening.obey(command)
+  if evening.traffic.on_air != before.traffic.on_air { stretch.clear() }
+  now = note(evening)
+  earlier = copy stretch.first_where(it => it.slots == now.slots)
+  expect if earlier is some(it) { now == it } else { is_refilled(before, evening) }
+  expect evening.traffic.airings() == before.traffic.airings()
+  check_entry(before, evening, is_put_back: earlier is not none)
+  stretch.push(now)
+}
+
+// The call is listed with just the spots that it moved, and each reason is true.
+fn check_entry(before: Evening, after: Evening, is_put_back: Bool = false) {
+  expect after.entries.size == before.entries.size + 1
+  moves = after.entries[before.entries.size].moves
+  moved = after.traffic.unaired.filter(
+    spot => before.traffic.slot_of(spot)?.id != after.traffic.slot_of(spot)?.id
+  )
+  expect moves.map(move => move.spot.id).sorted() == moved.map(spot => spot.id).sorted()
+  for move in moves {
+    expect move.to == after.traffic.slot_of(move.spot)
+    expect (move.cause is none) == (before.traffic.slot_of(move.spot) is none)
+    cause = move.cause else continue
+    left = after.rundown.segment(before.traffic.slot_of(move.spot)?.id else panic("it had a place"))
+    expect match cause {
+      :cut_off | :never_reached => before.traffic.on_air?.plan.slot.id == left.id
+      :canceled => left.is_canceled
+      :news => after.rundown.bulletins.any(it => it.has(left.start))
+      :out_of_time => left.end() > closing_time
+      :hours => left.start < move.spot.hours.start or move.spot.hours.end < left.end()
+      :went_home => move.to?.id == move.spot.booked_break
+      :shortened => false
+      :outbid | :made_way => not is_put_back
+    }
+  }
+}
+
+fn toggle(evening: Evening, id: Int) -> Command {
+  if evening.rundown.segment(id).is_canceled { :restore_break(id) } else { :cancel_break(id) }
+}
+
+fn take_step(edit evening: Evening, edit stretch: List<Noted>, step: Step) {
+  ahead = evening.rundown.breaks().filter(it => it.end() > evening.now)
+  command = match step {
+    :toggle_near(pick) => toggle(evening, ahead.get(pick)?.id else return)
+    :toggle_last => toggle(evening, ahead.last_where(it => it.start < closing_time)?.id else return)
+    :toggle_news => if evening.is_in_news() { Command.end_news } else { Command.cut_to_news }
+    :overtime => Command.force_overtime
+    :wait(seconds) => {
+      for _ in 0..seconds { wait_one_second(edit evening, edit stretch) }
+      return
+    }
+    :next_break => {
+      start = evening.traffic.planned.first()?.slot.start else return
+      for _ in evening.now..start { wait_one_second(edit evening, edit stretch) }
+      return
+    }
+  }
+
+  call(edit evening, edit stretch, command)
+}
+
+test "the log comes back with its breaks, or else is refilled" (
+  seed: u16,
+  start: Start,
+  steps: [Step; 40],
+) {
+  set_time_limit(120s)
+  var evening = Evening(seed)
+  evening.advance(start)
+  var stretch: List<Noted> = [note(evening)]
+  for step in steps { take_step(edit evening, edit stretch, step) }
+}
+
+test "three calls can be taken back in any order, while a break runs to its end" {
+  set_time_limit(120s)
+  var evening = Evening(6)
+  for _ in 0..3 { evening.advance_to_next_break() }
+  first = note(evening)
+  var stretch: List<Noted> = [first]
+  var steps: List<Step> = [:toggle_near(2), :toggle_near(3), :toggle_news]
+  for step in steps[..2] { take_step(edit evening, edit stretch, step) }
+  while evening.traffic.on_air is not none { wait_one_second(edit evening, edit stretch) }
+
+  // The break that has ended is no longer among those to pick from.
+  take_step(edit evening, edit stretch, :toggle_news)
+  steps = [:toggle_near(1), :toggle_near(2), :toggle_news]
+  while not steps.is_empty() {
+    take_step(edit evening, edit stretch, steps.remove(each(0..steps.size)))
+  }
+
+  expect stretch.size == 7 and note(evening) == first
+}
