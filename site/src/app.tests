@@ -466,6 +466,17 @@ test "restoring a break puts the log back as it was" {
   expect at_risk(tab) == 4250
   tab.click("Restore the 8:27 break")
   expect at_risk(tab) == 0 and whole_log(tab) == before
+  expect tab.texts(css(".entry:first-child .move")) == [
+    "Anvil :20 Returned to its booked break → 7:22",
+    "Bison :30 Returned to its booked break → 7:22",
+    "Bison :30 Returned to its booked break → 8:27",
+    "Chirp :45 Returned to its booked break → 8:27",
+    "Fizzo :30 Returned to its booked break → 8:27",
+    "Nonna's :15 Returned to its booked break → 8:44",
+    "Nimbus :15 The earlier log was put back → 8:27",
+    "Klix :20 Room opened up → 7:22",
+    "Wobble :20 Room opened up → 7:31",
+  ]
 }
 
 test "a call that was taken back makes no difference to the night" {

@@ -68,11 +68,26 @@ pub fn Evening.is_over(self) -> Bool { @now >= closing_time }
 
 pub fn Evening.is_in_news(self) -> Bool { @rundown.bulletin_at(@now) is not none }
 
+// Whether the log and the stretch are as before, unless an entry was added or a break has started.
+spec fn Evening.keeps_stretch_if_quiet(self, before: Evening) -> Bool {
+  entries = @entries.size - before.entries.size
+  started = @traffic.started() - before.traffic.started()
+  entries >= 0
+    and started >= 0
+    and (entries + started > 0
+      or (@traffic.planned == before.traffic.planned and @traffic.remembers(before.traffic)))
+}
+
 // This stops at closing time.
 pub fn Evening.advance(edit self, seconds: Int) {
   claim if seconds >= 0 { @now == min(old @now + seconds, closing_time) }
+  claim @keeps_stretch_if_quiet(old self)
 
-  for _ in 0..min(seconds, closing_time - @now) { @run_one_second() }
+  for _ in 0..min(seconds, closing_time - @now) {
+    invariant @keeps_stretch_if_quiet(old self)
+
+    @run_one_second()
+  }
 }
 
 pub fn Evening.advance_to_next_break(edit self) {
@@ -84,7 +99,7 @@ pub fn Evening.advance_to_next_break(edit self) {
 // can still be refilled.
 fn Evening.run_one_second(edit self) {
   proved require @now < closing_time
-  claim @now == old @now + 1
+  claim @now == old @now + 1 and @keeps_stretch_if_quiet(old self)
 
   if @rundown.at(@now).kind is :play(_) and @game.play_one_second() is some(whistle) {
     @hear(whistle)
@@ -98,7 +113,7 @@ fn Evening.run_one_second(edit self) {
 // Nothing else moves the clock.
 fn Evening.tick(edit self) {
   proved require @now < closing_time
-  claim @now == old @now + 1
+  claim @now == old @now + 1 and @keeps_stretch_if_quiet(old self)
 
   // A break goes on the air at its planned second, just as it was planned.
   claim every plan in old @traffic.planned {
@@ -170,6 +185,7 @@ fn Evening.let_officials_time_break(edit self) {
 
 fn Evening.restart_play_early(edit self) {
   claim @traffic.on_air is none and @now == old @now
+  claim @entries.size > old @entries.size and @traffic.started() == old @traffic.started()
 
   seconds_early = @rundown.at(@now).end() - @now
   var rundown = copy @rundown
@@ -206,6 +222,10 @@ pub fn Evening.obey(edit self, command: Command) {
   claim if command is :cancel_break(id) {
     @traffic.on_air?.plan.slot.id != id and every plan in @traffic.planned { plan.slot.id != id }
   }
+
+  // Unless it cuts a break short, any breaks that it brings back get the log that they had before.
+  claim @traffic.on_air is none or @traffic.on_air == old @traffic.on_air
+  claim if @traffic.on_air == old @traffic.on_air { @traffic.remembers(old @traffic) }
 
   if not @allows(command) { return }
   var rundown = copy @rundown
@@ -254,6 +274,7 @@ fn Evening.change_rundown(edit self, edit rundown: Rundown, command: Command) ->
 fn Evening.report(edit self, take rundown: Rundown, source: Source, headline: Str) {
   proved require every bulletin in rundown.bulletins { bulletin.start <= @now }
   claim @rundown == old rundown
+  claim @entries.size == old @entries.size + 1 and @traffic.started() == old @traffic.started()
   claim @now == old @now and @traffic.playouts() == old @traffic.playouts()
 
   // A break stays on the air unless the change took the channel away from it.
@@ -263,13 +284,23 @@ fn Evening.report(edit self, take rundown: Rundown, source: Source, headline: St
     @traffic.on_air == playout
   }
 
-  before = copy @traffic
-  @rundown = rundown
-  if before.on_air is some(playout) and not @rundown.is_showing(playout.plan.slot, @now) {
-    @traffic.leave_break()
+  claim @traffic.on_air is none or @traffic.on_air == old @traffic.on_air
+  claim if source is not :game and @traffic.on_air == old @traffic.on_air {
+    @traffic.remembers(old @traffic)
   }
 
-  @traffic.refill(@rundown.slots_after(@now))
-  moved = moves.between(before, @traffic, @rundown)
+  before = copy @traffic
+  @rundown = rundown
+  is_cut_short = before.on_air is some(playout) and not @rundown.is_showing(playout.plan.slot, @now)
+  if is_cut_short { @traffic.leave_break() }
+  slots = @rundown.slots_after(@now)
+  var is_put_back = false
+  if source is :game or is_cut_short {
+    @traffic.refill(slots)
+  } else {
+    is_put_back = @traffic.revise(slots)
+  }
+
+  moved = moves.between(before, @traffic, @rundown, is_put_back: is_put_back)
   @entries.push(Entry { time: @now, source, headline, moves: moved })
 }

@@ -17,6 +17,7 @@ pub table Cause | label: Str {
   outbid        | "Outbid for its place"
   made_way      | "Made way for another spot"
   went_home     | "Returned to its booked break"
+  put_back      | "The earlier log was put back"
 }
 
 // `cause` is none if the spot was waiting for a place, and `to` is none if it now is.
@@ -28,12 +29,20 @@ pub fn Move.outcome(self) -> Text {
   if @to is some(slot) { "→ {short_time(slot.start)}" } else { "No room" }
 }
 
-pub fn between(before: Traffic, after: Traffic, rundown: Rundown) -> List<Move> {
+// `is_put_back` says that `after` is an earlier log, and so isn't the packer's doing.
+pub fn between(
+  before: Traffic,
+  after: Traffic,
+  rundown: Rundown,
+  is_put_back: Bool = false,
+) -> List<Move> {
   var moves = List<Move>()
   for spot in after.unaired {
     (from, to) = (before.slot_of(spot), after.slot_of(spot))
     if from?.id == to?.id { continue }
-    cause = from.map(slot => cause_on_air(spot, before) else cause_in_plan(spot, slot, to, rundown))
+    cause = from.map(
+      slot => cause_on_air(spot, before) else cause_in_plan(spot, slot, to, rundown, is_put_back)
+    )
     moves.push(Move { spot, cause, to })
   }
 
@@ -46,7 +55,7 @@ fn cause_on_air(spot: Spot, before: Traffic) -> Cause? {
   if playout.airings().any(airing => airing.spot() == spot) { :cut_off } else { :never_reached }
 }
 
-fn cause_in_plan(spot: Spot, from: Slot, to: Slot?, rundown: Rundown) -> Cause {
+fn cause_in_plan(spot: Spot, from: Slot, to: Slot?, rundown: Rundown, is_put_back: Bool) -> Cause {
   segment = rundown.segment(from.id)
   slid = Slot { id: segment.id, start: segment.start, length: segment.length }
   match rundown.loss(segment) {
@@ -55,6 +64,7 @@ fn cause_in_plan(spot: Spot, from: Slot, to: Slot?, rundown: Rundown) -> Cause {
     some(:out_of_time) => :out_of_time
     none if not slid.is_in_hours_of(spot) => :hours
     none if to?.id == spot.booked_break => :went_home
+    none if is_put_back => :put_back
     none if slid.length < from.length => :shortened
     none if to is none => :outbid
     none => :made_way

@@ -6,7 +6,14 @@ pub fn costs_nothing(evening: Evening, calls: [Command]) -> ProofOnly<Bool> {
   claim result
 
   var tried = copy evening
-  for call in calls { tried.obey(call) }
+  for call in calls {
+    invariant tried.traffic.on_air != evening.traffic.on_air
+      or tried.traffic.remembers(evening.traffic)
+    invariant tried.traffic.on_air is none or tried.traffic.on_air == evening.traffic.on_air
+
+    tried.obey(call)
+  }
+
   (before, after) = (evening.traffic, tried.traffic)
   proof_only(
     if after.on_air == before.on_air and after.slots() == before.slots() {

@@ -25,9 +25,9 @@ fn is_refilled(before: Evening, after: Evening) -> Bool {
 }
 
 fn wait_one_second(edit evening: Evening, edit stretch: List<Noted>) {
-  (planned, entries) = (evening.traffic.planned.size, evening.entries.size)
+  entries = evening.entries.size
   evening.advance(1)
-  if evening.entries.size > entries or evening.traffic.planned.size < planned {
+  if evening.entries.size > entries or evening.traffic.on_air?.seconds == 0 {
     stretch = [note(evening)]
   }
 }
@@ -41,12 +41,12 @@ fn call(edit evening: Evening, edit stretch: List<Noted>, command: Command) {
   earlier = copy stretch.first_where(it => it.slots == now.slots)
   expect if earlier is some(it) { now == it } else { is_refilled(before, evening) }
   expect evening.traffic.airings() == before.traffic.airings()
-  check_entry(before, evening, is_put_back: earlier is not none)
+  check_entry(before, evening, earlier is not none)
   stretch.push(now)
 }
 
 // The call is listed with just the spots that it moved, and each reason is true.
-fn check_entry(before: Evening, after: Evening, is_put_back: Bool = false) {
+fn check_entry(before: Evening, after: Evening, is_put_back: Bool) {
   expect after.entries.size == before.entries.size + 1
   moves = after.entries[before.entries.size].moves
   moved = after.traffic.unaired.filter(
@@ -67,6 +67,7 @@ fn check_entry(before: Evening, after: Evening, is_put_back: Bool = false) {
       :went_home => move.to?.id == move.spot.booked_break
       :shortened => false
       :outbid | :made_way => not is_put_back
+      :put_back => is_put_back
     }
   }
 }
@@ -126,4 +127,28 @@ test "three calls can be taken back in any order, while a break runs to its end"
   }
 
   expect stretch.size == 7 and note(evening) == first
+}
+
+test "a log isn't put back once the game has added to the list, even if no break moved" {
+  var evening = Evening(6), buzzer = Evening(6)
+  while not buzzer.game.is_over { buzzer.advance(1) }
+  evening.advance(buzzer.now - 1)
+  first = note(evening)
+  evening.obey(:cancel_break(first.slots[0].id))
+  evening.advance(1)
+  before = copy evening
+  evening.obey(:restore_break(first.slots[0].id))
+  expect note(evening).slots == first.slots and note(evening) != first
+  expect is_refilled(before, evening)
+}
+
+test "a break that's lost to the news doesn't end the stretch when its time comes" {
+  var evening = Evening(6)
+  evening.obey(:cut_to_news)
+  first = note(evening)
+  id = first.slots[each(0..first.slots.size)].id
+  evening.obey(:cancel_break(id))
+  evening.advance(100)
+  evening.obey(:restore_break(id))
+  expect evening.rundown.at(90).missed == :news and note(evening) == first
 }

@@ -5,12 +5,15 @@ import ./playout { Airing, Playout }
 import ./spots { Spot }
 
 // `unaired` has the spots that are neither billed nor in the break that's on the air.
+// `earlier` has the logs that the coordinator's calls have replaced in this stretch, each under its
+// slots. A stretch ends when a break starts or is cut short, or when the game has them refilled.
 pub type Traffic {
   pub readonly sold: List<Spot>,
   pub readonly unaired: List<Spot>,
   pub readonly planned: List<Break>,
   pub readonly on_air: Playout? = none,
   pub readonly aired: List<Playout> = [],
+  pub readonly earlier: Map<List<Slot>, List<Break>> = Map(),
 }
   claim @sold.all_distinct(spot => spot.id)
   // Each spot that was sold is in just one of three places, so none is lost or billed twice.
@@ -19,6 +22,8 @@ pub type Traffic {
   claim draws_from(@planned, @unaired) and shares_no_spot(@planned)
   // Each of them runs its dearest seconds first.
   claim every plan in @planned { is_dearest_first(plan.spots) }
+  // An earlier log can always be put back, since it was packed from these very spots.
+  claim every slots, log in @earlier { is_packing_of(log, slots, @unaired) }
   // Neither what was sold nor what has aired is ever rewritten.
   claim every method { @sold == old @sold and (old @aired).is_prefix_of(@aired) }
 
@@ -28,13 +33,34 @@ spec fn spots_in(on_air: Playout?) -> [Spot] {
   if on_air is some(playout) { playout.plan.spots } else { [] }
 }
 
-pub spec fn Traffic.slots(self) -> [Slot] { @planned.map(plan => plan.slot) }
+pub fn Traffic.slots(self) -> List<Slot> { @planned.map(plan => plan.slot) }
 
 // Each spot that needs an airing has a place, or else no break to come could take it.
-pub spec fn Traffic.leaves_none_out(self) -> Bool {
-  every spot in @unaired {
-    (any plan in @planned { plan.spots.has(spot) })
-      or every plan in @planned { not plan.could_take(spot) }
+spec fn places_all_it_can(log: [Break], unaired: [Spot]) -> Bool {
+  every spot in unaired {
+    (any plan in log { plan.spots.has(spot) }) or every plan in log { not plan.could_take(spot) }
+  }
+}
+
+pub spec fn Traffic.leaves_none_out(self) -> Bool { places_all_it_can(@planned, @unaired) }
+
+spec fn is_packing_of(log: [Break], slots: [Slot], unaired: [Spot]) -> Bool {
+  log.map(plan => plan.slot) == slots
+    and draws_from(log, unaired)
+    and shares_no_spot(log)
+    and places_all_it_can(log, unaired)
+    and every plan in log { is_dearest_first(plan.spots) }
+}
+
+// The log that this stretch has had for just these slots, whether now or earlier.
+pub spec fn Traffic.log_for(self, slots: List<Slot>) -> List<Break>? {
+  if slots == @slots() { @planned } else { @earlier.get(slots) }
+}
+
+// Whether it's still the same stretch, with the same spots to place and none of its logs changed.
+pub spec fn Traffic.remembers(self, before: Traffic) -> Bool {
+  @unaired == before.unaired and every slots: List<Slot> {
+    before.log_for(slots) is none or @log_for(slots) == before.log_for(slots)
   }
 }
 
@@ -47,12 +73,28 @@ pub fn Traffic.new(sold: [Spot], slots: [Slot]) -> Traffic {
   Traffic { sold, unaired: sold, planned: packing.repack([], slots, sold) }
 }
 
+// This begins a new stretch.
 pub fn Traffic.refill(edit self, slots: [Slot]) {
   proved require slots.all_distinct(slot => slot.id)
   claim @slots() == slots and @leaves_none_out()
   claim @sold == old @sold and @on_air == old @on_air and @aired == old @aired
+  claim @earlier.is_empty()
 
+  @earlier.clear()
   @planned = packing.repack(@planned, slots, @unaired)
+}
+
+// Refills the breaks, unless this stretch has had a log for them. Returns true if it put that back.
+pub fn Traffic.revise(edit self, slots: List<Slot>) -> Bool {
+  proved require slots.all_distinct(slot => slot.id) and @leaves_none_out()
+  claim @slots() == slots and @leaves_none_out()
+  claim @unaired == old @unaired and @on_air == old @on_air and @aired == old @aired
+  claim result == (old @log_for(slots) is not none)
+  claim @remembers(old self)
+
+  @earlier[@slots()] = @planned
+  @planned = @earlier.get(slots) else packing.repack(@planned, slots, @unaired)
+  @earlier.has(slots)
 }
 
 // Puts the next break on the air, if it's due at this very second.
@@ -71,6 +113,7 @@ pub fn Traffic.roll(edit self, now: Int) {
 
   if @planned.first()?.slot.start != now { return }
   @leave_break()
+  @earlier.clear()
   plan = @planned.remove(0)
   proof taken_out(@unaired, plan.spots)
   @unaired.retain(spot => not plan.spots.has(spot))
@@ -78,7 +121,7 @@ pub fn Traffic.roll(edit self, now: Int) {
 }
 
 pub fn Traffic.run_one_second(edit self) {
-  claim @planned == old @planned and @unaired == old @unaired
+  claim @planned == old @planned and @unaired == old @unaired and identical(@earlier, old @earlier)
   claim if old @on_air is some(was) and was.seconds + 1 < was.plan.slot.length {
     @on_air is some(playout) and playout.plan == was.plan and playout.seconds == was.seconds + 1
   } else {
@@ -107,6 +150,7 @@ pub fn Traffic.leave_break(edit self) {
   claim @aired == old @playouts()
 
   playout = @on_air.take() else return
+  if not playout.is_finished() { @earlier.clear() }
   @unaired.extend(playout.unfinished_spots())
   @aired.push(playout)
 }
@@ -122,6 +166,11 @@ pub fn Traffic.playouts(self) -> List<Playout> {
   claim result.get(@aired.size) == @on_air
 
   if @on_air is some(playout) { @aired + [playout] } else { @aired }
+}
+
+// How many breaks have gone on the air.
+pub spec fn Traffic.started(self) -> Int {
+  @aired.size + (if @on_air is none { 0 } else { 1 })
 }
 
 // Every spot that has run to its last second, once for each time that it has.
