@@ -1,5 +1,6 @@
 // One evening on the air. The game and the coordinator both change the rundown, and every change
 // goes through `report`, which refills the breaks to match.
+import json { Json }
 import ./breaks { Slot, are_in_order }
 import ./clock { Span, closing_time, minute, minutes_and_seconds, short_time }
 import ./game { Game, Whistle }
@@ -22,7 +23,9 @@ pub type Command =
   | cut_to_news
   | end_news
 
-pub type Source = game | coordinator
+pub Command is Json
+
+pub type Source = game | coordinator(Command)
 
 // Something that changed the log, and the spots that it moved.
 pub data Entry { time: Int, source: Source, headline: Text, moves: List<Move> }
@@ -57,6 +60,8 @@ pub type Evening {
   }
   // A break that has ended is never credited with a second that the clock hasn't reached.
   claim every playout in @traffic.aired { playout.plan.slot.start + playout.seconds <= @now }
+  // Nothing is ever taken out of the list of changes, even when a call is taken back.
+  claim every method { (old @entries).is_prefix_of(@entries) }
 
 pub fn Evening.new(seed: Int) -> Evening {
   rundown = Rundown.as_printed()
@@ -227,16 +232,26 @@ pub fn Evening.obey(edit self, command: Command) {
   claim @traffic.on_air is none or @traffic.on_air == old @traffic.on_air
   claim if @traffic.on_air == old @traffic.on_air { @traffic.remembers(old @traffic) }
 
+  // Every call that does anything goes in the list of changes, from which it can be made again.
+  claim if old @allows(command) {
+    @entries.size == old @entries.size + 1
+      and @entries.last() is some(entry)
+      and entry.time == @now
+      and entry.source == :coordinator(command)
+  } else {
+    identical(self, old self)
+  }
+
   if not @allows(command) { return }
   var rundown = copy @rundown
   headline = @change_rundown(edit rundown, command)
-  @report(rundown, :coordinator, headline)
+  @report(rundown, :coordinator(command), headline)
 }
 
 // Returns a headline for what it did.
 fn Evening.change_rundown(edit self, edit rundown: Rundown, command: Command) -> Text {
   proved require rundown == @rundown
-  claim @now == old @now and @traffic == old @traffic
+  claim @now == old @now and @traffic == old @traffic and @entries == old @entries
   claim every bulletin in rundown.bulletins { bulletin.start <= @now }
   claim if command is :cut_to_news and @now < closing_time { rundown.has_news_at(@now) }
   claim if command is :cancel_break(id) { rundown.is_done_with(id, @now) }
@@ -275,6 +290,7 @@ fn Evening.report(edit self, take rundown: Rundown, source: Source, headline: St
   proved require every bulletin in rundown.bulletins { bulletin.start <= @now }
   claim @rundown == old rundown
   claim @entries.size == old @entries.size + 1 and @traffic.started() == old @traffic.started()
+  claim @entries.last() is some(entry) and entry.time == @now and entry.source == source
   claim @now == old @now and @traffic.playouts() == old @traffic.playouts()
 
   // A break stays on the air unless the change took the channel away from it.

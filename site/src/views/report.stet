@@ -68,7 +68,7 @@ view Verdict() {
       <div><dt>"Airings cut off, not billed"</dt><dd>"{@cut_off}"</dd></div>
     </dl>
     <p id="comparison">
-      if studio.evening.entries.any(entry => entry.source is :coordinator) {
+      if studio.evening.entries.any(entry => entry.source is :coordinator(_)) {
         {comparison(@accounts.unplaced.dollars, @left_alone)}
       } else {
         "You left the log alone. Replay the same game, and see what a canceled break or an "

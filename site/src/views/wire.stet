@@ -17,7 +17,7 @@ pub view Wire() {
       }
       <ol>
         for i, entry in reverse studio.evening.entries key i {
-          <li class="entry" class.yours={entry.source is :coordinator}>
+          <li class="entry" class.yours={entry.source is :coordinator(_)}>
             <Story entry={entry} is_newest={i == @count - 1}/>
           </li>
         }
