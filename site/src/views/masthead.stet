@@ -9,6 +9,9 @@ pub view Masthead() {
     <hgroup>
       <h1>"Commercial Breaks " <em>"Running Late"</em></h1>
       <p>"Channel 47 traffic desk · Foxes at Herons"</p>
+      <p id="keeping" role="status">
+        if studio.is_save_refused { "This browser won't save, so the evening isn't being kept." }
+      </p>
     </hgroup>
     <div class="clocks">
       <p id="clock">{exact_time(studio.evening.now)}</p>
