@@ -305,7 +305,7 @@ fn Evening.report(edit self, take rundown: Rundown, source: Source, headline: St
     @traffic.remembers(old @traffic)
   }
 
-  before = copy @traffic
+  before = @traffic.snapshot()
   @rundown = rundown
   is_cut_short = before.on_air is some(playout) and not @rundown.is_showing(playout.plan.slot, @now)
   if is_cut_short { @traffic.leave_break() }

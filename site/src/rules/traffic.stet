@@ -73,6 +73,9 @@ pub fn Traffic.new(sold: [Spot], slots: [Slot]) -> Traffic {
   Traffic { sold, unaired: sold, planned: packing.repack([], slots, sold) }
 }
 
+// A copy to compare with later. It leaves out the earlier logs, since there may be many.
+pub fn Traffic.snapshot(self) -> Traffic { Traffic { ..self, earlier: Map() } }
+
 // This begins a new stretch.
 pub fn Traffic.refill(edit self, slots: [Slot]) {
   proved require slots.all_distinct(slot => slot.id)
