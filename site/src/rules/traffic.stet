@@ -33,7 +33,7 @@ spec fn spots_in(on_air: Playout?) -> [Spot] {
   if on_air is some(playout) { playout.plan.spots } else { [] }
 }
 
-pub fn Traffic.slots(self) -> List<Slot> { @planned.map(plan => plan.slot) }
+pub spec fn Traffic.slots(self) -> [Slot] { @planned.map(plan => plan.slot) }
 
 // Each spot that needs an airing has a place, or else no break to come could take it.
 spec fn places_all_it_can(log: [Break], unaired: [Spot]) -> Bool {
@@ -95,7 +95,7 @@ pub fn Traffic.revise(edit self, slots: List<Slot>) -> Bool {
   claim result == (old @log_for(slots) is not none)
   claim @remembers(old self)
 
-  @earlier[@slots()] = @planned
+  @earlier[@planned.map(plan => plan.slot)] = @planned
   @planned = @earlier.get(slots) else packing.repack(@planned, slots, @unaired)
   @earlier.has(slots)
 }
