@@ -45,6 +45,8 @@ These are proved, for any game and any commands.
 - **No spot is placed or shown outside its permitted hours,** for even a second.
 - **A spot that's cut off partway is never billed.** The billed total is the price of just those spots that ran to their last second, and the rebooked total is the part of it that aired in another break.
 - **At 10:00, each spot that was sold has been billed once or is owed once.** The revenue lost is what was sold less what was billed. Until then, the billed, still-to-air and at-risk figures add up to what was sold.
+- **A call that's taken back leaves the log exactly as it was.** Within a stretch, whenever calls bring the breaks to come back to times and lengths that they've had, they get the same spots in the same order, and the same spots are left without a place. The clock may run in between.
+- **No call changes what has gone out, or the bill for it.** Each call that's allowed is added to the list of changes, and nothing is ever taken out of that list.
 - No spot is planned in two breaks, or planned again once it's been billed. No bumped spot waits while a break to come could take it in place of promos, and a break refuses one only for its hours, its trade or a lack of room.
 - Within a break, the spots that pay most for each second go first, however close the rates, and promos go last.
 - The planned breaks are just those that the sliding schedule can still air, at its times and lengths. As the clock reaches one, it goes on the air as planned, and then keeps step with the clock. Once it has ended, it's never credited with a second that the clock hasn't reached.
@@ -62,6 +64,8 @@ These are only tested.
 - How far each stoppage, overtime or official's call moves the schedule, and that none of them ends a break without cause. Generated evenings, with generated meddling, are watched second by second, and the record and the bill have to match what was seen.
 - The times, names and reasons in the two records, the order of the breaks in the as-run record, and the CSV files.
 - Which spot gets which break, and the order of two that pay the same rate. The best mix for one break is compared with trying every mix. Across the evening the packer is greedy, so it may not find the most revenue possible.
+- That a reload changes nothing. Generated evenings are reloaded partway, and have to match ones that weren't, then and at 10:00. The saving itself, two tabs and a refused save are tried on the page, whose tests also check after each event that no change went without a save.
+- That the breaks are refilled, and no log is put back, once a stretch has ended or when the breaks are new to it.
 - The game, what's sold, the reasons that are given for each move, the comparison with leaving the game alone, and all that the page draws.
 
 A few things are checked at run time, and would panic: that no segment's length is negative, that no play follows the final buzzer, that an owed spot has a reason, and any sum, index or range that the compiler couldn't prove safe.
@@ -79,6 +83,8 @@ A few things are checked at run time, and would panic: that no segment's length 
 
 ## The code
 
-site/src/rules has the rules, with no vars or views. Start at breaks.stet, whose type carries the first three, and playout.stet, which has the fourth. traffic.stet's type keeps each spot in one place. evening.stet joins the game, the rundown and the packer, and its type ties the breaks to the clock. site/src/studio.stet has the page's state, and site/src/views draws it.
+site/src/rules has the rules, with no vars or views. Start at breaks.stet, whose type carries the first three, and playout.stet, which has the fourth. traffic.stet's type keeps each spot in one place. evening.stet joins the game, the rundown and the packer, and its type ties the breaks to the clock. taking_back.stet states the promise about calls. site/src/studio.stet has the page's state, and site/src/views draws it.
 
-The page uses Stet's look, icons, data tables, tabs, dialog, tooltips, shortcuts and list keys. The live log isn't a data table, since its rows are drawings in a fixed order. There are no toasts, since changes come every few seconds and are worth keeping in a list.
+What's kept is in diary.stet: the game's number, the second reached, and each call with its time. The page plays those again as it opens, which takes about 5 ms for each call that needs a fresh packing. So **a change to the game, the sales or the packer would also change an evening that's already kept.** One test holds a kept evening to its bill, to give warning of that. saved/ records the diary's layout.
+
+The page uses Stet's look, icons, data tables, tabs, dialog, tooltips, shortcuts and list keys. The live log isn't a data table, since its rows are drawings in a fixed order. There are no toasts, since changes come every few seconds and are worth keeping in a list. The evening isn't in a `storage.slot`, since a slot follows the other tabs.
