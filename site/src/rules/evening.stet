@@ -88,11 +88,7 @@ pub fn Evening.advance(edit self, seconds: Int) {
   claim if seconds >= 0 { @now == min(old @now + seconds, closing_time) }
   claim @keeps_stretch_if_quiet(old self)
 
-  for _ in 0..min(seconds, closing_time - @now) {
-    invariant @keeps_stretch_if_quiet(old self)
-
-    @run_one_second()
-  }
+  for _ in 0..min(seconds, closing_time - @now) { @run_one_second() }
 }
 
 pub fn Evening.advance_to_next_break(edit self) {
