@@ -16,8 +16,28 @@ Press **Go on air** (P). An evening takes about five minutes, or you can skip to
 - **Force overtime** (O) has the game end in a tie. That adds two short breaks, and pushes the later ones back.
 - **Cancel break** (C) drops the one that's on the air, or else the next, and wins back its time. The log has a button for each break that can still air, and can restore a canceled one until its time comes.
 - **Cut to news** (N) leaves for up to ten minutes. The game goes on unseen, and any break that starts meanwhile is lost.
+- **Stand by** (S) takes an extra break the next time that play is stopped for long enough. Until then, the same button and key **Stand down**.
 
 Click a spot for its terms and its history. Hover over a promo or a bar of the timeline for its name, or Tab to it, and go along the timeline with the arrow keys. At 10:00 you get the record of what aired, the revenue lost and the airings owed, with CSV downloads, and learn whether your calls did better than leaving the same game alone.
+
+## Standby breaks
+
+A standby break is added at the first second at which you're standing by, play is stopped, no news is on and a break fits. That may be at once. It's listed as your call, and ends the standing by.
+
+- Play is stopped during a review, an injury and the like. A timeout is a break already.
+- The break starts 10 seconds later. Its length is the largest multiple of 15 seconds, up to 2:00, that ends by 10:00 and at least 10 seconds before play resumes. Less than 1:00 doesn't fit.
+- A stoppage gets one at most, even if that one is canceled or lost.
+- Three may go on the air in an evening, however briefly, and one counts as left until it does. After the third, or the final buzzer, standing by ends and the button is disabled.
+- It uses time that the stoppage takes anyway. Adding, canceling or cutting it short moves nothing else, and the officials never change it.
+- Cancel, Restore and news treat it like any break. Canceling it before it starts takes the call back, and doesn't have you stand by again.
+
+Whenever one joins the breaks to come, and no earlier log comes back, it's filled in three steps. That goes for one that's restored, or that comes back when the news ends, too.
+
+1. It takes the mix of bumped spots with no room that earns the most.
+2. It takes every spot that can join it from the breaks after the game, since those may yet slide past 10:00. It goes from the last break to the first, each in its running order. These spots say "Pulled forward to a standby break".
+3. The breaks are refilled as usual. But neither this refill nor a later one takes a spot out of a standby break that can still air, even for its booked break. Only an earlier log that comes back can do that.
+
+Hours, rivals, running order and promos are as in any break. Its spots are replacements, and are billed in full.
 
 ## Taking a call back
 
@@ -26,11 +46,12 @@ You can try a call, read what it costs, and take it back for nothing.
 - A *stretch* lasts until the game adds to the list of changes, a break goes on the air, or one is cut short. The clock may run. A break that runs to its end doesn't end a stretch, and nor does one whose time passes while it's canceled or lost to news.
 - Whenever your calls bring the breaks to come back to the times and lengths that they had earlier in the stretch, the log is again exactly as it was then. That holds for any number of calls, in any order, and even if a fresh packing would earn more. In all other cases the breaks are refilled.
 - What went out is never undone, so a spot that was cut off stays unbilled.
-- Every call stays in the list of changes, with the spots that it moved. A spot that gives up a place only because the log came back says "The earlier log was put back". If that's its last move and leaves it with no room, the report gives that as the reason it's owed, and its card has the rest.
+- Every call stays in the list of changes, with the spots that it moved. A spot that gives up a place only because the log came back says "The earlier log was put back".
+- When a log comes back, each spot with no room goes back to the reason that it had with that log. The report and its download give that as the reason it's owed, and its card still has every move.
 
 ## Keeping the evening
 
-- One evening is kept in the browser. Opening the page brings it back, paused at the second that it had reached, or at its report. It goes on just as it would have, and a call can still be taken back. The speed, the report's tab and an open card aren't kept.
+- One evening is kept in the browser. Opening the page brings it back, paused at the second that it had reached, or at its report. It goes on just as it would have, standing by if you were, and a call can still be taken back. The speed, the report's tab and an open card aren't kept.
 - Next game and Replay replace what's kept, with no warning.
 - Open tabs don't disturb each other, and the one that changed its evening last is kept. Opening a tab, pausing, or pressing a key that does nothing isn't a change.
 - If nothing is kept, or it can't be read, the first game opens at 7:00:00.
@@ -76,7 +97,7 @@ A few things are checked at run time, and would panic: that no segment's length 
 - A break that starts during the news, or would end after 10:00, is lost whole.
 - A whole break has to be within a spot's hours, and an advertiser doesn't run twice in one.
 - The officials may change a break's length as it begins, which leaves time to refill it. They may also restart play early, which doesn't.
-- A bumped spot takes free room first, then has one other spot move, and then outbids others if their break would earn more. So it may put out a spot whose own break is fine, and two cheaper spots can put out a dearer one. It goes back to its booked break if that has room again.
+- A bumped spot takes free room first, then has one other spot move, and then outbids others if their break would earn more. So it may put out a spot whose own break is fine, and two cheaper spots can put out a dearer one. It goes back to its booked break if that has room again, unless it's in a standby break.
 - A break runs its dearest seconds first, so an early end takes its cheapest. Of two spots at the same rate, the one that was sold first leads.
 - A replacement airing tonight is billed in full. A spot that never airs in full counts as revenue lost, and as one airing owed.
 - Games come in a fixed order.
