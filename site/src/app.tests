@@ -657,3 +657,23 @@ test "if the browser won't save, the page goes on, and says so until it will" {
   tab.reload()
   expect clock(tab) == "7:01:30" and tab.count(css(".entry")) == 2
 }
+
+test "a spot that a call left with no room for a while is owed for the reason that it had before" {
+  set_time_limit(120s)
+  tab = open_tab("/")
+  for _ in 0..10 { tab.click("Next break") }
+  expect clock(tab) == "8:11:15"
+  tab.click("Cancel the 8:40 break")
+  tab.click("Restore the 8:40 break")
+  expect tab.texts(css(".entry:first-child .move"))
+    .has("Bison :60 The earlier log was put back No room")
+  tab.click("Skip to 10:00")
+  alone = open_tab("/", browser: "another")
+  alone.click("Skip to 10:00")
+  expect tab.texts(css("tbody tr")) == alone.texts(css("tbody tr"))
+  expect download_rows(tab) == download_rows(alone)
+  expect search(tab, "Bison $3,700") == ["Bison 60 7:00–10:00 Outbid for its place $3,700"]
+  tab.click(css("tbody button"))
+  expect tab.texts(css("dialog li")).last()?.ends_with("The earlier log was put back No room")
+    == true
+}

@@ -92,11 +92,13 @@ fn check_record(evening: Evening, tape: [Sighting]) {
     expect owed.has(spot) != tape.any(seen => seen.spot == spot and seen.seconds == spot.length)
   }
 
-  // An airing is owed only for a move that left its spot with no place.
+  // An airing is owed only for a move that left its spot with no place. taking_back.tests checks
+  // which of those moves it is.
   moves = evening.entries.flat_map(entry => entry.moves)
   for line in records.owed(evening) {
-    last = moves.last_where(move => move.spot.id == line.spot_id) else panic("it never moved")
-    expect last.to is none and last.cause is some(cause) and cause.label == line.reason
+    own = moves.filter(move => move.spot.id == line.spot_id)
+    expect own.last() is some(last) and last.to is none
+    expect own.any(it => it.to is none and it.cause != :put_back and it.cause?.label == line.reason)
   }
 }
 

@@ -5,6 +5,7 @@ import ./breaks { Slot, are_in_order }
 import ./clock { Span, closing_time, minute, minutes_and_seconds, short_time }
 import ./game { Game, Whistle }
 import ./moves { Move }
+import ./reasons { Reasons }
 import ./rundown { Rundown }
 import ./sales
 import ./schedule
@@ -37,6 +38,7 @@ pub type Evening {
   pub readonly rundown: Rundown,
   pub readonly traffic: Traffic,
   pub readonly entries: List<Entry> = [],
+  pub readonly reasons: Reasons = Reasons(),
   early_restart: Int? = none,
 }
   claim 0 <= @now <= closing_time
@@ -308,11 +310,14 @@ fn Evening.report(edit self, take rundown: Rundown, source: Source, headline: St
   slots = @rundown.slots_after(@now)
   var is_put_back = false
   if source is :game or is_cut_short {
+    @reasons.forget_earlier()
     @traffic.refill(slots)
   } else {
+    @reasons.set_aside(before.planned.map(plan => plan.slot))
     is_put_back = @traffic.revise(slots)
   }
 
   moved = moves.between(before, @traffic, @rundown, is_put_back: is_put_back)
+  if is_put_back { @reasons.put_back(slots) } else { @reasons.note(moved) }
   @entries.push(Entry { time: @now, source, headline, moves: moved })
 }

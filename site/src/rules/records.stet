@@ -5,7 +5,6 @@ import ./clock { closing_time, exact_time }
 import ./evening { Evening }
 import ./playout { Airing, Playout }
 import ./segments { Segment }
-import ./spot_history
 import ./spots { Spot }
 
 pub table Outcome | label: Str {
@@ -126,7 +125,7 @@ pub fn owed(evening: Evening) -> List<OwedLine> {
     title: spot.advertiser.brand,
     length: spot.length,
     hours: spot.hours.label(),
-    reason: last_reason(evening, spot),
+    reason: reason_owed(evening, spot),
     price: spot.price,
   })
 
@@ -161,9 +160,8 @@ proof fn counted_once(spots: [Spot], spot: Spot) {
   claim spots.count_of(spot) <= 1
 }
 
-fn last_reason(evening: Evening, spot: Spot) -> Text {
-  spot_history.steps(evening, spot).last()?.move.reason()
-    else panic("every spot began with a place")
+fn reason_owed(evening: Evening, spot: Spot) -> Text {
+  evening.reasons.cause_for(spot)?.label else panic("every spot began with a place")
 }
 
 // What this game would have cost if the coordinator had touched nothing.

@@ -2,20 +2,20 @@
 import ./breaks { Break, Slot }
 import ./clock { closing_time }
 import ./packing
-import ./spots { Spot }
+import ./records { OwedLine }
 
 // Only a few breaks are picked from, so that the calls often come back to an earlier log.
 type Pick = Int where 0 <= it <= 3
 type Step = toggle_near(Pick) | toggle_last | toggle_news | overtime | wait(u8) | next_break
 type Start = Int where 0 <= it < closing_time
 
-data Noted { slots: List<Slot>, planned: List<Break>, at_risk: List<Spot> }
+data Noted { slots: List<Slot>, planned: List<Break>, at_risk: List<OwedLine> }
 
 fn note(evening: Evening) -> Noted {
   Noted {
     slots: evening.rundown.slots_after(evening.now),
     planned: evening.traffic.planned,
-    at_risk: evening.traffic.waiting(),
+    at_risk: records.owed(evening),
   }
 }
 
@@ -24,10 +24,22 @@ fn is_refilled(before: Evening, after: Evening) -> Bool {
     == packing.repack(before.traffic.planned, note(after).slots, after.traffic.unaired)
 }
 
+// A spot is owed for its last move since `entries` were listed, or else for what it was before.
+fn check_reasons(before: Noted, after: Evening, entries: Int) {
+  moves = after.entries[entries..].flat_map(entry => entry.moves)
+  for line in records.owed(after) {
+    expect match moves.last_where(move => move.spot.id == line.spot_id) {
+      some(move) => line.reason == move.reason()
+      none => before.at_risk.has(line)
+    }
+  }
+}
+
 fn wait_one_second(edit evening: Evening, edit stretch: List<Noted>) {
   entries = evening.entries.size
   evening.advance(1)
   if evening.entries.size > entries or evening.traffic.on_air?.seconds == 0 {
+    check_reasons(stretch[stretch.size - 1], evening, entries)
     stretch = [note(evening)]
   }
 }
@@ -40,6 +52,7 @@ fn call(edit evening: Evening, edit stretch: List<Noted>, command: Command) {
   now = note(evening)
   earlier = copy stretch.first_where(it => it.slots == now.slots)
   expect if earlier is some(it) { now == it } else { is_refilled(before, evening) }
+  if earlier is none { check_reasons(note(before), evening, before.entries.size) }
   expect evening.traffic.airings() == before.traffic.airings()
   check_entry(before, evening, earlier is not none)
   stretch.push(now)
