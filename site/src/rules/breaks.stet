@@ -2,7 +2,7 @@ import ./promos { Promo }
 import ./spots { Length, Spot }
 
 // The airtime that a break has to fill.
-pub data Slot { id: Int, start: Int, length: Length }
+pub data Slot { id: Int, start: Int, length: Length, is_standby: Bool = false }
 
 pub fn Slot.end(self) -> Int { @start + @length }
 

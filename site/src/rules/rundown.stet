@@ -2,7 +2,15 @@
 import ./breaks { Slot, are_in_order }
 import ./clock { Span, closing_time }
 import ./schedule
-import ./segments { Loss, Part, Segment }
+import ./segments { Loss, Part, Segment, Standby }
+
+// A standby break starts this long after it's called, and ends at least this long before play.
+const standby_notice = 10
+const standby_margin = 10
+
+const shortest_standby = 60
+const longest_standby = 120
+const standby_step = 15
 
 // News doesn't move anything. The game goes on underneath a bulletin, unseen.
 pub type Rundown {
@@ -36,20 +44,31 @@ pub spec fn Rundown.offers(self, slot: Slot) -> Bool {
     and any segment in @segments { is_open_as(segment, slot) }
 }
 
-// Whether the segment with this id has no airtime from `time` on.
+// Whether the break with this id has no airtime from `time` on.
 pub spec fn Rundown.is_done_with(self, id: Int, time: Int) -> Bool {
   every segment in @segments {
-    segment.id != id or segment.is_canceled or segment.start + segment.length <= time
+    segment.id != id or match segment.standby {
+      some(standby) =>
+        standby.is_canceled or segment.start + standby.offset + standby.length <= time
+      none => segment.is_canceled or segment.start + segment.length <= time
+    }
   }
 }
 
 spec fn is_open_as(segment: Segment, slot: Slot) -> Bool {
-  segment.kind is :commercials(_)
-    and not segment.is_canceled
-    and segment.missed is none
-    and segment.id == slot.id
-    and segment.start == slot.start
-    and segment.length == slot.length
+  segment.id == slot.id and match segment.standby {
+    some(standby) => slot.is_standby
+      and not standby.is_canceled
+      and standby.missed is none
+      and segment.start + standby.offset == slot.start
+      and standby.length == slot.length
+    none => not slot.is_standby
+      and segment.kind is :commercials(_)
+      and not segment.is_canceled
+      and segment.missed is none
+      and segment.start == slot.start
+      and segment.length == slot.length
+  }
 }
 
 pub fn Rundown.as_printed() -> Rundown {
@@ -73,9 +92,12 @@ pub fn Rundown.at(self, time: Int) -> read Segment {
   @segments[@index_at(time)]
 }
 
-pub fn Rundown.segment(self, id: Int) -> read Segment { @segments[@index_of(id)] }
+// A standby break goes by its stoppage's id, so for that id this is the break.
+pub fn Rundown.segment(self, id: Int) -> Segment { @segments[@index_of(id)].as_logged() }
 
-pub fn Rundown.breaks(self) -> List<Segment> { @segments.filter(segment => segment.is_break()) }
+pub fn Rundown.breaks(self) -> List<Segment> {
+  @segments.map(segment => segment.as_logged()).filter(segment => segment.is_break())
+}
 
 // How long after closing time the last show would end. It's negative if the evening is early.
 pub fn Rundown.overrun(self) -> Int { @segments[@segments.size - 1].start - closing_time }
@@ -97,11 +119,16 @@ pub fn Rundown.is_showing(self, slot: Slot, time: Int) -> Bool {
         and not @has_news_at(time))
   }
 
-  segment = @at(time)
-  segment.is_break()
-    and (segment.id, segment.start, segment.length) == (slot.id, slot.start, slot.length)
-    and @loss(segment) is none
-    and @bulletin_at(time) is none
+  @open_slot(@at(time)) == slot and slot.start <= time < slot.end() and @bulletin_at(time) is none
+}
+
+// The airtime of the break that this segment is or holds, if that's able to air. A break that was
+// left in its first second has none.
+fn Rundown.open_slot(self, segment: Segment) -> Slot? {
+  logged = segment.as_logged()
+  if not logged.is_break() or @loss(logged) is not none or logged.length == 0 { return none }
+  is_standby = segment.standby is not none
+  Slot { id: logged.id, start: logged.start, length: logged.length, is_standby }
 }
 
 // A break that can't start on time stays lost, even if the reason goes away afterward.
@@ -110,8 +137,14 @@ pub fn Rundown.note_missed_break(edit self, now: Int) {
   claim every slot: Slot { @offers(slot) == old @offers(slot) }
 
   index = @index_at(now)
-  if @segments[index].is_break() and @segments[index].start == now {
-    @segments[index].missed = @loss(@segments[index])
+  logged = @segments[index].as_logged()
+  if not logged.is_break() or logged.start != now { return }
+  missed = @loss(logged)
+  edit segment = @segments[index]
+  if edit segment.standby is some(standby) {
+    standby.missed = missed
+  } else {
+    segment.missed = missed
   }
 }
 
@@ -124,9 +157,7 @@ pub fn Rundown.slots_after(self, now: Int) -> List<Slot> {
 
   claim are_in_order(result)
 
-  @breaks()
-    .filter(it => it.start > now and @loss(it) is none)
-    .map(it => Slot { id: it.id, start: it.start, length: it.length })
+  @segments.filter_map(segment => @open_slot(segment)).filter(slot => slot.start > now)
 }
 
 fn slide(edit segments: List<Segment>) {
@@ -159,7 +190,7 @@ pub fn Rundown.resize(edit self, id: Int, length: Int) {
   slide(edit @segments)
 }
 
-// Ends whatever is on at `time`.
+// Ends the break that's on at `time`.
 pub fn Rundown.cut_short(edit self, time: Int) {
   claim @bulletins == old @bulletins
   claim every was in old @segments {
@@ -167,7 +198,14 @@ pub fn Rundown.cut_short(edit self, time: Int) {
   }
 
   index = @index_at(time)
-  @segments[index].length = time - @segments[index].start
+  seconds = time - @segments[index].as_logged().start
+  edit segment = @segments[index]
+  if edit segment.standby is some(standby) {
+    standby.length = seconds
+  } else {
+    segment.length = seconds
+  }
+
   slide(edit @segments)
   prove every i in 0..=index { @segments[i].start == (old @segments)[i].start }
 }
@@ -175,11 +213,34 @@ pub fn Rundown.cut_short(edit self, time: Int) {
 pub fn Rundown.set_canceled(edit self, id: Int, is_canceled: Bool) {
   claim @bulletins == old @bulletins
   claim every segment in @segments {
-    if segment.id == id { segment.is_canceled == is_canceled }
+    if segment.id == id { segment.as_logged().is_canceled == is_canceled }
   }
 
-  @segments[@index_of(id)].is_canceled = is_canceled
+  edit segment = @segments[@index_of(id)]
+  if edit segment.standby is some(standby) {
+    standby.is_canceled = is_canceled
+  } else {
+    segment.is_canceled = is_canceled
+  }
+
   slide(edit @segments)
+}
+
+// The length of the standby break that could be called at `now`, if there's a place for one.
+pub fn Rundown.room_for_standby(self, now: Int) -> Int? {
+  stoppage = @at(now)
+  if stoppage.kind is not :stoppage(_) or stoppage.standby is not none { return none }
+  if @bulletin_at(now) is not none { return none }
+  room = min(stoppage.end() - standby_margin, closing_time) - (now + standby_notice)
+  if room < shortest_standby { return none }
+  min(room, longest_standby) / standby_step * standby_step
+}
+
+pub fn Rundown.add_standby(edit self, now: Int, length: Int) {
+  proved require @room_for_standby(now) == length
+
+  edit stoppage = @segments[@index_at(now)]
+  stoppage.standby = Standby { offset: now + standby_notice - stoppage.start, length }
 }
 
 // Puts `part` in at `time`, after which whatever was on picks up where it left off.

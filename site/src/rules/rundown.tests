@@ -50,3 +50,56 @@ test "news wipes out the breaks that start under it, and moves nothing" {
   rundown.end_bulletin(700)
   expect starts(rundown)[0] == "7:11:40"
 }
+
+// Play stops for a review at 400 seconds.
+fn with_review(length: Int) -> Rundown {
+  var rundown = Rundown.as_printed()
+  rundown.interrupt(400, Part { kind: :stoppage(:review), length })
+  rundown
+}
+
+test "a standby break is whole quarters of a minute, with ten seconds clear on each side" {
+  lengths = [79, 80, 94, 95, 139, 140, 260].map(it => with_review(it).room_for_standby(400))
+  expect lengths == [none, some(60), some(60), some(75), some(105), some(120), some(120)]
+  expect [399, 400, 520, 521, 600].map(now => with_review(200).room_for_standby(now))
+    == [none, some(120), some(60), none, none]
+}
+
+test "a standby break ends by ten" {
+  rundown = with_review(20_000)
+  expect [130, 129, 70, 69, 0].map(left => rundown.room_for_standby(closing_time - left))
+    == [some(120), some(105), some(60), none, none]
+}
+
+test "there's no standby break in a timeout, under the news, or twice in a stoppage" {
+  var timeout = Rundown.as_printed(), rundown = with_review(260)
+  timeout.interrupt(400, schedule.commercials("Timeout", 200))
+  expect timeout.room_for_standby(400) is none
+  rundown.add_bulletin(Span { start: 300, end: 410 })
+  expect rundown.room_for_standby(409) is none and rundown.room_for_standby(410) == 120
+  rundown.add_standby(410, 120)
+  rundown.set_canceled(rundown.at(410).id, each(false, true))
+  expect every now in 410..660 { rundown.room_for_standby(now) is none }
+}
+
+test "adding, canceling or cutting short a standby break moves nothing else" {
+  without = with_review(200)
+  var rundown = copy without
+  rundown.add_standby(400, 120)
+  slot = Slot { id: rundown.at(400).id, start: 410, length: 120, is_standby: true }
+  expect rundown.slots_after(400) == [slot] + without.slots_after(400)
+  expect [409, 410, 529, 530].map(time => rundown.is_showing(slot, time))
+    == [false, true, true, false]
+  if each(false, true) { rundown.set_canceled(slot.id, true) } else { rundown.cut_short(450) }
+  expect not rundown.is_showing(slot, 450) and rundown.slots_after(450) == without.slots_after(450)
+  expect rundown.segments.map(it => Segment { ..it, standby: none }) == without.segments
+}
+
+test "a standby break that began under the news stays lost" {
+  var rundown = with_review(200)
+  rundown.add_standby(400, 120)
+  rundown.add_bulletin(Span { start: 405, end: 1005 })
+  rundown.note_missed_break(410)
+  rundown.end_bulletin(410)
+  expect rundown.loss(rundown.segment(rundown.at(410).id)) == :news
+}

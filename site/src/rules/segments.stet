@@ -27,7 +27,16 @@ pub data Part { kind: Kind, length: Int }
 // Why a break can't air.
 pub type Loss = canceled | news | out_of_time
 
-// `missed` is set for a break that couldn't air when its time came.
+// A break that begins `offset` seconds into a stoppage, and uses time that it takes anyway.
+pub data Standby {
+  offset: Seconds,
+  length: Seconds,
+  is_canceled: Bool = false,
+  missed: Loss? = none,
+}
+
+// `missed` is set for a break that couldn't air when its time came. A stoppage has room for just
+// one `standby`, which goes by the stoppage's id.
 pub data Segment {
   key id: Int,
   kind: Kind,
@@ -35,6 +44,7 @@ pub data Segment {
   length: Seconds,
   is_canceled: Bool = false,
   missed: Loss? = none,
+  standby: Standby? = none,
 }
 
 // A canceled break keeps its length, in case it's restored, but takes no time.
@@ -45,6 +55,19 @@ pub fn Segment.airtime(self) -> Seconds {
 pub fn Segment.end(self) -> Int { @start + @airtime() }
 
 pub fn Segment.is_break(self) -> Bool { @kind is :commercials(_) }
+
+// What the log has for this segment, which is its standby break if it has one, or else itself.
+pub fn Segment.as_logged(self) -> Segment {
+  standby = @standby else return self
+  Segment {
+    id: @id,
+    kind: :commercials("Standby break"),
+    start: @start + standby.offset,
+    length: standby.length,
+    is_canceled: standby.is_canceled,
+    missed: standby.missed,
+  }
+}
 
 pub fn Segment.title(self) -> Text {
   match @kind {
