@@ -98,6 +98,13 @@ pub fn Break.without(self, spot: Spot) -> Break {
   Break.of(@slot, @spots.filter(other => other.id != spot.id))
 }
 
+pub fn Break.without_any_of(self, spots: [Spot]) -> Break {
+  claim result.slot == @slot
+  claim every kept in result.spots { @spots.has(kept) and spots.all(it => it.id != kept.id) }
+
+  Break.of(@slot, @spots.filter(other => spots.all(it => it.id != other.id)))
+}
+
 // Returns this break in the order that loses its cheapest seconds if it ends early. A tie goes to
 // the spot that was sold first.
 pub fn Break.dearest_first(self) -> Break {

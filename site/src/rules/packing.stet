@@ -38,7 +38,7 @@ spec fn fits_nowhere(breaks: [Break], spot: Spot) -> Bool {
 }
 
 // Returns a break for each slot. A spot stays where it was in `before` unless there's a reason to
-// move it, since every move has to be explained to an advertiser.
+// move it, since every move has to be explained to an advertiser. None leaves a standby break.
 pub fn repack(before: [Break], slots: [Slot], unaired: [Spot]) -> List<Break> {
   proved require slots.all_distinct(slot => slot.id) and unaired.all_distinct(spot => spot.id)
   proved require draws_from(before, unaired) and shares_no_spot(before)
@@ -92,6 +92,23 @@ pub fn repack(before: [Break], slots: [Slot], unaired: [Spot]) -> List<Break> {
   ordered
 }
 
+// Returns `before`, with a break for the standby slot if that's new among `slots`. It takes the
+// best mix of the spots with no place, and then all that it can from the breaks after the game.
+pub fn open_standby(before: [Break], slots: [Slot], unaired: [Spot], game_end: Int) -> List<Break> {
+  proved require draws_from(before, unaired) and shares_no_spot(before)
+  claim draws_from(result, unaired) and shares_no_spot(result)
+
+  slot = joining_standby(before, slots) else return before
+  bumped = unaired.filter(spot => slot.is_in_hours_of(spot) and break_with(before, spot) is none)
+  late = before.filter(plan => plan.slot.start >= game_end).reversed().flat_map(plan => plan.spots)
+  standby = Break.of(slot, best_mix(bumped, slot.length) + late)
+  [standby] + before.map(plan => plan.without_any_of(standby.spots))
+}
+
+pub fn joining_standby(before: [Break], slots: [Slot]) -> Slot? {
+  slots.first_where(slot => slot.is_standby and not before.any(plan => plan.slot.id == slot.id))
+}
+
 pub fn break_with(breaks: [Break], spot: Spot) -> Int? {
   breaks.find_where(plan => plan.spots.any(other => other.id == spot.id))
 }
@@ -137,7 +154,11 @@ fn Packer.send_one_home(edit self) -> Bool {
   for spot in @unaired {
     home = @slots.find_where(slot => slot.id == spot.booked_break) else continue
     if @breaks[home].obstacle(spot) is not none { continue }
-    if break_with(@breaks, spot) is some(away) { @breaks[away] = @breaks[away].without(spot) }
+    if break_with(@breaks, spot) is some(away) {
+      if @slots[away].is_standby { continue }
+      @breaks[away] = @breaks[away].without(spot)
+    }
+
     return @breaks[home].add(spot)
   }
 
@@ -176,6 +197,7 @@ fn Packer.make_way(edit self, index: Int, spot: Spot) -> Bool {
     if idle.id != spot.id and is_unplaced(old @breaks, idle) { is_unplaced(@breaks, idle) }
   }
 
+  if @slots[index].is_standby { return false }
   for other in copy @breaks[index].spots {
     opening = @first_opening(other) else continue
     var swapped = @breaks[index].without(other)
@@ -196,6 +218,7 @@ fn Packer.outbid_once(edit self) -> Bool {
 
   waiting = @waiting()
   for index, slot in @slots {
+    if slot.is_standby { continue }
     bidders = waiting.filter(spot => slot.is_in_hours_of(spot))
     if bidders.is_empty() { continue }
     richer = Break.of(slot, best_mix(@breaks[index].spots + bidders, slot.length))

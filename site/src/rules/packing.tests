@@ -87,3 +87,50 @@ test "no spot is placed twice, or left out while a break could take it" (
 
   expect repack(after, slots, sold) == after
 }
+
+const standby = Slot { id: 7, start: 10, length: 60, is_standby: true }
+
+// The game ends at 500 seconds.
+fn with_standby(sold: [Spot], slots: [Slot]) -> List<Break> {
+  joined = [standby] + slots
+  repack(open_standby(repack([], slots, sold), joined, sold, 500), joined, sold)
+}
+
+test "a standby break takes the best mix of the spots with no room, ahead of any dearer spot" {
+  sold = [
+    spot(1, :bison, 60, 1500),
+    spot(2, :fizzo),
+    spot(3, :hops),
+    spot(4, :chirp, 30, 5000, from: 11, until: 400),
+    spot(5, :doze, 60, 9000, booked_break: 1),
+  ]
+  expect ids(with_standby(sold, [slot(1, 500)])) == [[2, 3], [5]]
+}
+
+test "it then pulls spots from after the game, from the last break first, in running order" {
+  sold = [
+    spot(1, :doze, 5),
+    spot(2, :zippy, 15, 900, booked_break: 1),
+    spot(3, :hops, 10, 500, booked_break: 1),
+    spot(4, :volta, 5, 900, booked_break: 1),
+    spot(5, :fizzo, 30, 600, booked_break: 2),
+    spot(6, :bison, 40, 4000, booked_break: 2),
+    spot(7, :chirp, 5, 9000, from: 800, booked_break: 2),
+  ]
+  expect ids(with_standby(sold, [slot(0, 100), slot(1, 500), slot(2, 900, 90)]))
+    == [[6, 2], [1], [4, 3], [7, 5]]
+}
+
+test "a spot doesn't leave a standby break to go home, to make way, or for a higher bid" {
+  pulled = spot(1, :bison, booked_break: 1)
+  before = with_standby([pulled], [slot(1, 500)])
+  expect ids(before) == [[1], []]
+  rival = spot(2, :volta, price: 9000, until: 200)
+  expect ids(repack(before, [standby, slot(1, 500)], [pulled, rival])) == [[1], []]
+  expect ids(repack(before, [slot(1, 500)], [pulled])) == [[1]]
+}
+
+test "the room that a pulled spot leaves goes to one that's waiting" {
+  sold = [spot(1, :bison, 60, booked_break: 1), spot(2, :hops, 60, 900, from: 400)]
+  expect ids(with_standby(sold, [slot(1, 500)])) == [[1], [2]]
+}
