@@ -14,6 +14,8 @@ import ./traffic { Traffic }
 
 pub const bulletin_length = 10 * minute
 
+const standbys_an_evening = 3
+
 // Play isn't stopped this close to a break, which also keeps two breaks from touching.
 const least_play = 20
 
@@ -23,10 +25,13 @@ pub type Command =
   | restore_break(id: Int)
   | cut_to_news
   | end_news
+  | stand_by
+  | stand_down
 
 pub Command is Json
 
-pub type Source = game | coordinator(Command)
+// A standby break is the coordinator's doing, but it follows from standing by and isn't a command.
+pub type Source = game | coordinator(Command) | standby
 
 // Something that changed the log, and the spots that it moved.
 pub data Entry { time: Int, source: Source, headline: Text, moves: List<Move> }
@@ -40,6 +45,7 @@ pub type Evening {
   pub readonly entries: List<Entry> = [],
   pub readonly reasons: Reasons = Reasons(),
   early_restart: Int? = none,
+  wants_standby: Bool = false,
 }
   claim 0 <= @now <= closing_time
   // News is never scheduled, so the clock can't run into any in the middle of a break.
@@ -74,6 +80,12 @@ pub fn Evening.new(seed: Int) -> Evening {
 pub fn Evening.is_over(self) -> Bool { @now >= closing_time }
 
 pub fn Evening.is_in_news(self) -> Bool { @rundown.bulletin_at(@now) is not none }
+
+pub fn Evening.standbys_left(self) -> Int { standbys_an_evening - @traffic.standbys_started() }
+
+fn Evening.can_stand_by(self) -> Bool { not @game.is_over and @standbys_left() > 0 }
+
+pub fn Evening.is_standing_by(self) -> Bool { @wants_standby and @can_stand_by() }
 
 // Whether the log and the stretch are as before, unless an entry was added or a break has started.
 spec fn Evening.keeps_stretch_if_quiet(self, before: Evening) -> Bool {
@@ -111,6 +123,16 @@ fn Evening.run_one_second(edit self) {
   @let_officials_time_break()
   @tick()
   if @early_restart == @now { @restart_play_early() }
+  @take_standby_if_due()
+}
+
+fn Evening.take_standby_if_due(edit self) {
+  if not @is_standing_by() { return }
+  length = @rundown.room_for_standby(@now) else return
+  @wants_standby = false
+  var rundown = copy @rundown
+  rundown.add_standby(@now, length)
+  @report(rundown, :standby, "You took a standby break of {minutes_and_seconds(length)}")
 }
 
 // Nothing else moves the clock.
@@ -208,10 +230,13 @@ pub fn Evening.allows(self, command: Command) -> Bool {
   match command {
     :force_overtime => not @game.is_over and not @game.is_overtime_coming()
     :cancel_break(id) => @is_on_air(id) or @traffic.planned.any(plan => plan.slot.id == id)
-    :restore_break(id) =>
-      @rundown.segments.any(it => it.id == id and it.is_canceled and it.start > @now)
+    :restore_break(id) => @rundown.segments.any(
+      it => it.id == id and it.as_logged().is_canceled and it.as_logged().start > @now
+    )
     :cut_to_news => not @is_in_news()
     :end_news => @is_in_news()
+    :stand_by => @can_stand_by() and not @is_standing_by()
+    :stand_down => @is_standing_by()
   }
 }
 
@@ -231,11 +256,14 @@ pub fn Evening.obey(edit self, command: Command) {
   claim if @traffic.on_air == old @traffic.on_air { @traffic.remembers(old @traffic) }
 
   // Every call that does anything goes in the list of changes, from which it can be made again.
+  // All that may follow it there is a standby break that it let in.
+  spec listed = (old @entries).size
   claim if old @allows(command) {
-    @entries.size == old @entries.size + 1
-      and @entries.last() is some(entry)
+    @entries.get(listed) is some(entry)
       and entry.time == @now
       and entry.source == :coordinator(command)
+      and (@entries.size == listed + 1
+        or (@entries.size == listed + 2 and @entries[listed + 1].source is :standby))
   } else {
     identical(self, old self)
   }
@@ -244,6 +272,7 @@ pub fn Evening.obey(edit self, command: Command) {
   var rundown = copy @rundown
   headline = @change_rundown(edit rundown, command)
   @report(rundown, :coordinator(command), headline)
+  @take_standby_if_due()
 }
 
 // Returns a headline for what it did.
@@ -280,6 +309,14 @@ fn Evening.change_rundown(edit self, edit rundown: Rundown, command: Command) ->
       rundown.end_bulletin(@now)
       "You came back from the news"
     }
+    :stand_by => {
+      @wants_standby = true
+      "You stood by for a stoppage"
+    }
+    :stand_down => {
+      @wants_standby = false
+      "You stood down"
+    }
   }
 }
 
@@ -314,7 +351,7 @@ fn Evening.report(edit self, take rundown: Rundown, source: Source, headline: St
     @traffic.refill(slots)
   } else {
     @reasons.set_aside(before.planned.map(plan => plan.slot))
-    is_put_back = @traffic.revise(slots)
+    is_put_back = @traffic.revise(slots, @rundown.game_end())
   }
 
   moved = moves.between(before, @traffic, @rundown, is_put_back: is_put_back)

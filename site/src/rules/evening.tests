@@ -130,3 +130,85 @@ test "the final buzzer names the winner, and overtime can no longer be forced" {
   expect evening.entries.last()?.headline == "Herons win, 84–82"
   expect not evening.is_over() and not evening.allows(:force_overtime)
 }
+
+// In game 6, play stops for a review at 7:10:38, and resumes at 7:13:05.
+fn standing_by_from(time: Int) -> Evening {
+  var evening = Evening(6)
+  evening.advance(time)
+  evening.obey(:stand_by)
+  evening
+}
+
+fn standby_slots(evening: Evening) -> List<(Text, Int)> {
+  evening.rundown.breaks()
+    .filter(it => it.title() == "Standby break")
+    .map(it => (exact_time(it.start), it.length))
+}
+
+test "a standby break is added in the first second of a stoppage, and ends the standing by" {
+  var evening = standing_by_from(0)
+  evening.advance(637)
+  expect evening.is_standing_by() and standby_slots(evening).is_empty()
+  evening.advance(1)
+  expect not evening.is_standing_by() and standby_slots(evening) == [("7:10:48", 120)]
+  expect evening.entries.last()?.source == :standby and evening.standbys_left() == 3
+}
+
+test "it waits for the news to end, whether by itself or by a call" {
+  is_ended = each(false, true)
+  var evening = standing_by_from(60)
+  evening.obey(:cut_to_news)
+  evening.advance(599)
+  expect standby_slots(evening).is_empty()
+  if is_ended { evening.obey(:end_news) } else { evening.advance(1) }
+  expect standby_slots(evening) == [(if is_ended { "7:11:09" } else { "7:11:10" }, 105)]
+}
+
+test "one that's left in its first second is used up, and one that never starts isn't" {
+  (seconds, is_news) = (each(9, 10), each(false, true))
+  var evening = standing_by_from(638)
+  evening.advance(seconds)
+  evening.obey(if is_news { :cut_to_news } else { :cancel_break(evening.rundown.at(638).id) })
+  evening.advance(1)
+  evening.obey(:end_news)
+  evening.obey(:stand_by)
+  evening.advance(200)
+  expect evening.standbys_left() == if seconds == 9 { 3 } else { 2 }
+  expect evening.is_standing_by() and standby_slots(evening).size == 1
+}
+
+test "standing by ends as the third goes on the air" {
+  var evening = Evening(6)
+  while evening.standbys_left() > 0 {
+    evening.obey(:stand_by)
+    expect evening.is_standing_by()
+    evening.advance(1)
+  }
+
+  expect not evening.is_standing_by() and evening.traffic.on_air?.seconds == 0
+  expect not evening.allows(:stand_by) and not evening.allows(:stand_down)
+  evening.advance(closing_time)
+  expect standby_slots(evening).size == 3
+}
+
+test "standing by ends at the final buzzer" {
+  var buzzer = Evening(6)
+  while not buzzer.game.is_over { buzzer.advance(1) }
+  var evening = standing_by_from(buzzer.now - 1)
+  expect evening.is_standing_by()
+  evening.advance(1)
+  expect not evening.is_standing_by()
+  expect not evening.allows(:stand_by) and not evening.allows(:stand_down)
+}
+
+test "a restored standby break gets its earlier log back, or else is filled afresh" {
+  var evening = standing_by_from(638)
+  (id, first) = (evening.rundown.at(638).id, copy evening.traffic.planned)
+  evening.obey(:cancel_break(id))
+  is_changed = each(false, true)
+  if is_changed { evening.obey(:cancel_break(first[first.size - 1].slot.id)) }
+  evening.obey(:restore_break(id))
+  causes = evening.entries.last()?.moves.filter(it => it.to?.id == id).map(it => it.cause) else []
+  expect causes.has(some(if is_changed { :pulled } else { :put_back }))
+  expect is_changed or evening.traffic.planned == first
+}

@@ -1,6 +1,7 @@
 // Explains what a repack did, by comparing the log before it with the log after.
 import ./breaks { Slot }
 import ./clock { short_time }
+import ./packing
 import ./rundown { Rundown }
 import ./spots { Spot }
 import ./traffic { Traffic }
@@ -14,6 +15,7 @@ pub table Cause | label: Str {
   out_of_time   | "Its break ran past 10:00"
   hours         | "Slid out of its hours"
   shortened     | "Its break was shortened"
+  pulled        | "Pulled forward to a standby break"
   outbid        | "Outbid for its place"
   made_way      | "Made way for another spot"
   went_home     | "Returned to its booked break"
@@ -36,12 +38,14 @@ pub fn between(
   rundown: Rundown,
   is_put_back: Bool = false,
 ) -> List<Move> {
+  joined = packing.joining_standby(before.planned, after.planned.map(plan => plan.slot))
   var moves = List<Move>()
   for spot in after.unaired {
     (from, to) = (before.slot_of(spot), after.slot_of(spot))
     if from?.id == to?.id { continue }
     cause = from.map(
-      slot => cause_on_air(spot, before) else cause_in_plan(spot, slot, to, rundown, is_put_back)
+      slot => cause_on_air(spot, before)
+        else cause_in_plan(spot, slot, to, rundown, is_put_back, joined)
     )
     moves.push(Move { spot, cause, to })
   }
@@ -55,7 +59,15 @@ fn cause_on_air(spot: Spot, before: Traffic) -> Cause? {
   if playout.airings().any(airing => airing.spot() == spot) { :cut_off } else { :never_reached }
 }
 
-fn cause_in_plan(spot: Spot, from: Slot, to: Slot?, rundown: Rundown, is_put_back: Bool) -> Cause {
+// `joined` is the standby break that has just joined the breaks to come, if one has.
+fn cause_in_plan(
+  spot: Spot,
+  from: Slot,
+  to: Slot?,
+  rundown: Rundown,
+  is_put_back: Bool,
+  joined: Slot?,
+) -> Cause {
   segment = rundown.segment(from.id)
   slid = Slot { id: segment.id, start: segment.start, length: segment.length }
   match rundown.loss(segment) {
@@ -67,6 +79,7 @@ fn cause_in_plan(spot: Spot, from: Slot, to: Slot?, rundown: Rundown, is_put_bac
     none if is_put_back => :put_back
     none if slid.length < from.length => :shortened
     none if to is none => :outbid
+    none if to == joined and from.start >= rundown.game_end() => :pulled
     none => :made_way
   }
 }

@@ -252,9 +252,15 @@ pub fn Rundown.interrupt(edit self, time: Int, part: Part) {
 }
 
 pub fn Rundown.add_overtime(edit self, period: Int) {
-  last_play = @segments.find_last_where(it => it.kind is :play(_)) else panic("there's a game")
-  insert(edit @segments, last_play + 1, schedule.overtime(period))
+  insert(edit @segments, @last_play() + 1, schedule.overtime(period))
 }
+
+fn Rundown.last_play(self) -> Int {
+  @segments.find_last_where(it => it.kind is :play(_)) else panic("there's a game")
+}
+
+// When the final buzzer is due, or when it went.
+pub fn Rundown.game_end(self) -> Int { @segments[@last_play()].end() }
 
 pub fn Rundown.bulletin_at(self, time: Int) -> Span? { @bulletins.first_where(it => it.has(time)) }
 

@@ -78,7 +78,7 @@ fn check_entry(before: Evening, after: Evening, is_put_back: Bool) {
       :out_of_time => left.end() > closing_time
       :hours => left.start < move.spot.hours.start or move.spot.hours.end < left.end()
       :went_home => move.to?.id == move.spot.booked_break
-      :shortened => false
+      :shortened | :pulled => false
       :outbid | :made_way => not is_put_back
       :put_back => is_put_back
     }

@@ -88,7 +88,8 @@ pub fn Traffic.refill(edit self, slots: [Slot]) {
 }
 
 // Refills the breaks, unless this stretch has had a log for them. Returns true if it put that back.
-pub fn Traffic.revise(edit self, slots: List<Slot>) -> Bool {
+// Only a call can bring in a standby break, which takes spots from the breaks from `game_end` on.
+pub fn Traffic.revise(edit self, slots: List<Slot>, game_end: Int) -> Bool {
   proved require slots.all_distinct(slot => slot.id) and @leaves_none_out()
   claim @slots() == slots and @leaves_none_out()
   claim @unaired == old @unaired and @on_air == old @on_air and @aired == old @aired
@@ -96,7 +97,8 @@ pub fn Traffic.revise(edit self, slots: List<Slot>) -> Bool {
   claim @remembers(old self)
 
   @earlier[@planned.map(plan => plan.slot)] = @planned
-  @planned = @earlier.get(slots) else packing.repack(@planned, slots, @unaired)
+  @planned = @earlier.get(slots)
+    else packing.repack(packing.open_standby(@planned, slots, @unaired, game_end), slots, @unaired)
   @earlier.has(slots)
 }
 
@@ -174,6 +176,11 @@ pub fn Traffic.playouts(self) -> List<Playout> {
 // How many breaks have gone on the air.
 pub spec fn Traffic.started(self) -> Int {
   @aired.size + (if @on_air is none { 0 } else { 1 })
+}
+
+// How many of those were standby breaks.
+pub fn Traffic.standbys_started(self) -> Int {
+  @aired.count(it => it.plan.slot.is_standby) + Int(@on_air?.plan.slot.is_standby == true)
 }
 
 // Every spot that has run to its last second, once for each time that it has.
