@@ -35,6 +35,12 @@ pub live accounts = Accounts.of(@evening.traffic)
 pub live cancel_command = @evening.traffic.nearest_slot().map(slot => Command.cancel_break(slot.id))
 pub live news_command = if @evening.is_in_news() { Command.end_news } else { Command.cut_to_news }
 
+pub live standby_command = if @evening.is_standing_by() {
+  Command.stand_down
+} else {
+  Command.stand_by
+}
+
 task run_clock {
   run while @is_playing
 

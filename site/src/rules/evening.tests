@@ -212,3 +212,12 @@ test "a restored standby break gets its earlier log back, or else is filled afre
   expect causes.has(some(if is_changed { :pulled } else { :put_back }))
   expect is_changed or evening.traffic.planned == first
 }
+
+test "in game 6, the standby break at 8:59 takes $6,800 off what's at risk" {
+  var evening = standing_by_from(6217), alone = Evening(6)
+  evening.advance(7164 - evening.now)
+  alone.advance(7164)
+  expect alone.traffic.waiting().sum(it => it.price) == 24_050
+  expect standby_slots(evening) == [("8:59:34", 120)]
+  expect evening.traffic.waiting().sum(it => it.price) == 17_250
+}

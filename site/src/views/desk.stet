@@ -1,4 +1,4 @@
-// The coordinator's three buttons.
+// The coordinator's four buttons.
 import icons { Icon }
 import ../rules/clock { minute, minutes_and_seconds, short_time }
 import ../rules/evening { Command, Evening, bulletin_length }
@@ -28,6 +28,13 @@ pub view Desk() {
       icon={icons.siren}
       command={studio.news_command}
       hint={news_hint(studio.evening)}
+    />
+    <Key
+      id="standby"
+      label={if studio.evening.is_standing_by() { "Stand down" } else { "Stand by" }}
+      icon={icons.hand}
+      command={studio.standby_command}
+      hint={standby_hint(studio.evening)}
     />
   </div>
 }
@@ -64,4 +71,10 @@ fn news_hint(evening: Evening) -> Text {
     some(bulletin) => "Runs until {short_time(bulletin.end)}"
     none => "Up to {bulletin_length / minute} minutes"
   }
+}
+
+fn standby_hint(evening: Evening) -> Text {
+  if evening.game.is_over { return "The game is over" }
+  if evening.standbys_left() == 0 { return "None left tonight" }
+  "{evening.standbys_left().with_noun("break", "breaks")} left"
 }

@@ -1,7 +1,7 @@
 import widgets/shortcuts
 import ../studio
 
-type Shortcut = play | next_break | overtime | cancel | news
+type Shortcut = play | next_break | overtime | cancel | news | standby
 
 const commands: List<shortcuts.Command<Shortcut>> = [
   shortcuts.Command { id: Shortcut.play, label: "play or pause", keys: "p" },
@@ -9,6 +9,7 @@ const commands: List<shortcuts.Command<Shortcut>> = [
   shortcuts.Command { id: Shortcut.overtime, label: "overtime", keys: "o" },
   shortcuts.Command { id: Shortcut.cancel, label: "cancel", keys: "c" },
   shortcuts.Command { id: Shortcut.news, label: "news", keys: "n" },
+  shortcuts.Command { id: Shortcut.standby, label: "stand by or down", keys: "s" },
 ]
 
 var listener = shortcuts.Listener()
@@ -23,6 +24,7 @@ pub fn press(event: KeyEvent) {
     :overtime => studio.give(:force_overtime)
     :cancel => if studio.cancel_command is some(command) { studio.give(command) }
     :news => studio.give(studio.news_command)
+    :standby => studio.give(studio.standby_command)
   }
 }
 

@@ -4,6 +4,7 @@ import ../rules/blocks { blocks }
 import ../rules/clock { closing_time, exact_time, minute, short_time }
 import ../rules/log_rows { printed, printed_start }
 import ../rules/rundown { Rundown }
+import ../rules/segments { Segment }
 import ../studio
 
 const half_hour = 30 * minute
@@ -53,14 +54,8 @@ fn bars_of(rundown: Rundown) -> List<Bar> {
 
   for segment in rundown.segments {
     if segment.kind is :show(_) | :play(_) { continue }
-    bars.push(Bar {
-      name: "segment {segment.id}",
-      look: if segment.is_break() { :pod } else { :stoppage },
-      title: segment.title(),
-      start: segment.start,
-      end: segment.end(),
-      is_gone: segment.is_break() and rundown.loss(segment) is not none,
-    })
+    bars.push(bar_for(segment, rundown))
+    if segment.standby is not none { bars.push(bar_for(segment.as_logged(), rundown)) }
   }
 
   for i, news in rundown.bulletins {
@@ -74,6 +69,17 @@ fn bars_of(rundown: Rundown) -> List<Bar> {
   }
 
   bars
+}
+
+fn bar_for(segment: Segment, rundown: Rundown) -> Bar {
+  Bar {
+    name: "{segment.title()} {segment.id}",
+    look: if segment.is_break() { :pod } else { :stoppage },
+    title: segment.title(),
+    start: segment.start,
+    end: segment.end(),
+    is_gone: segment.is_break() and rundown.loss(segment) is not none,
+  }
 }
 
 // Tab stops only at the first bar, and the arrows go on from there in order of time.

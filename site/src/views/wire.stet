@@ -17,7 +17,7 @@ pub view Wire() {
       }
       <ol>
         for i, entry in reverse studio.evening.entries key i {
-          <li class="entry" class.yours={entry.source is :coordinator(_)}>
+          <li class="entry" class.yours={entry.source is not :game}>
             <Story entry={entry} is_newest={i == @count - 1}/>
           </li>
         }
