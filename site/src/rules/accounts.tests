@@ -5,7 +5,7 @@ import ./evening { Command }
 import ./log_rows { log_rows }
 import ./records
 
-type Meddling = overtime | cancel(u8) | cancel_on_air | restore | news | end_news
+type Meddling = overtime | cancel(u8) | cancel_on_air | restore | news | end_news | stand_by
 type Wait = Int where 0 <= it <= 1500
 data Turn { waits_for_break: Bool, wait: Wait, meddling: Meddling }
 
@@ -15,7 +15,8 @@ data Sighting { spot: Spot, break_id: Int, start: Int, seconds: Int }
 fn watch(edit evening: Evening, edit tape: List<Sighting>, seconds: Int) {
   for _ in 0..min(seconds, closing_time - evening.now) {
     if evening.traffic.on_air?.current_cue()?.item is some(:spot(spot)) {
-      segment = evening.rundown.at(evening.now)
+      segment = evening.rundown.at(evening.now).as_logged()
+      expect segment.start <= evening.now < segment.end()
       expect segment.is_break() and not evening.is_in_news() and spot.hours.has(evening.now)
       if tape.last() is some(last)
           and last.spot == spot
@@ -39,6 +40,7 @@ fn command_for(meddling: Meddling, evening: Evening) -> Command {
     :restore => :restore_break(breaks.last_where(it => it.is_canceled)?.id else 0)
     :news => :cut_to_news
     :end_news => :end_news
+    :stand_by => :stand_by
   }
 }
 
@@ -81,7 +83,7 @@ fn check_record(evening: Evening, tape: [Sighting]) {
     == tape.map(
       seen => (
         exact_time(seen.start),
-        evening.rundown.at(seen.start).title(),
+        evening.rundown.at(seen.start).as_logged().title(),
         "{seen.spot.advertiser.brand}",
         verdict(seen),
       )

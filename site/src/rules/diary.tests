@@ -3,7 +3,7 @@ import ./picture { picture }
 
 type Wait = Int where 0 <= it <= 1500
 type Pick = Int where 0 <= it <= 3
-type Step = wait(Wait) | next_break | overtime | toggle_news | toggle_break(Pick)
+type Step = wait(Wait) | next_break | overtime | toggle_news | toggle_standing | toggle_break(Pick)
 
 fn take_step(edit evening: Evening, step: Step) {
   match step {
@@ -11,6 +11,7 @@ fn take_step(edit evening: Evening, step: Step) {
     :next_break => evening.advance_to_next_break()
     :overtime => evening.obey(:force_overtime)
     :toggle_news => evening.obey(if evening.is_in_news() { :end_news } else { :cut_to_news })
+    :toggle_standing => evening.obey(if evening.is_standing_by() { :stand_down } else { :stand_by })
     :toggle_break(pick) => {
       ahead = evening.rundown.breaks().filter(it => it.end() > evening.now)
       id = ahead.get(pick)?.id else return
@@ -26,6 +27,7 @@ fn reloaded(evening: Evening) -> Evening {
 fn check_same(one: Evening, other: Evening) {
   expect (one.seed, one.now, one.rundown) == (other.seed, other.now, other.rundown)
   expect one.traffic == other.traffic and one.entries == other.entries
+  expect one.is_standing_by() == other.is_standing_by() and one.reasons == other.reasons
   expect picture(one) == picture(other) and one.game.last_basket == other.game.last_basket
 }
 
@@ -61,6 +63,22 @@ test "nor does one after two calls in the same second, at the edges of a break" 
   check_same(steady, shaken)
   steady.advance(600)
   shaken.advance(600)
+  check_same(steady, shaken)
+}
+
+test "nor does one after three calls in the same second, at the edges of a standby break" {
+  set_time_limit(120s)
+
+  // In game 6, play stops for a review at 638 seconds.
+  var steady = Evening(6)
+  steady.obey(:stand_by)
+  steady.advance(each(637, 638, 647, 648))
+  choices: List<Step> = [:toggle_standing, :toggle_news, :toggle_break(0)]
+  for _ in 0..3 { take_step(edit steady, choices[each(0..3)]) }
+  var shaken = reloaded(steady)
+  check_same(steady, shaken)
+  steady.advance(1200)
+  shaken.advance(1200)
   check_same(steady, shaken)
 }
 

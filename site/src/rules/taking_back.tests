@@ -20,8 +20,9 @@ fn note(evening: Evening) -> Noted {
 }
 
 fn is_refilled(before: Evening, after: Evening) -> Bool {
-  after.traffic.planned
-    == packing.repack(before.traffic.planned, note(after).slots, after.traffic.unaired)
+  (slots, unaired) = (note(after).slots, after.traffic.unaired)
+  opened = packing.open_standby(before.traffic.planned, slots, unaired, after.rundown.game_end())
+  after.traffic.planned == packing.repack(opened, slots, unaired)
 }
 
 // A spot is owed for its last move since `entries` were listed, or else for what it was before.
@@ -78,7 +79,8 @@ fn check_entry(before: Evening, after: Evening, is_put_back: Bool) {
       :out_of_time => left.end() > closing_time
       :hours => left.start < move.spot.hours.start or move.spot.hours.end < left.end()
       :went_home => move.to?.id == move.spot.booked_break
-      :shortened | :pulled => false
+      :shortened => false
+      :pulled => not is_put_back and move.to?.is_standby == true
       :outbid | :made_way => not is_put_back
       :put_back => is_put_back
     }
@@ -164,4 +166,17 @@ test "a break that's lost to the news doesn't end the stretch when its time come
   evening.advance(100)
   evening.obey(:restore_break(id))
   expect evening.rundown.at(90).missed == :news and note(evening) == first
+}
+
+test "the log comes back around a standby break too, with the clock running" {
+  set_time_limit(120s)
+
+  // In game 6, play is stopped for an injury at 1860 seconds.
+  var evening = Evening(6)
+  evening.advance(1860)
+  first = note(evening)
+  evening.obey(:stand_by)
+  var stretch: List<Noted> = [first, note(evening)]
+  choices: List<Step> = [:toggle_near(0), :toggle_near(1), :toggle_last, :toggle_news, :wait(4)]
+  for _ in 0..4 { take_step(edit evening, edit stretch, choices[each(0..5)]) }
 }

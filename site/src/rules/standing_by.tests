@@ -1,0 +1,194 @@
+// Two desks make the same calls on the same game, but only one ever stands by. Each second, that
+// one is checked against the other, and against a plain reading of the rules for standby breaks.
+import ./best_mix { best_mix }
+import ./breaks { Break, Slot }
+import ./clock { closing_time }
+import ./evening { Command, Evening }
+import ./picture { picture }
+import ./segments { Segment }
+
+type Wait = Int where 0 <= it <= 14
+type Pick = Int where 0 <= it <= 2
+type Start = Int where 0 <= it <= 8000
+
+type Step =
+  | stand_by
+  | stand_down
+  | stand_by_for_stoppage
+  | wait(Wait)
+  | toggle_standby
+  | toggle_other(Pick)
+  | toggle_news
+  | overtime
+
+// `served` has the stoppages that have had a standby break, and `aired` counts those that began.
+data Desks {
+  evening: Evening,
+  plain: Evening,
+  is_standing_by: Bool = false,
+  served: List<Int> = [],
+  aired: Int = 0,
+}
+
+fn Desks.may_stand_by(self) -> Bool { @aired < 3 and not @plain.game.is_over }
+
+// The standby break that the rules call for at this second.
+fn Desks.due(self) -> Slot? {
+  (now, stoppage) = (@plain.now, @plain.rundown.at(@plain.now))
+  if not @is_standing_by or @plain.is_in_news() { return none }
+  if stoppage.kind is not :stoppage(_) or @served.has(stoppage.id) { return none }
+  length = try [120, 105, 90, 75, 60].first_where(
+    it => now + 10 + it <= closing_time and now + 10 + it + 10 <= stoppage.end()
+  )
+  Slot { id: stoppage.id, start: now + 10, length, is_standby: true }
+}
+
+fn planned_standby(evening: Evening) -> Break? {
+  evening.traffic.planned.first_where(plan => plan.slot.is_standby)
+}
+
+// `listed` is how many entries there were before this second or this call.
+fn Desks.check(edit self, listed: Int) {
+  if not @may_stand_by() { @is_standing_by = false }
+  due = @due()
+  expect @evening.entries[listed..].count(it => it.source is :standby) == Int(due is not none)
+  if due is some(slot) {
+    expect planned_standby(@evening)?.slot == slot
+    @served.push(slot.id)
+    @is_standing_by = false
+  }
+
+  expect @evening.is_standing_by() == @is_standing_by and @evening.standbys_left() == 3 - @aired
+  if @evening.traffic.on_air?.plan.slot.is_standby == true {
+    expect picture(@plain) is :court(some(_))
+  } else {
+    expect picture(@evening) is :commercial(_) or picture(@evening) == picture(@plain)
+  }
+}
+
+fn Desks.check_nothing_moved(self) {
+  expect @evening.rundown.segments.map(it => Segment { ..it, standby: none })
+    == @plain.rundown.segments
+}
+
+fn Desks.wait_one_second(edit self) {
+  if @plain.is_over() { return }
+  listed = @evening.entries.size
+  @evening.advance(1)
+  @plain.advance(1)
+  if @evening.traffic.on_air is some(it) and it.plan.slot.is_standby and it.seconds == 0 {
+    @aired += 1
+  }
+
+  @check(listed)
+}
+
+// `before` is the log that the standby break joined.
+fn check_filling(before: Evening, after: Evening, standby: Break) {
+  bumped = before.traffic.waiting().filter(spot => standby.slot.is_in_hours_of(spot))
+  var model = Break.of(standby.slot, standby.spots.filter(spot => bumped.has(spot)))
+  expect model.revenue() == best_mix(bumped, standby.slot.length).sum(spot => spot.price)
+  var pulled = List<Int>()
+  for plan in reverse before.traffic.planned {
+    if after.rundown.segments.any(it => it.kind is :play(_) and it.start > plan.slot.start) {
+      break
+    }
+
+    for spot in plan.spots {
+      if model.add(spot) { pulled.push(spot.id) }
+    }
+  }
+
+  expect model.spots.all(spot => standby.spots.has(spot))
+  moves = after.entries.last()?.moves else panic("it's listed")
+  expect moves.filter(it => it.cause == :pulled).map(it => it.spot.id).sorted() == pulled.sorted()
+}
+
+fn Desks.call(edit self, command: Command) {
+  before = copy @evening
+  @evening.obey(command)
+  @check(before.entries.size)
+  standby = planned_standby(@evening) else return
+  if before.traffic.earlier.has(@evening.traffic.planned.map(plan => plan.slot)) { return }
+  match planned_standby(before) {
+    some(was) => { expect was.spots.all(spot => standby.spots.has(spot)) }
+
+    // The end of the news may have refilled the breaks before it let the standby break in.
+    none if command is :end_news and @evening.entries.size == before.entries.size + 2 => {}
+    none => check_filling(before, @evening, standby)
+  }
+}
+
+fn Desks.call_both(edit self, command: Command) {
+  @plain.obey(command)
+  @call(command)
+}
+
+fn toggle(evening: Evening, id: Int) -> Command {
+  if evening.allows(:restore_break(id)) { :restore_break(id) } else { :cancel_break(id) }
+}
+
+fn Desks.stand_by(edit self, is_standing_by: Bool) {
+  @is_standing_by = is_standing_by
+  @call(if is_standing_by { :stand_by } else { :stand_down })
+}
+
+fn Desks.take_step(edit self, step: Step) {
+  if @plain.is_over() { return }
+  match step {
+    :stand_by => @stand_by(true)
+    :stand_down => @stand_by(false)
+    :stand_by_for_stoppage => {
+      @stand_by(true)
+      while @is_standing_by and not @plain.is_over() { @wait_one_second() }
+    }
+    :wait(seconds) => for _ in 0..seconds { @wait_one_second() }
+    :toggle_standby => @call(toggle(@evening, @served.last() else return))
+    :toggle_other(pick) => {
+      ahead = @plain.rundown.breaks().filter(it => it.end() > @plain.now)
+      @call_both(toggle(@plain, ahead.get(pick * (ahead.size - 1) / 2)?.id else return))
+    }
+    :toggle_news => @call_both(if @plain.is_in_news() { :end_news } else { :cut_to_news })
+    :overtime => @call_both(:force_overtime)
+  }
+
+  @check_nothing_moved()
+}
+
+fn desks_at(seed: Int, time: Int) -> Desks {
+  var evening = Evening(seed)
+  evening.advance(time)
+  Desks { evening, plain: evening }
+}
+
+test "standby breaks come just when they should, and move nothing" (
+  seed: u16,
+  start: Start,
+  steps: [Step; 30],
+) {
+  set_time_limit(120s)
+  var desks = desks_at(seed, start)
+  for step in steps { desks.take_step(step) }
+  while not desks.plain.is_over() { desks.wait_one_second() }
+  desks.check_nothing_moved()
+}
+
+test "so they do after any four steps, in an injury with spots at risk" {
+  set_time_limit(120s)
+  choices: List<Step> = [:stand_by, :wait(10), :toggle_standby, :toggle_other(2), :toggle_news]
+  var desks = desks_at(6, 1860)
+  desks.take_step(:stand_by)
+  for _ in 0..4 { desks.take_step(choices[each(0..5)]) }
+  for _ in 0..200 { desks.wait_one_second() }
+  desks.check_nothing_moved()
+}
+
+test "and when overtime after overtime keeps the game going to ten" {
+  set_time_limit(120s)
+  var desks = desks_at(each(0..40), 7000)
+  while not desks.plain.is_over() {
+    desks.take_step(:overtime)
+    if desks.plain.now > closing_time - 600 { desks.take_step(:stand_by) }
+    for _ in 0..60 { desks.wait_one_second() }
+  }
+}
