@@ -68,8 +68,22 @@ pub type Evening {
   }
   // A break that has ended is never credited with a second that the clock hasn't reached.
   claim every playout in @traffic.aired { playout.plan.slot.start + playout.seconds <= @now }
+  // No more than three standby breaks go on the air, and no two of those in the same stoppage,
+  // whose id they'd share.
+  claim @traffic.standbys().size <= 3 and @traffic.standbys().all_distinct(slot => slot.id)
+  claim accounts_for_standbys(@rundown, @traffic.standbys(), @now)
   // Nothing is ever taken out of the list of changes, even when a call is taken back.
   claim every method { (old @entries).is_prefix_of(@entries) }
+
+// Only the stoppage that's on can have a standby break to come, and only while there's one left.
+// Those that have `started` are still in the rundown, where they were.
+spec fn accounts_for_standbys(rundown: Rundown, started: [Slot], now: Int) -> Bool {
+  rundown.has_no_standby_after(now)
+    and (started.size < 3 or not rundown.has_standby_to_come(now))
+    and every slot in started {
+      slot.start <= now and rundown.has_standby_at(slot.id, slot.start)
+    }
+}
 
 pub fn Evening.new(seed: Int) -> Evening {
   rundown = Rundown.as_printed()
@@ -127,6 +141,22 @@ fn Evening.run_one_second(edit self) {
 }
 
 fn Evening.take_standby_if_due(edit self) {
+  claim @now == old @now and @traffic.playouts() == old @traffic.playouts()
+  claim @traffic.on_air == old @traffic.on_air and @traffic.remembers(old @traffic)
+  claim @rundown.is_timed_as(old @rundown) and identical(@game, old @game)
+  claim if old @is_standing_by() and old @rundown.room_for_standby(@now) is not none {
+    @entries.size == old @entries.size + 1
+      and @entries.last()?.source == :standby
+      and not @is_standing_by()
+  } else {
+    identical(self, old self)
+  }
+
+  // It doesn't bring back a break that's been canceled.
+  claim every was in (old @rundown).segments {
+    if was.as_logged().is_break() { @rundown.segments.has(was) }
+  }
+
   if not @is_standing_by() { return }
   length = @rundown.room_for_standby(@now) else return
   @wants_standby = false
@@ -160,6 +190,8 @@ fn Evening.tick(edit self) {
 }
 
 fn Evening.hear(edit self, whistle: Whistle) {
+  proved require @rundown.has_play_at(@now)
+
   match whistle {
     :stoppage(why, length) => @stop_play(why.title, Part { kind: :stoppage(why), length })
     :timeout(team, length) => {
@@ -184,6 +216,8 @@ fn Evening.hear(edit self, whistle: Whistle) {
 }
 
 fn Evening.stop_play(edit self, reason: Str, part: Part) {
+  proved require @rundown.has_play_at(@now)
+
   play = @rundown.at(@now)
   if not (play.start + least_play <= @now < play.end() - least_play) { return }
   var rundown = copy @rundown
@@ -240,6 +274,14 @@ pub fn Evening.allows(self, command: Command) -> Bool {
   }
 }
 
+spec fn Evening.is_about_standbys(self, command: Command) -> Bool {
+  match command {
+    :stand_by | :stand_down => true
+    :cancel_break(id) | :restore_break(id) => @rundown.is_standby(id)
+    else => false
+  }
+}
+
 // A command that isn't allowed, such as one that comes too late, does nothing.
 pub fn Evening.obey(edit self, command: Command) {
   // No command changes what has already gone out, or the bill for it.
@@ -249,6 +291,11 @@ pub fn Evening.obey(edit self, command: Command) {
   claim if command is :cut_to_news { @traffic.on_air is none }
   claim if command is :cancel_break(id) {
     @traffic.on_air?.plan.slot.id != id and every plan in @traffic.planned { plan.slot.id != id }
+  }
+
+  // Calling, canceling or restoring a standby break never moves the game or another break.
+  claim if old @is_about_standbys(command) {
+    @rundown.is_timed_as(old @rundown) and identical(@game, old @game)
   }
 
   // Unless it cuts a break short, any breaks that it brings back get the log that they had before.
@@ -277,11 +324,15 @@ pub fn Evening.obey(edit self, command: Command) {
 
 // Returns a headline for what it did.
 fn Evening.change_rundown(edit self, edit rundown: Rundown, command: Command) -> Text {
-  proved require rundown == @rundown
+  proved require rundown == @rundown and @allows(command)
   claim @now == old @now and @traffic == old @traffic and @entries == old @entries
   claim every bulletin in rundown.bulletins { bulletin.start <= @now }
   claim if command is :cut_to_news and @now < closing_time { rundown.has_news_at(@now) }
   claim if command is :cancel_break(id) { rundown.is_done_with(id, @now) }
+  claim rundown.keeps_standbys(@rundown)
+  claim if old @is_about_standbys(command) {
+    rundown.is_timed_as(@rundown) and identical(@game, old @game)
+  }
 
   match command {
     :force_overtime => {
@@ -323,7 +374,10 @@ fn Evening.change_rundown(edit self, edit rundown: Rundown, command: Command) ->
 // Puts a changed rundown into effect.
 fn Evening.report(edit self, take rundown: Rundown, source: Source, headline: Str) {
   proved require every bulletin in rundown.bulletins { bulletin.start <= @now }
+  proved require accounts_for_standbys(rundown, @traffic.standbys(), @now)
   claim @rundown == old rundown
+    and identical(@game, old @game)
+    and @wants_standby == old @wants_standby
   claim @entries.size == old @entries.size + 1 and @traffic.started() == old @traffic.started()
   claim @entries.last() is some(entry) and entry.time == @now and entry.source == source
   claim @now == old @now and @traffic.playouts() == old @traffic.playouts()

@@ -19,6 +19,8 @@ pub type Rundown {
 }
   claim is_end_to_end(@segments)
   claim has_own_ids(@segments)
+  claim every segment in @segments { holds_its_standby(segment) }
+  claim stoppages_lead_to_play(@segments)
 
 spec fn is_end_to_end(segments: [Segment]) -> Bool {
   every j, later in segments {
@@ -30,6 +32,78 @@ spec fn is_end_to_end(segments: [Segment]) -> Bool {
 spec fn has_own_ids(segments: [Segment]) -> Bool {
   every j, later in segments {
     later.id < segments.size and every i in 0..j { segments[i].id != later.id }
+  }
+}
+
+// A standby break is within a stoppage, and is over ten seconds before that is.
+spec fn holds_its_standby(segment: Segment) -> Bool {
+  if segment.standby is some(standby) {
+    segment.kind is :stoppage(_)
+      and not segment.is_canceled
+      and standby.offset + standby.length + 10 <= segment.length
+  } else {
+    true
+  }
+}
+
+spec fn stoppages_lead_to_play(segments: [Segment]) -> Bool {
+  every i, segment in segments {
+    segment.kind is not :stoppage(_) or (i + 1 < segments.size and segments[i + 1].kind is :play(_))
+  }
+}
+
+// Whether nothing but standby breaks has changed, so that the game and every other break are as
+// they were.
+pub spec fn Rundown.is_timed_as(self, before: Rundown) -> Bool {
+  @segments.size == before.segments.size and every i, segment in @segments {
+    segment == Segment { ..before.segments[i], standby: segment.standby }
+  }
+}
+
+// Whether the same stoppages have standby breaks, and none of those or their breaks has slid.
+pub spec fn Rundown.keeps_standbys(self, before: Rundown) -> Bool {
+  before.segments.size <= @segments.size and every i, segment in @segments {
+    if i < before.segments.size and before.segments[i].standby is some(was) {
+      segment.id == before.segments[i].id
+        and segment.start == before.segments[i].start
+        and segment.standby?.offset == was.offset
+    } else {
+      segment.standby is none
+    }
+  }
+}
+
+pub spec fn Rundown.has_no_standby_after(self, time: Int) -> Bool {
+  every segment in @segments { segment.standby is none or segment.start <= time }
+}
+
+// Whether this segment starts after every other that has a standby break, and so can't slide one.
+pub spec fn Rundown.is_past_standbys(self, id: Int) -> Bool {
+  every segment in @segments {
+    segment.id != id or segment.standby is not none or @has_no_standby_after(segment.start - 1)
+  }
+}
+
+pub spec fn Rundown.is_standby(self, id: Int) -> Bool {
+  any segment in @segments { segment.id == id and segment.standby is not none }
+}
+
+// Whether the stoppage with this id has a standby break that starts at `time`, or was to.
+pub spec fn Rundown.has_standby_at(self, id: Int, time: Int) -> Bool {
+  any segment in @segments {
+    segment.id == id and segment.standby is some(standby) and segment.start + standby.offset == time
+  }
+}
+
+pub spec fn Rundown.has_standby_to_come(self, now: Int) -> Bool {
+  any segment in @segments {
+    segment.standby is some(standby) and now < segment.start + standby.offset
+  }
+}
+
+pub spec fn Rundown.has_play_at(self, time: Int) -> Bool {
+  any segment in @segments {
+    segment.kind is :play(_) and segment.start <= time < segment.start + segment.airtime()
   }
 }
 
@@ -72,6 +146,8 @@ spec fn is_open_as(segment: Segment, slot: Slot) -> Bool {
 }
 
 pub fn Rundown.as_printed() -> Rundown {
+  claim every segment in result.segments { segment.standby is none }
+
   var rundown = Rundown {}
   insert(edit rundown.segments, 0, schedule.printed())
   rundown
@@ -125,6 +201,13 @@ pub fn Rundown.is_showing(self, slot: Slot, time: Int) -> Bool {
 // The airtime of the break that this segment is or holds, if that's able to air. A break that was
 // left in its first second has none.
 fn Rundown.open_slot(self, segment: Segment) -> Slot? {
+  claim every slot: Slot {
+    (result == slot)
+      == (is_open_as(segment, slot)
+        and slot.start + slot.length <= closing_time
+        and not @has_news_at(slot.start))
+  }
+
   logged = segment.as_logged()
   if not logged.is_break() or @loss(logged) is not none or logged.length == 0 { return none }
   is_standby = segment.standby is not none
@@ -135,6 +218,7 @@ fn Rundown.open_slot(self, segment: Segment) -> Slot? {
 pub fn Rundown.note_missed_break(edit self, now: Int) {
   claim @bulletins == old @bulletins
   claim every slot: Slot { @offers(slot) == old @offers(slot) }
+  claim @keeps_standbys(old self)
 
   index = @index_at(now)
   logged = @segments[index].as_logged()
@@ -157,7 +241,21 @@ pub fn Rundown.slots_after(self, now: Int) -> List<Slot> {
 
   claim are_in_order(result)
 
-  @segments.filter_map(segment => @open_slot(segment)).filter(slot => slot.start > now)
+  var slots = List<Slot>()
+  for at, segment in @segments {
+    invariant are_in_order(slots)
+    invariant every slot in slots {
+      now < slot.start and any i in 0..at { @open_slot(@segments[i]) == slot }
+    }
+
+    invariant every i in 0..at {
+      if @open_slot(@segments[i]) is some(slot) and now < slot.start { slots.has(slot) }
+    }
+
+    if @open_slot(segment) is some(slot) and slot.start > now { slots.push(slot) }
+  }
+
+  slots
 }
 
 fn slide(edit segments: List<Segment>) {
@@ -173,7 +271,18 @@ fn slide(edit segments: List<Segment>) {
 
 fn insert(edit segments: List<Segment>, index: Int, parts: [Part]) {
   proved require has_own_ids(segments)
+  require 0 <= index <= segments.size
   claim is_end_to_end(segments) and has_own_ids(segments)
+  claim segments.size == old segments.size + parts.size
+  claim every i, segment in segments {
+    if i < index {
+      segment == Segment { ..(old segments)[i], start: segment.start }
+    } else if i < index + parts.size {
+      segment.kind == parts[i - index].kind and segment.standby is none
+    } else {
+      segment == Segment { ..(old segments)[i - parts.size], start: segment.start }
+    }
+  }
 
   for offset, part in parts {
     segment = Segment { id: segments.size, kind: part.kind, start: 0, length: part.length }
@@ -183,31 +292,49 @@ fn insert(edit segments: List<Segment>, index: Int, parts: [Part]) {
   slide(edit segments)
 }
 
-pub fn Rundown.resize(edit self, id: Int, length: Int) {
-  claim @bulletins == old @bulletins
+// A segment starts where it did, if those before it take the time that they did.
+proof fn same_starts(before: [Segment], after: [Segment], index: Int) {
+  require is_end_to_end(before), is_end_to_end(after), 0 <= index < min(before.size, after.size)
+  require every i in 0..index { before[i].airtime() == after[i].airtime() }
+  claim every i in 0..=index { before[i].start == after[i].start }
 
-  @segments[@index_of(id)].length = length
+  if index > 0 { same_starts(before, after, index - 1) }
+}
+
+// The officials never change a standby break.
+pub fn Rundown.resize(edit self, id: Int, length: Int) {
+  proved require not @is_standby(id)
+  claim @bulletins == old @bulletins
+  claim if old @is_past_standbys(id) { @keeps_standbys(old self) }
+
+  index = @index_of(id)
+  @segments[index].length = length
   slide(edit @segments)
+  proof same_starts(old @segments, @segments, index)
 }
 
 // Ends the break that's on at `time`.
 pub fn Rundown.cut_short(edit self, time: Int) {
+  require time >= 0 and @at(time).as_logged().start <= time < @at(time).as_logged().end()
   claim @bulletins == old @bulletins
   claim every was in old @segments {
-    if was.start <= time < was.start + was.airtime() { @is_done_with(was.id, time) }
+    if was.start <= time < was.start + was.airtime() {
+      @is_done_with(was.id, time) and (was.standby is none or @is_timed_as(old self))
+    }
   }
+
+  claim if old @has_no_standby_after(time) { @keeps_standbys(old self) }
 
   index = @index_at(time)
   seconds = time - @segments[index].as_logged().start
-  edit segment = @segments[index]
-  if edit segment.standby is some(standby) {
+  if edit @segments[index].standby is some(standby) {
     standby.length = seconds
-  } else {
-    segment.length = seconds
+    return
   }
 
+  @segments[index].length = seconds
   slide(edit @segments)
-  prove every i in 0..=index { @segments[i].start == (old @segments)[i].start }
+  proof same_starts(old @segments, @segments, index)
 }
 
 pub fn Rundown.set_canceled(edit self, id: Int, is_canceled: Bool) {
@@ -216,18 +343,31 @@ pub fn Rundown.set_canceled(edit self, id: Int, is_canceled: Bool) {
     if segment.id == id { segment.as_logged().is_canceled == is_canceled }
   }
 
-  edit segment = @segments[@index_of(id)]
-  if edit segment.standby is some(standby) {
+  claim if old @is_standby(id) { @is_timed_as(old self) }
+  claim if old @is_past_standbys(id) { @keeps_standbys(old self) }
+
+  index = @index_of(id)
+  if edit @segments[index].standby is some(standby) {
     standby.is_canceled = is_canceled
-  } else {
-    segment.is_canceled = is_canceled
+    return
   }
 
+  @segments[index].is_canceled = is_canceled
   slide(edit @segments)
+  proof same_starts(old @segments, @segments, index)
 }
 
 // The length of the standby break that could be called at `now`, if there's a place for one.
 pub fn Rundown.room_for_standby(self, now: Int) -> Int? {
+  require now >= 0
+  spec on = @at(now)
+  spec limit = min(on.start + on.airtime() - 10, closing_time) - (now + 10)
+  claim (result is not none)
+    == (on.kind is :stoppage(_) and on.standby is none and not @has_news_at(now) and limit >= 60)
+  claim if result is some(length) {
+    length % 15 == 0 and 60 <= length <= min(limit, 120) and min(limit, 120) < length + 15
+  }
+
   stoppage = @at(now)
   if stoppage.kind is not :stoppage(_) or stoppage.standby is not none { return none }
   if @bulletin_at(now) is not none { return none }
@@ -237,7 +377,16 @@ pub fn Rundown.room_for_standby(self, now: Int) -> Int? {
 }
 
 pub fn Rundown.add_standby(edit self, now: Int, length: Int) {
-  proved require @room_for_standby(now) == length
+  proved require now >= 0 and @room_for_standby(now) == length
+  claim @bulletins == old @bulletins and @is_timed_as(old self)
+  claim every i, was in old @segments {
+    if was.start <= now < was.start + was.airtime() {
+      was.standby is none
+        and @segments[i].standby == Standby { offset: now + 10 - was.start, length }
+    } else {
+      @segments[i].standby == was.standby
+    }
+  }
 
   edit stoppage = @segments[@index_at(now)]
   stoppage.standby = Standby { offset: now + standby_notice - stoppage.start, length }
@@ -245,14 +394,23 @@ pub fn Rundown.add_standby(edit self, now: Int, length: Int) {
 
 // Puts `part` in at `time`, after which whatever was on picks up where it left off.
 pub fn Rundown.interrupt(edit self, time: Int, part: Part) {
+  proved require time >= 0 and @has_play_at(time)
+  claim @bulletins == old @bulletins
+  claim if old @has_no_standby_after(time) { @keeps_standbys(old self) }
+
   index = @index_at(time)
   rest = Part { kind: @segments[index].kind, length: @segments[index].end() - time }
   @segments[index].length -= rest.length
   insert(edit @segments, index + 1, [part, rest])
+  proof same_starts(old @segments, @segments, index)
 }
 
 pub fn Rundown.add_overtime(edit self, period: Int) {
-  insert(edit @segments, @last_play() + 1, schedule.overtime(period))
+  claim @bulletins == old @bulletins and @keeps_standbys(old self)
+
+  index = @last_play()
+  insert(edit @segments, index + 1, schedule.overtime(period))
+  proof same_starts(old @segments, @segments, index)
 }
 
 fn Rundown.last_play(self) -> Int {

@@ -26,6 +26,8 @@ fn quarter(period: Int) -> List<Part> {
 }
 
 pub fn overtime(period: Int) -> List<Part> {
+  claim every part in result { part.kind is not :stoppage(_) }
+
   play = Part { kind: :play(period), length: period_length(period) / 2 }
   name = period_name(period)
   [commercials("Before {name}", 90), play, commercials("{name} break", 60), play]
@@ -38,6 +40,8 @@ fn half(first_quarter: Int) -> List<Part> {
 }
 
 pub fn printed() -> List<Part> {
+  claim every part in result { part.kind is not :stoppage(_) }
+
   var parts: List<Part> = [show(:pregame, 90), commercials("Pregame", 120), show(:pregame, 90)]
   parts.extend(half(1))
   parts.extend([

@@ -109,6 +109,7 @@ pub fn Traffic.roll(edit self, now: Int) {
       and playout.plan == plan
       and playout.seconds == 0
       and @planned == (old @planned)[1..]
+      and @standbys() == old @standbys() + if_standby(plan.slot)
   } else {
     identical(self, old self)
   }
@@ -127,6 +128,7 @@ pub fn Traffic.roll(edit self, now: Int) {
 
 pub fn Traffic.run_one_second(edit self) {
   claim @planned == old @planned and @unaired == old @unaired and identical(@earlier, old @earlier)
+  claim @standbys() == old @standbys()
   claim if old @on_air is some(was) and was.seconds + 1 < was.plan.slot.length {
     @on_air is some(playout) and playout.plan == was.plan and playout.seconds == was.seconds + 1
   } else {
@@ -152,7 +154,7 @@ pub fn Traffic.run_one_second(edit self) {
 // Takes the break off the air. The spots that it didn't finish will need another airing.
 pub fn Traffic.leave_break(edit self) {
   claim @on_air is none and @sold == old @sold and @planned == old @planned
-  claim @aired == old @playouts()
+  claim @aired == old @playouts() and @standbys() == old @standbys()
 
   playout = @on_air.take() else return
   if not playout.is_finished() { @earlier.clear() }
@@ -178,8 +180,19 @@ pub spec fn Traffic.started(self) -> Int {
   @aired.size + (if @on_air is none { 0 } else { 1 })
 }
 
-// How many of those were standby breaks.
+// The airtime that was planned for each standby break that has gone on the air.
+pub spec fn Traffic.standbys(self) -> [Slot] {
+  @aired.flat_map(it => if_standby(it.plan.slot))
+    + (if @on_air is some(playout) { if_standby(playout.plan.slot) } else { [] })
+}
+
+pub spec fn if_standby(slot: Slot) -> [Slot] {
+  if slot.is_standby { [slot] } else { [] }
+}
+
 pub fn Traffic.standbys_started(self) -> Int {
+  claim result == @standbys().size
+
   @aired.count(it => it.plan.slot.is_standby) + Int(@on_air?.plan.slot.is_standby == true)
 }
 
