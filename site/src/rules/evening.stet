@@ -101,15 +101,19 @@ fn Evening.can_stand_by(self) -> Bool { not @game.is_over and @standbys_left() >
 
 pub fn Evening.is_standing_by(self) -> Bool { @wants_standby and @can_stand_by() }
 
-// Whether the log and the stretch are as before, unless an entry was added or a break has started.
+// Whether the stretch goes on, unless the game added an entry or a break has started. If nothing
+// at all was added, the log is as before too.
 spec fn Evening.keeps_stretch_if_quiet(self, before: Evening) -> Bool {
   entries = @entries.size - before.entries.size
   started = @traffic.started() - before.traffic.started()
-  entries >= 0
+  from_game = @entries_from_game() - before.entries_from_game()
+  0 <= from_game <= entries
     and started >= 0
-    and (entries + started > 0
-      or (@traffic.planned == before.traffic.planned and @traffic.remembers(before.traffic)))
+    and (from_game + started > 0 or @traffic.remembers(before.traffic))
+    and (entries + started > 0 or @traffic.planned == before.traffic.planned)
 }
+
+spec fn Evening.entries_from_game(self) -> Int { @entries.count(entry => entry.source is :game) }
 
 // This stops at closing time.
 pub fn Evening.advance(edit self, seconds: Int) {
@@ -144,6 +148,7 @@ fn Evening.take_standby_if_due(edit self) {
   claim @now == old @now and @traffic.playouts() == old @traffic.playouts()
   claim @traffic.on_air == old @traffic.on_air and @traffic.remembers(old @traffic)
   claim @rundown.is_timed_as(old @rundown) and identical(@game, old @game)
+  claim @keeps_stretch_if_quiet(old self)
   claim if old @is_standing_by() and old @rundown.room_for_standby(@now) is not none {
     @entries.size == old @entries.size + 1
       and @entries.last()?.source == :standby
@@ -154,7 +159,7 @@ fn Evening.take_standby_if_due(edit self) {
 
   // It doesn't bring back a break that's been canceled.
   claim every was in (old @rundown).segments {
-    if was.as_logged().is_break() { @rundown.segments.has(was) }
+    if was.is_break() or was.standby is not none { @rundown.segments.has(was) }
   }
 
   if not @is_standing_by() { return }
@@ -191,6 +196,7 @@ fn Evening.tick(edit self) {
 
 fn Evening.hear(edit self, whistle: Whistle) {
   proved require @rundown.has_play_at(@now)
+  claim @now == old @now and @keeps_stretch_if_quiet(old self)
 
   match whistle {
     :stoppage(why, length) => @stop_play(why.title, Part { kind: :stoppage(why), length })
@@ -227,6 +233,8 @@ fn Evening.stop_play(edit self, reason: Str, part: Part) {
 
 // The officials control each break that leads back into play.
 fn Evening.let_officials_time_break(edit self) {
+  claim @now == old @now and @keeps_stretch_if_quiet(old self)
+
   next = copy @rundown.at(@now + 1)
   if next.start <= @now or not next.is_break() { return }
   if @rundown.at(next.end()).kind is not :play(_) { return }
@@ -244,6 +252,7 @@ fn Evening.let_officials_time_break(edit self) {
 
 fn Evening.restart_play_early(edit self) {
   claim @traffic.on_air is none and @now == old @now
+  claim @keeps_stretch_if_quiet(old self)
   claim @entries.size > old @entries.size and @traffic.started() == old @traffic.started()
 
   seconds_early = @rundown.at(@now).end() - @now
@@ -274,11 +283,11 @@ pub fn Evening.allows(self, command: Command) -> Bool {
   }
 }
 
-spec fn Evening.is_about_standbys(self, command: Command) -> Bool {
+spec fn Evening.takes_no_time(self, command: Command) -> Bool {
   match command {
-    :stand_by | :stand_down => true
+    :stand_by | :stand_down | :cut_to_news | :end_news => true
     :cancel_break(id) | :restore_break(id) => @rundown.is_standby(id)
-    else => false
+    :force_overtime => false
   }
 }
 
@@ -293,8 +302,8 @@ pub fn Evening.obey(edit self, command: Command) {
     @traffic.on_air?.plan.slot.id != id and every plan in @traffic.planned { plan.slot.id != id }
   }
 
-  // Calling, canceling or restoring a standby break never moves the game or another break.
-  claim if old @is_about_standbys(command) {
+  // Nothing that can add, drop or cut short a standby break moves the game or another break.
+  claim if old @takes_no_time(command) {
     @rundown.is_timed_as(old @rundown) and identical(@game, old @game)
   }
 
@@ -330,7 +339,7 @@ fn Evening.change_rundown(edit self, edit rundown: Rundown, command: Command) ->
   claim if command is :cut_to_news and @now < closing_time { rundown.has_news_at(@now) }
   claim if command is :cancel_break(id) { rundown.is_done_with(id, @now) }
   claim rundown.keeps_standbys(@rundown)
-  claim if old @is_about_standbys(command) {
+  claim if old @takes_no_time(command) {
     rundown.is_timed_as(@rundown) and identical(@game, old @game)
   }
 
@@ -380,6 +389,7 @@ fn Evening.report(edit self, take rundown: Rundown, source: Source, headline: St
     and @wants_standby == old @wants_standby
   claim @entries.size == old @entries.size + 1 and @traffic.started() == old @traffic.started()
   claim @entries.last() is some(entry) and entry.time == @now and entry.source == source
+  claim @entries_from_game() == old @entries_from_game() + Int(source is :game)
   claim @now == old @now and @traffic.playouts() == old @traffic.playouts()
 
   // A break stays on the air unless the change took the channel away from it.

@@ -340,7 +340,9 @@ pub fn Rundown.cut_short(edit self, time: Int) {
 pub fn Rundown.set_canceled(edit self, id: Int, is_canceled: Bool) {
   claim @bulletins == old @bulletins
   claim every segment in @segments {
-    if segment.id == id { segment.as_logged().is_canceled == is_canceled }
+    if segment.id == id {
+      (segment.standby?.is_canceled else segment.is_canceled) == is_canceled
+    }
   }
 
   claim if old @is_standby(id) { @is_timed_as(old self) }
