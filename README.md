@@ -43,7 +43,7 @@ Hours, rivals, running order and promos are as in any break. Its spots are repla
 
 You can try a call, read what it costs, and take it back for nothing.
 
-- A *stretch* lasts until the game adds to the list of changes, a break goes on the air, or one is cut short. The clock may run. A break that runs to its end doesn't end a stretch, and nor does one whose time passes while it's canceled or lost to news.
+- A *stretch* lasts until the game adds to the list of changes, a break goes on the air, or one is cut short. The clock may run, and a standby break may be added. A break that runs to its end doesn't end a stretch, and nor does one whose time passes while it's canceled or lost to news.
 - Whenever your calls bring the breaks to come back to the times and lengths that they had earlier in the stretch, the log is again exactly as it was then. That holds for any number of calls, in any order, and even if a fresh packing would earn more. In all other cases the breaks are refilled.
 - What went out is never undone, so a spot that was cut off stays unbilled.
 - Every call stays in the list of changes, with the spots that it moved. A spot that gives up a place only because the log came back says "The earlier log was put back".
@@ -67,6 +67,9 @@ These are proved, for any game and any commands.
 - **A spot that's cut off partway is never billed.** The billed total is the price of just those spots that ran to their last second, and the rebooked total is the part of it that aired in another break.
 - **At 10:00, each spot that was sold has been billed once or is owed once.** The revenue lost is what was sold less what was billed. Until then, the billed, still-to-air and at-risk figures add up to what was sold.
 - **A call that's taken back leaves the log exactly as it was.** Within a stretch, whenever calls bring the breaks to come back to times and lengths that they've had, they get the same spots in the same order, and the same spots are left without a place. The clock may run in between.
+- **A standby break never covers a second of play,** and nor does any other break. It lies within its stoppage, and is over at least 10 seconds before that is.
+- **A standby break never moves the game or another break,** whether it's added, canceled, restored, cut short or lost to news.
+- **No more than three standby breaks go on the air in an evening, and no more than one in a stoppage.**
 - **No call changes what has gone out, or the bill for it.** Each call that's allowed is added to the list of changes, and nothing is ever taken out of that list.
 - No spot is planned in two breaks, or planned again once it's been billed. No bumped spot waits while a break to come could take it in place of promos, and a break refuses one only for its hours, its trade or a lack of room.
 - Within a break, the spots that pay most for each second go first, however close the rates, and promos go last.
@@ -78,18 +81,19 @@ The proofs stop in these places.
 
 - They're about the values in site/src/rules, and not about what the page draws or downloads.
 - They take on trust each advertiser's trade, and each spot's length, price and hours.
-- They say nothing of a call that panics or never ends, and the owner has agreed that it's only tested that the packer ends and that nothing panics. Eight claims also assume that a function they call returns: `running_order`, `Playout.airings`, `Playout.current_cue` or `Accounts.of`.
+- They say nothing of a call that panics or never ends, and the owner has agreed that it's only tested that the packer ends and that nothing panics. Eleven claims also assume that a function they call returns: `running_order`, `Playout.airings`, `Playout.current_cue`, `Accounts.of`, `Rundown.at` or `Rundown.room_for_standby`.
 
 These are only tested.
 
 - How far each stoppage, overtime or official's call moves the schedule, and that none of them ends a break without cause. Generated evenings, with generated meddling, are watched second by second, and the record and the bill have to match what was seen.
-- The times, names and reasons in the two records, the order of the breaks in the as-run record, and the CSV files.
+- That a standby break comes at the first second that it should, what it's filled with, that no refill takes a spot out of it, and when standing by ends. Generated evenings are checked each second against a plain reading of the rules, and against the same evening with no standing by.
+- The times, names and reasons in the two records, including the reasons that come back with a log, the order of the breaks in the as-run record, and the CSV files.
 - Which spot gets which break, and the order of two that pay the same rate. The best mix for one break is compared with trying every mix. Across the evening the packer is greedy, so it may not find the most revenue possible.
 - That a reload changes nothing. Generated evenings are reloaded partway, and have to match ones that weren't, then and at 10:00. The saving itself, two tabs and a refused save are tried on the page, whose tests also check after each event that no change went without a save.
 - That the breaks are refilled, and no log is put back, once a stretch has ended or when the breaks are new to it.
 - The game, what's sold, the reasons that are given for each move, the comparison with leaving the game alone, and all that the page draws.
 
-A few things are checked at run time, and would panic: that no segment's length is negative, that no play follows the final buzzer, that an owed spot has a reason, and any sum, index or range that the compiler couldn't prove safe.
+A few things are checked at run time, and would panic: that no segment's length is negative, that no play follows the final buzzer, that a break is cut short only while it's on, that an owed spot has a reason, and any sum, index or range that the compiler couldn't prove safe.
 
 ## Where the brief was silent
 
@@ -104,7 +108,7 @@ A few things are checked at run time, and would panic: that no segment's length 
 
 ## The code
 
-site/src/rules has the rules, with no vars or views. Start at breaks.stet, whose type carries the first three, and playout.stet, which has the fourth. traffic.stet's type keeps each spot in one place. evening.stet joins the game, the rundown and the packer, and its type ties the breaks to the clock. taking_back.stet states the promise about calls. site/src/studio.stet has the page's state, and site/src/views draws it.
+site/src/rules has the rules, with no vars or views. Start at breaks.stet, whose type carries the first three, and playout.stet, which has the fourth. traffic.stet's type keeps each spot in one place. evening.stet joins the game, the rundown and the packer, and its type ties the breaks to the clock. taking_back.stet states the promise about calls, and standing_by.stet the one about play. A standby break isn't a segment of the rundown, but is held by its stoppage and goes by that id, which is why it can't move anything. site/src/studio.stet has the page's state, and site/src/views draws it.
 
 What's kept is in diary.stet: the game's number, the second reached, and each call with its time. The page plays those again as it opens, which takes about 5 ms for each call that needs a fresh packing. So **a change to the game, the sales or the packer would also change an evening that's already kept.** One test holds a kept evening to its bill, to give warning of that. saved/ records the diary's layout.
 
