@@ -17,8 +17,20 @@ Press **Go on air** (P). An evening takes about five minutes, or you can skip to
 - **Cancel break** (C) drops the one that's on the air, or else the next, and wins back its time. The log has a button for each break that can still air, and can restore a canceled one until its time comes.
 - **Cut to news** (N) leaves for up to ten minutes. The game goes on unseen, and any break that starts meanwhile is lost.
 - **Stand by** (S) takes an extra break the next time that play is stopped for long enough. Until then, the same button and key **Stand down**.
+- **Add :30**, in a break's row, runs that break 30 seconds long. The same button then says **Drop :30**. It has no key.
 
 Click a spot for its terms and its history. Hover over a promo or a bar of the timeline for its name, or Tab to it, and go along the timeline with the arrow keys. At 10:00 you get the record of what aired, the revenue lost and the airings owed, with CSV downloads, and learn whether your calls did better than leaving the same game alone.
+
+## Adding 30 seconds
+
+Each break that has yet to start, and can still air, has the button. Any number of them may be lengthened, but each just once. Adding the time and dropping it are both listed as your calls.
+
+- The break gets 30 seconds longer, the evening after it runs 30 seconds later, and the breaks are refilled as usual. A later one may slide past 10:00.
+- The button is disabled if the break would then end after 10:00.
+- You can drop the time until the break is due to start, even if by then it runs past 10:00 or falls in the news.
+- A canceled break has neither button. It keeps its extra time, and has it again when it's restored.
+- The officials go by the longer length, and may still trim it, stretch it or restart play early.
+- A standby break never covers play or moves anything, so its 30 seconds come out of its stoppage, and the evening runs no later. Its button is also disabled if it would then end less than 10 seconds before play resumes, or outside the hours of a spot that's in it.
 
 ## Standby breaks
 
@@ -28,14 +40,14 @@ A standby break is added at the first second at which you're standing by, play i
 - The break starts 10 seconds later. Its length is the largest multiple of 15 seconds, up to 2:00, that ends by 10:00 and at least 10 seconds before play resumes. Less than 1:00 doesn't fit.
 - A stoppage gets one at most, even if that one is canceled or lost.
 - Three may go on the air in an evening, however briefly, and one counts as left until it does. After the third, or the final buzzer, standing by ends and the button is disabled.
-- It uses time that the stoppage takes anyway. Adding, canceling or cutting it short moves nothing else, and the officials never change it.
+- It uses time that the stoppage takes anyway. Adding, lengthening, canceling or cutting it short moves nothing else, and the officials never change it.
 - Cancel, Restore and news treat it like any break. Canceling it before it starts takes the call back, and doesn't have you stand by again.
 
 Whenever one joins the breaks to come, and no earlier log comes back, it's filled in three steps. That goes for one that's restored, or that comes back when the news ends, too.
 
 1. It takes the mix of bumped spots with no room that earns the most.
 2. It takes every spot that can join it from the breaks after the game, since those may yet slide past 10:00. It goes from the last break to the first, each in its running order. These spots say "Pulled forward to a standby break".
-3. The breaks are refilled as usual. But neither this refill nor a later one takes a spot out of a standby break that can still air, even for its booked break. Only an earlier log that comes back can do that.
+3. The breaks are refilled as usual. But neither this refill nor a later one takes a spot out of a standby break that can still air, even for its booked break. Only an earlier log that comes back can do that, or Drop :30 if its spots no longer fit.
 
 Hours, rivals, running order and promos are as in any break. Its spots are replacements, and are billed in full.
 
