@@ -4,6 +4,9 @@ import ./clock { Span, closing_time }
 import ./schedule
 import ./segments { Loss, Part, Segment, Standby }
 
+// What the coordinator may add to a break.
+pub const extra_time = 30
+
 // A standby break starts this long after it's called, and ends at least this long before play.
 const standby_notice = 10
 const standby_margin = 10
@@ -285,7 +288,8 @@ fn insert(edit segments: List<Segment>, index: Int, parts: [Part]) {
   }
 
   for offset, part in parts {
-    segment = Segment { id: segments.size, kind: part.kind, start: 0, length: part.length }
+    Part { kind, length } = part
+    segment = Segment { id: segments.size, kind, start: 0, length, allotted: length }
     segments.insert(index + offset, segment)
   }
 
@@ -309,6 +313,7 @@ pub fn Rundown.resize(edit self, id: Int, length: Int) {
 
   index = @index_of(id)
   @segments[index].length = length
+  @segments[index].allotted = length
   slide(edit @segments)
   proof same_starts(old @segments, @segments, index)
 }
@@ -359,6 +364,34 @@ pub fn Rundown.set_canceled(edit self, id: Int, is_canceled: Bool) {
   proof same_starts(old @segments, @segments, index)
 }
 
+// A standby break can't push play back, so it has room only if its stoppage has the time to spare.
+pub fn Rundown.has_room_for_extra_time(self, id: Int) -> Bool {
+  segment = @segments[@index_of(id)]
+  logged = segment.as_logged()
+  end = logged.end() + extra_time
+  logged.length == logged.allotted
+    and end <= closing_time
+    and (segment.standby is none or end <= segment.end() - standby_margin)
+}
+
+pub fn Rundown.set_extra_time(edit self, id: Int, is_added: Bool) {
+  proved require if is_added { @has_room_for_extra_time(id) } else { @segment(id).has_extra_time() }
+  claim @bulletins == old @bulletins
+  claim if old @is_standby(id) { @is_timed_as(old self) }
+  claim if old @is_past_standbys(id) { @keeps_standbys(old self) }
+
+  index = @index_of(id)
+  length = @segments[index].as_logged().allotted + (if is_added { extra_time } else { 0 })
+  if edit @segments[index].standby is some(standby) {
+    standby.length = length
+    return
+  }
+
+  @segments[index].length = length
+  slide(edit @segments)
+  proof same_starts(old @segments, @segments, index)
+}
+
 // The length of the standby break that could be called at `now`, if there's a place for one.
 pub fn Rundown.room_for_standby(self, now: Int) -> Int? {
   require now >= 0
@@ -384,14 +417,19 @@ pub fn Rundown.add_standby(edit self, now: Int, length: Int) {
   claim every i, was in old @segments {
     if was.start <= now < was.start + was.airtime() {
       was.standby is none
-        and @segments[i].standby == Standby { offset: now + 10 - was.start, length }
+        and @segments[i].standby
+          == Standby { offset: now + 10 - was.start, length, allotted: length }
     } else {
       @segments[i].standby == was.standby
     }
   }
 
   edit stoppage = @segments[@index_at(now)]
-  stoppage.standby = Standby { offset: now + standby_notice - stoppage.start, length }
+  stoppage.standby = Standby {
+    offset: now + standby_notice - stoppage.start,
+    length,
+    allotted: length,
+  }
 }
 
 // Puts `part` in at `time`, after which whatever was on picks up where it left off.

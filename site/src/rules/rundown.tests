@@ -103,3 +103,37 @@ test "a standby break that began under the news stays lost" {
   rundown.end_bulletin(410)
   expect rundown.loss(rundown.segment(rundown.at(410).id)) == :news
 }
+
+test "extra time slides only what comes after the break, and dropping it slides that back" {
+  var rundown = Rundown.as_printed()
+  id = rundown.breaks()[1].id
+  rundown.set_extra_time(id, true)
+  expect starts(rundown) == ["7:01:30", "7:11:40", "7:20:50"] and rundown.overrun() == 30
+  expect rundown.segment(id).length == 150 and not rundown.has_room_for_extra_time(id)
+  rundown.set_extra_time(id, false)
+  expect rundown == Rundown.as_printed() and rundown.has_room_for_extra_time(id)
+}
+
+test "a break has room for extra time only if it would still end by ten" {
+  id = Rundown.as_printed().breaks()[18].id
+  expect [210, 211].map(delay => with_review(delay).has_room_for_extra_time(id)) == [true, false]
+}
+
+test "a standby break's extra time comes out of its stoppage, and leaves ten seconds clear" {
+  length = each(169, 170)
+  var rundown = with_review(length)
+  rundown.add_standby(400, 120)
+  id = rundown.at(400).id
+  expect rundown.has_room_for_extra_time(id) == (length == 170)
+  if length == 169 { return }
+  rundown.set_extra_time(id, true)
+  expect rundown.slots_after(400)
+    == [Slot { id, start: 410, length: 150, is_standby: true }] + with_review(170).slots_after(400)
+}
+
+test "nor may a standby break's extra time run past ten" {
+  left = each(159, 160)
+  var rundown = with_review(20_000)
+  rundown.add_standby(closing_time - left, 120)
+  expect rundown.has_room_for_extra_time(rundown.at(400).id) == (left == 160)
+}

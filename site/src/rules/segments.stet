@@ -31,17 +31,20 @@ pub type Loss = canceled | news | out_of_time
 pub data Standby {
   offset: Seconds,
   length: Seconds,
+  allotted: Seconds,
   is_canceled: Bool = false,
   missed: Loss? = none,
 }
 
-// `missed` is set for a break that couldn't air when its time came. A stoppage has room for just
-// one `standby`, which goes by the stoppage's id.
+// `allotted` is the length that the schedule or the officials gave it, without any of the
+// coordinator's extra time. `missed` is set for a break that couldn't air when its time came.
+// A stoppage has room for just one `standby`, which goes by the stoppage's id.
 pub data Segment {
   key id: Int,
   kind: Kind,
   start: Int,
   length: Seconds,
+  allotted: Seconds,
   is_canceled: Bool = false,
   missed: Loss? = none,
   standby: Standby? = none,
@@ -56,6 +59,8 @@ pub fn Segment.end(self) -> Int { @start + @airtime() }
 
 pub fn Segment.is_break(self) -> Bool { @kind is :commercials(_) }
 
+pub fn Segment.has_extra_time(self) -> Bool { @length > @allotted }
+
 // What the log has for this segment, which is its standby break if it has one, or else itself.
 pub fn Segment.as_logged(self) -> Segment {
   standby = @standby else return self
@@ -64,6 +69,7 @@ pub fn Segment.as_logged(self) -> Segment {
     kind: :commercials("Standby break"),
     start: @start + standby.offset,
     length: standby.length,
+    allotted: standby.allotted,
     is_canceled: standby.is_canceled,
     missed: standby.missed,
   }
