@@ -106,9 +106,19 @@ test "text that no evening could have left isn't read" {
     `{"seed":6,"now":90,"calls":[{"time":91,"command":"cut_to_news"}]}`,
     `{"seed":6,"now":90,"calls":[{"time":0,"command":"end_news"}]}`,
     `{"seed":6,"now":90,"calls":[{"time":0,"command":{"cancel_break":999}}]}`,
+    `{"seed":6,"now":90,"calls":[{"time":0,"command":{"drop_time":1}}]}`,
+    `{"seed":6,"now":90,"calls":[{"time":90,"command":{"add_time":1}}]}`,
     `{"seed":6,"now":9,"calls":[{"time":5,"command":"cut_to_news"},{"time":4,"command":"end_news"}]}`,
   )
   expect replay(text) is none
 }
 
 test "a game opens whatever its number" (seed: Int) { expect reloaded(Evening(seed)).seed == seed }
+
+test "extra time is kept, and so is the call that dropped it" {
+  text = `{"seed":6,"now":60,"calls":[{"time":0,"command":{"add_time":1}},`
+    + `{"time":0,"command":{"add_time":4}},{"time":50,"command":{"drop_time":1}}]}`
+  evening = replay(text) else panic("it can be read")
+  expect evening.traffic.planned[..2].map(plan => plan.slot.length) == [120, 150]
+  expect Diary.of(evening).encode() == text
+}

@@ -1,15 +1,15 @@
 // One evening on the air. The game and the coordinator both change the rundown, and every change
 // goes through `report`, which refills the breaks to match.
 import json { Json }
-import ./breaks { Slot, are_in_order }
+import ./breaks { Break, Slot, are_in_order }
 import ./clock { Span, closing_time, minute, minutes_and_seconds, short_time }
 import ./game { Game, Whistle }
 import ./moves { Move }
 import ./reasons { Reasons }
-import ./rundown { Rundown }
+import ./rundown { Rundown, extra_time }
 import ./sales
 import ./schedule
-import ./segments { Part }
+import ./segments { Part, Segment }
 import ./traffic { Traffic }
 
 pub const bulletin_length = 10 * minute
@@ -27,6 +27,8 @@ pub type Command =
   | end_news
   | stand_by
   | stand_down
+  | add_time(id: Int)
+  | drop_time(id: Int)
 
 pub Command is Json
 
@@ -280,13 +282,28 @@ pub fn Evening.allows(self, command: Command) -> Bool {
     :end_news => @is_in_news()
     :stand_by => @can_stand_by() and not @is_standing_by()
     :stand_down => @is_standing_by()
+    :add_time(id) => @traffic.planned.any(plan => plan.slot.id == id and @can_lengthen(plan))
+    :drop_time(id) => @rundown.segments.any(it => it.id == id and @can_shorten(it.as_logged()))
   }
+}
+
+// A refill never takes a spot out of a standby break, so that has to stay within all their hours.
+fn Evening.can_lengthen(self, plan: Break) -> Bool {
+  end = plan.slot.end() + extra_time
+  @rundown.has_room_for_extra_time(plan.slot.id)
+    and (not plan.slot.is_standby or plan.spots.all(spot => end <= spot.hours.end))
+}
+
+// The break needn't be able to air, since its extra time may be just what keeps it from that.
+fn Evening.can_shorten(self, logged: Segment) -> Bool {
+  logged.has_extra_time() and not logged.is_canceled and logged.start > @now
 }
 
 spec fn Evening.takes_no_time(self, command: Command) -> Bool {
   match command {
     :stand_by | :stand_down | :cut_to_news | :end_news => true
-    :cancel_break(id) | :restore_break(id) => @rundown.is_standby(id)
+    :cancel_break(id) | :restore_break(id) | :add_time(id) | :drop_time(id) =>
+      @rundown.is_standby(id)
     :force_overtime => false
   }
 }
@@ -302,7 +319,8 @@ pub fn Evening.obey(edit self, command: Command) {
     @traffic.on_air?.plan.slot.id != id and every plan in @traffic.planned { plan.slot.id != id }
   }
 
-  // Nothing that can add, drop or cut short a standby break moves the game or another break.
+  // Nothing that can add, drop, resize or cut short a standby break moves the game or another
+  // break.
   claim if old @takes_no_time(command) {
     @rundown.is_timed_as(old @rundown) and identical(@game, old @game)
   }
@@ -376,6 +394,14 @@ fn Evening.change_rundown(edit self, edit rundown: Rundown, command: Command) ->
     :stand_down => {
       @wants_standby = false
       "You stood down"
+    }
+    :add_time(id) => {
+      rundown.set_extra_time(id, true)
+      "You added {extra_time} seconds to the {short_time(rundown.segment(id).start)} break"
+    }
+    :drop_time(id) => {
+      rundown.set_extra_time(id, false)
+      "You took {extra_time} seconds off the {short_time(rundown.segment(id).start)} break"
     }
   }
 }

@@ -37,7 +37,7 @@ test "the news ends by itself after ten minutes" {
 }
 
 test "a command given twice counts once" {
-  command = each(Command.force_overtime, Command.cancel_break(1), Command.cut_to_news)
+  command: Command = each(:force_overtime, :cancel_break(1), :cut_to_news, :add_time(1))
   var evening = Evening(1)
   evening.obey(command)
   once = copy evening.rundown
@@ -220,4 +220,62 @@ test "in game 6, the standby break at 8:59 takes $6,800 off what's at risk" {
   expect alone.traffic.waiting().sum(it => it.price) == 24_050
   expect standby_slots(evening) == [("8:59:34", 120)]
   expect evening.traffic.waiting().sum(it => it.price) == 17_250
+}
+
+test "time can be added or dropped only until the break is due, even under the news" {
+  (seconds, is_news) = (each(89, 90), each(false, true))
+  var plain = Evening(1), longer = Evening(1)
+  longer.obey(:add_time(1))
+  if is_news {
+    plain.obey(:cut_to_news)
+    longer.obey(:cut_to_news)
+  }
+
+  plain.advance(seconds)
+  longer.advance(seconds)
+  expect plain.allows(:add_time(1)) == (seconds == 89 and not is_news)
+  expect longer.allows(:drop_time(1)) == (seconds == 89)
+  expect not plain.allows(:drop_time(1)) and not longer.allows(:add_time(1))
+}
+
+test "a canceled break keeps its extra time, which can't be changed until it's restored" {
+  is_added = each(false, true)
+  var evening = Evening(1)
+  if is_added { evening.obey(:add_time(1)) }
+  evening.obey(:cancel_break(1))
+  expect not evening.allows(:add_time(1)) and not evening.allows(:drop_time(1))
+  expect evening.rundown.overrun() == -120
+  evening.obey(:restore_break(1))
+  expect evening.traffic.planned[0].slot.length == if is_added { 150 } else { 120 }
+  expect evening.allows(:drop_time(1)) == is_added and evening.allows(:add_time(1)) != is_added
+}
+
+test "only a break can be given time" {
+  command: Command = each(:add_time(0), :add_time(3), :add_time(999), :drop_time(999))
+  expect not Evening(1).allows(command)
+}
+
+test "a standby break gets extra time only if its stoppage has that to spare, and moves nothing" {
+  // The review has 7 seconds to spare, and the injury at 1860 seconds has over 30.
+  expect not standing_by_from(638).allows(:add_time(standing_by_from(638).rundown.at(638).id))
+  var evening = standing_by_from(1860)
+  before = copy evening.traffic.planned
+  evening.obey(:add_time(before[0].slot.id))
+  expect standby_slots(evening) == [("7:31:10", 150)]
+  expect evening.traffic.planned[1..].map(it => it.slot) == before[1..].map(it => it.slot)
+  expect before[0].spots.all(spot => evening.traffic.planned[0].spots.has(spot))
+  evening.obey(:drop_time(before[0].slot.id))
+  expect evening.traffic.planned == before
+}
+
+test "nor does it get time that would take it out of the hours of a spot that it has" {
+  // In game 45, a standby break that's called at 3440 seconds ends at 7:59:30.
+  time = each(3440, 3441)
+  var evening = Evening(45)
+  evening.advance(time)
+  evening.obey(:stand_by)
+  plan = evening.traffic.planned[0]
+  expect plan.slot.is_standby and plan.spots.any(spot => spot.hours.label() == "7:00–8:00")
+  expect evening.rundown.has_room_for_extra_time(plan.slot.id)
+  expect evening.allows(:add_time(plan.slot.id)) == (time == 3440)
 }
