@@ -1,7 +1,9 @@
 import ../rules/breaks { Break }
 import ../rules/clock { exact_time, minutes_and_seconds, short_time }
+import ../rules/evening { Command }
 import ../rules/log_rows { LogRow, log_rows }
 import ../rules/playout { Playout }
+import ../rules/rundown { extra_time }
 import ../rules/segments { Loss }
 import ../rules/spots { dollars }
 import ../studio
@@ -31,13 +33,15 @@ view Row(row: LogRow) {
     class.lost={row.status is :lost(_)}
   >
     <div class="heading">
-      <time>{exact_time(row.start)}</time>
-      <h3>{row.name}</h3>
-      match row.slip {
-        none => <span class="slip extra">"extra"</span>
-        some(0) => {}
-        some(slip) => <span class="slip">{signed(slip)}</span>
-      }
+      <div class="name">
+        <time>{exact_time(row.start)}</time>
+        <h3>{row.name}</h3>
+        match row.slip {
+          none => <span class="slip extra">"extra"</span>
+          some(0) => {}
+          some(slip) => <span class="slip">{signed(slip)}</span>
+        }
+      </div>
       <p class="summary">
         match row.status {
           :planned(plan) => "{fill_summary(plan)}"
@@ -46,6 +50,7 @@ view Row(row: LogRow) {
           :lost(loss) => "{loss_label(loss)}"
         }
       </p>
+      <AddOrDropTime id={row.id} start={row.start} is_planned={row.status is :planned(_)}/>
       <CancelOrRestore id={row.id} start={row.start}/>
     </div>
     match row.status {
@@ -64,11 +69,34 @@ view CancelOrRestore(id: Int, start: Int) {
 
   if @can_restore or studio.evening.allows(:cancel_break(id)) {
     <button
-      class="ghost small"
+      class="ghost small cancel"
       aria-label="{@verb} the {short_time(start)} break"
       on.click={studio.give(if @can_restore { :restore_break(id) } else { :cancel_break(id) })}
     >
       {@verb}
+    </button>
+  }
+}
+
+// So does this one.
+view AddOrDropTime(id: Int, start: Int, is_planned: Bool) {
+  live can_drop = studio.evening.allows(:drop_time(id))
+  live command = if @can_drop { Command.drop_time(id) } else { Command.add_time(id) }
+  live change = if @can_drop {
+    "Take {extra_time} seconds off"
+  } else {
+    "Add {extra_time} seconds to"
+  }
+
+  if @can_drop or is_planned {
+    <button
+      class="ghost small extra-time"
+      class.added={@can_drop}
+      aria-label="{@change} the {short_time(start)} break"
+      disabled={not studio.evening.allows(@command)}
+      on.click={studio.give(@command)}
+    >
+      "{if @can_drop { "Drop" } else { "Add" }} :{extra_time}"
     </button>
   }
 }
