@@ -5,7 +5,17 @@ import ./evening { Command }
 import ./log_rows { log_rows }
 import ./records
 
-type Meddling = overtime | cancel(u8) | cancel_on_air | restore | news | end_news | stand_by
+type Meddling =
+  | overtime
+  | cancel(u8)
+  | cancel_on_air
+  | restore
+  | news
+  | end_news
+  | stand_by
+  | add_time(u8)
+  | drop_time
+
 type Wait = Int where 0 <= it <= 1500
 data Turn { waits_for_break: Bool, wait: Wait, meddling: Meddling }
 
@@ -41,6 +51,8 @@ fn command_for(meddling: Meddling, evening: Evening) -> Command {
     :news => :cut_to_news
     :end_news => :end_news
     :stand_by => :stand_by
+    :add_time(pick) => :add_time(breaks[pick % breaks.size].id)
+    :drop_time => :drop_time(breaks.last_where(it => it.has_extra_time())?.id else 0)
   }
 }
 

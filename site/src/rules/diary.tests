@@ -3,7 +3,15 @@ import ./picture { picture }
 
 type Wait = Int where 0 <= it <= 1500
 type Pick = Int where 0 <= it <= 3
-type Step = wait(Wait) | next_break | overtime | toggle_news | toggle_standing | toggle_break(Pick)
+
+type Step =
+  | wait(Wait)
+  | next_break
+  | overtime
+  | toggle_news
+  | toggle_standing
+  | toggle_break(Pick)
+  | toggle_time(Pick)
 
 fn take_step(edit evening: Evening, step: Step) {
   match step {
@@ -16,6 +24,10 @@ fn take_step(edit evening: Evening, step: Step) {
       ahead = evening.rundown.breaks().filter(it => it.end() > evening.now)
       id = ahead.get(pick)?.id else return
       evening.obey(if ahead[pick].is_canceled { :restore_break(id) } else { :cancel_break(id) })
+    }
+    :toggle_time(pick) => {
+      id = evening.rundown.breaks().filter(it => it.end() > evening.now).get(pick)?.id else return
+      evening.obey(if evening.allows(:drop_time(id)) { :drop_time(id) } else { :add_time(id) })
     }
   }
 }

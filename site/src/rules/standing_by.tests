@@ -17,7 +17,9 @@ type Step =
   | stand_by_for_stoppage
   | wait(Wait)
   | toggle_standby
+  | toggle_standby_time
   | toggle_other(Pick)
+  | toggle_other_time(Pick)
   | toggle_news
   | overtime
 
@@ -111,6 +113,12 @@ fn Desks.call(edit self, command: Command) {
   standby = planned_standby(@evening) else return
   if before.traffic.earlier.has(@evening.traffic.planned.map(plan => plan.slot)) { return }
   match planned_standby(before) {
+    // Dropping its extra time takes out only spots that no longer fit.
+    some(was) if command == :drop_time(standby.slot.id) => {
+      kept = was.spots.filter(spot => standby.spots.has(spot))
+      room = standby.slot.length - kept.sum(spot => spot.length)
+      expect was.spots.all(spot => kept.has(spot) or spot.length > room)
+    }
     some(was) => { expect was.spots.all(spot => standby.spots.has(spot)) }
 
     // The end of the news may have refilled the breaks before it let the standby break in.
@@ -126,6 +134,16 @@ fn Desks.call_both(edit self, command: Command) {
 
 fn toggle(evening: Evening, id: Int) -> Command {
   if evening.allows(:restore_break(id)) { :restore_break(id) } else { :cancel_break(id) }
+}
+
+fn toggle_time(evening: Evening, id: Int) -> Command {
+  if evening.allows(:drop_time(id)) { :drop_time(id) } else { :add_time(id) }
+}
+
+// The first, the middle or the last of the other breaks that have yet to end.
+fn Desks.other_break(self, pick: Pick) -> Int? {
+  ahead = @plain.rundown.breaks().filter(it => it.end() > @plain.now)
+  ahead.get(pick * (ahead.size - 1) / 2)?.id
 }
 
 fn Desks.stand_by(edit self, is_standing_by: Bool) {
@@ -144,10 +162,9 @@ fn Desks.take_step(edit self, step: Step) {
     }
     :wait(seconds) => for _ in 0..seconds { @wait_one_second() }
     :toggle_standby => @call(toggle(@evening, @served.last() else return))
-    :toggle_other(pick) => {
-      ahead = @plain.rundown.breaks().filter(it => it.end() > @plain.now)
-      @call_both(toggle(@plain, ahead.get(pick * (ahead.size - 1) / 2)?.id else return))
-    }
+    :toggle_standby_time => @call(toggle_time(@evening, @served.last() else return))
+    :toggle_other(pick) => @call_both(toggle(@plain, @other_break(pick) else return))
+    :toggle_other_time(pick) => @call_both(toggle_time(@plain, @other_break(pick) else return))
     :toggle_news => @call_both(if @plain.is_in_news() { :end_news } else { :cut_to_news })
     :overtime => @call_both(:force_overtime)
   }
@@ -179,6 +196,18 @@ test "so they do after any four steps, in an injury with spots at risk" {
   var desks = desks_at(6, 1860)
   desks.take_step(:stand_by)
   for _ in 0..4 { desks.take_step(choices[each(0..5)]) }
+  for _ in 0..200 { desks.wait_one_second() }
+  desks.check_nothing_moved()
+}
+
+test "and after any three, once that standby break has its extra time" {
+  set_time_limit(120s)
+  choices: List<Step> = [:toggle_standby_time, :toggle_standby, :toggle_other(0), :toggle_news]
+  var desks = desks_at(6, 1860)
+  desks.take_step(:stand_by)
+  desks.take_step(:toggle_standby_time)
+  expect planned_standby(desks.evening)?.slot.length == 150
+  for _ in 0..3 { desks.take_step(choices[each(0..4)]) }
   for _ in 0..200 { desks.wait_one_second() }
   desks.check_nothing_moved()
 }

@@ -6,8 +6,16 @@ import ./records { OwedLine }
 
 // Only a few breaks are picked from, so that the calls often come back to an earlier log.
 type Pick = Int where 0 <= it <= 3
-type Step = toggle_near(Pick) | toggle_last | toggle_news | overtime | wait(u8) | next_break
 type Start = Int where 0 <= it < closing_time
+
+type Step =
+  | toggle_near(Pick)
+  | toggle_last
+  | toggle_time(Pick)
+  | toggle_news
+  | overtime
+  | wait(u8)
+  | next_break
 
 data Noted { slots: List<Slot>, planned: List<Break>, at_risk: List<OwedLine> }
 
@@ -79,7 +87,8 @@ fn check_entry(before: Evening, after: Evening, is_put_back: Bool) {
       :out_of_time => left.end() > closing_time
       :hours => left.start < move.spot.hours.start or move.spot.hours.end < left.end()
       :went_home => move.to?.id == move.spot.booked_break
-      :shortened => false
+      :shortened =>
+        not is_put_back and after.entries.last()?.source == :coordinator(:drop_time(left.id))
       :pulled => not is_put_back and move.to?.is_standby == true
       :outbid | :made_way => not is_put_back
       :put_back => is_put_back
@@ -96,6 +105,10 @@ fn take_step(edit evening: Evening, edit stretch: List<Noted>, step: Step) {
   command = match step {
     :toggle_near(pick) => toggle(evening, ahead.get(pick)?.id else return)
     :toggle_last => toggle(evening, ahead.last_where(it => it.start < closing_time)?.id else return)
+    :toggle_time(pick) => {
+      id = ahead.get(pick)?.id else return
+      if evening.allows(:drop_time(id)) { Command.drop_time(id) } else { Command.add_time(id) }
+    }
     :toggle_news => if evening.is_in_news() { Command.end_news } else { Command.cut_to_news }
     :overtime => Command.force_overtime
     :wait(seconds) => {
