@@ -6,7 +6,7 @@ import ./clock { Span, closing_time, minute, minutes_and_seconds, short_time }
 import ./game { Game, Whistle }
 import ./moves { Move }
 import ./reasons { Reasons }
-import ./rundown { Rundown, extra_time }
+import ./rundown { Rundown, extra_time, extra_time_is_ahead }
 import ./sales
 import ./schedule
 import ./segments { Part, Segment }
@@ -88,6 +88,8 @@ spec fn accounts_for_standbys(rundown: Rundown, started: [Slot], now: Int) -> Bo
 }
 
 pub fn Evening.new(seed: Int) -> Evening {
+  claim not result.is_standby_due()
+
   rundown = Rundown.as_printed()
   slots = rundown.slots_after(0)
   Evening { seed, game: Game(seed), rundown, traffic: Traffic(sales.sell(slots, seed), slots) }
@@ -102,6 +104,11 @@ pub fn Evening.standbys_left(self) -> Int { standbys_an_evening - @traffic.stand
 fn Evening.can_stand_by(self) -> Bool { not @game.is_over and @standbys_left() > 0 }
 
 pub fn Evening.is_standing_by(self) -> Bool { @wants_standby and @can_stand_by() }
+
+// This is never so between one call or second and the next, since the break is taken at once.
+pub spec fn Evening.is_standby_due(self) -> Bool {
+  @is_standing_by() and @rundown.could_take_standby(@now)
+}
 
 // Whether the stretch goes on, unless the game added an entry or a break has started. If nothing
 // at all was added, the log is as before too.
@@ -120,6 +127,7 @@ spec fn Evening.entries_from_game(self) -> Int { @entries.count(entry => entry.s
 // This stops at closing time.
 pub fn Evening.advance(edit self, seconds: Int) {
   claim if seconds >= 0 { @now == min(old @now + seconds, closing_time) }
+  claim old @is_standby_due() or not @is_standby_due()
   claim @keeps_stretch_if_quiet(old self)
 
   for _ in 0..min(seconds, closing_time - @now) { @run_one_second() }
@@ -134,7 +142,7 @@ pub fn Evening.advance_to_next_break(edit self) {
 // can still be refilled.
 fn Evening.run_one_second(edit self) {
   proved require @now < closing_time
-  claim @now == old @now + 1 and @keeps_stretch_if_quiet(old self)
+  claim @now == old @now + 1 and @keeps_stretch_if_quiet(old self) and not @is_standby_due()
 
   if @rundown.at(@now).kind is :play(_) and @game.play_one_second() is some(whistle) {
     @hear(whistle)
@@ -308,6 +316,15 @@ spec fn Evening.takes_no_time(self, command: Command) -> Bool {
   }
 }
 
+// The break whose extra time this command sets, and the seconds that it's to have.
+spec fn extra_set_by(command: Command) -> (Int, Int)? {
+  match command {
+    :add_time(id) => (id, 30)
+    :drop_time(id) => (id, 0)
+    else => none
+  }
+}
+
 // A command that isn't allowed, such as one that comes too late, does nothing.
 pub fn Evening.obey(edit self, command: Command) {
   // No command changes what has already gone out, or the bill for it.
@@ -325,9 +342,21 @@ pub fn Evening.obey(edit self, command: Command) {
     @rundown.is_timed_as(old @rundown) and identical(@game, old @game)
   }
 
+  // Extra time is measured from what a break was allotted, and no call changes that.
+  claim @rundown.allots_as(old @rundown)
+
+  // A break gets just 30 seconds, or loses them, and the one on the air carries on.
+  claim if old @allows(command)
+      and not old @is_standby_due()
+      and extra_set_by(command) is some((id, extra)) {
+    @rundown.sets_extra(old @rundown, id, extra) and @traffic.on_air == old @traffic.on_air
+  }
+
   // Unless it cuts a break short, any breaks that it brings back get the log that they had before.
   claim @traffic.on_air is none or @traffic.on_air == old @traffic.on_air
   claim if @traffic.on_air == old @traffic.on_air { @traffic.remembers(old @traffic) }
+
+  claim old @is_standby_due() or not @is_standby_due()
 
   // Every call that does anything goes in the list of changes, from which it can be made again.
   // All that may follow it there is a standby break that it let in.
@@ -345,6 +374,12 @@ pub fn Evening.obey(edit self, command: Command) {
   if not @allows(command) { return }
   var rundown = copy @rundown
   headline = @change_rundown(edit rundown, command)
+  proof {
+    if extra_set_by(command) is some((id, extra)) {
+      extra_time_is_ahead(@rundown, rundown, id, extra, @now)
+    }
+  }
+
   @report(rundown, :coordinator(command), headline)
   @take_standby_if_due()
 }
@@ -356,7 +391,11 @@ fn Evening.change_rundown(edit self, edit rundown: Rundown, command: Command) ->
   claim every bulletin in rundown.bulletins { bulletin.start <= @now }
   claim if command is :cut_to_news and @now < closing_time { rundown.has_news_at(@now) }
   claim if command is :cancel_break(id) { rundown.is_done_with(id, @now) }
-  claim rundown.keeps_standbys(@rundown)
+  claim rundown.keeps_standbys(@rundown) and rundown.allots_as(@rundown)
+  claim if extra_set_by(command) is some((id, extra)) {
+    rundown.sets_extra(@rundown, id, extra) and identical(self, old self)
+  }
+
   claim if old @takes_no_time(command) {
     rundown.is_timed_as(@rundown) and identical(@game, old @game)
   }

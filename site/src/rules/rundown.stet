@@ -24,6 +24,8 @@ pub type Rundown {
   claim has_own_ids(@segments)
   claim every segment in @segments { holds_its_standby(segment) }
   claim stoppages_lead_to_play(@segments)
+  // No break ever has more than 30 seconds of the coordinator's extra time.
+  claim every segment in @segments { is_at_most_30_over(segment) }
 
 spec fn is_end_to_end(segments: [Segment]) -> Bool {
   every j, later in segments {
@@ -47,6 +49,24 @@ spec fn holds_its_standby(segment: Segment) -> Bool {
   } else {
     true
   }
+}
+
+// Whether it would still hold its standby break, if that had `extra` seconds.
+spec fn could_hold(segment: Segment, extra: Int) -> Bool {
+  if segment.standby is some(standby) {
+    standby.offset + standby.allotted + extra + 10 <= segment.length
+  } else {
+    true
+  }
+}
+
+spec fn is_at_most_30_over(segment: Segment) -> Bool {
+  segment.length <= segment.allotted + 30
+    and if segment.standby is some(standby) {
+      standby.length <= standby.allotted + 30
+    } else {
+      true
+    }
 }
 
 spec fn stoppages_lead_to_play(segments: [Segment]) -> Bool {
@@ -73,6 +93,41 @@ pub spec fn Rundown.keeps_standbys(self, before: Rundown) -> Bool {
     } else {
       segment.standby is none
     }
+  }
+}
+
+// Whether each break that there was is still allotted the same length.
+pub spec fn Rundown.allots_as(self, before: Rundown) -> Bool {
+  every was in before.segments {
+    any segment in @segments {
+      segment.id == was.id
+        and segment.allotted == was.allotted
+        and (was.standby is none or segment.standby?.allotted == was.standby?.allotted)
+    }
+  }
+}
+
+// Whether the break with this id now has `extra` seconds, and the rest have done nothing but slide.
+pub spec fn Rundown.sets_extra(self, before: Rundown, id: Int, extra: Int) -> Bool {
+  @bulletins == before.bulletins
+    and @segments.size == before.segments.size
+    and every i, was in before.segments {
+      if was.id == id {
+        has_extra(@segments[i], was, extra)
+      } else {
+        @segments[i] == Segment { ..was, start: @segments[i].start }
+      }
+    }
+}
+
+spec fn has_extra(segment: Segment, was: Segment, extra: Int) -> Bool {
+  match was.standby {
+    some(held) => segment == Segment { ..was, start: segment.start, standby: segment.standby }
+      and segment.standby is some(standby)
+      and standby == Standby { ..held, length: standby.length }
+      and standby.length == held.allotted + extra
+    none => segment == Segment { ..was, start: segment.start, length: segment.length }
+      and segment.length == was.allotted + extra
   }
 }
 
@@ -104,6 +159,15 @@ pub spec fn Rundown.has_standby_to_come(self, now: Int) -> Bool {
   }
 }
 
+// Whether the shortest standby break would fit, if it were called at `now`.
+pub spec fn Rundown.could_take_standby(self, now: Int) -> Bool {
+  now + 70 <= closing_time and not @has_news_at(now) and any segment in @segments {
+    segment.kind is :stoppage(_)
+      and segment.standby is none
+      and segment.start <= now <= segment.start + segment.airtime() - 80
+  }
+}
+
 pub spec fn Rundown.has_play_at(self, time: Int) -> Bool {
   any segment in @segments {
     segment.kind is :play(_) and segment.start <= time < segment.start + segment.airtime()
@@ -119,6 +183,16 @@ pub spec fn Rundown.offers(self, slot: Slot) -> Bool {
   slot.start + slot.length <= closing_time
     and not @has_news_at(slot.start)
     and any segment in @segments { is_open_as(segment, slot) }
+}
+
+// Whether the break with this id starts after `time`, and isn't canceled.
+pub spec fn Rundown.is_to_come(self, id: Int, time: Int) -> Bool {
+  any segment in @segments {
+    segment.id == id and match segment.standby {
+      some(standby) => not standby.is_canceled and time < segment.start + standby.offset
+      none => not segment.is_canceled and time < segment.start
+    }
+  }
 }
 
 // Whether the break with this id has no airtime from `time` on.
@@ -305,6 +379,32 @@ proof fn same_starts(before: [Segment], after: [Segment], index: Int) {
   if index > 0 { same_starts(before, after, index - 1) }
 }
 
+// Extra time for a break that has yet to start changes nothing that's on `now`.
+pub proof fn extra_time_is_ahead(before: Rundown, after: Rundown, id: Int, extra: Int, now: Int) {
+  require now >= 0, after.sets_extra(before, id, extra)
+  require before.is_to_come(id, now)
+  claim every slot: Slot {
+    if slot.start <= now and before.offers(slot) { after.offers(slot) }
+  }
+
+  claim after.could_take_standby(now) == before.could_take_standby(now)
+  claim after.is_to_come(id, now)
+
+  index = before.index_of(id)
+  same_starts(before.segments, after.segments, index)
+}
+
+// Giving a break its extra time and then taking that off leaves the rundown as it was.
+pub proof fn extra_time_undone(first: Rundown, longer: Rundown, last: Rundown, id: Int) {
+  require every was in first.segments { was.id != id or has_extra(was, was, 0) }
+  require longer.sets_extra(first, id, 30), last.sets_extra(longer, id, 0)
+  claim last == first
+
+  if first.segments.size > 0 {
+    same_starts(first.segments, last.segments, first.segments.size - 1)
+  }
+}
+
 // The officials never change a standby break.
 pub fn Rundown.resize(edit self, id: Int, length: Int) {
   proved require not @is_standby(id)
@@ -368,15 +468,16 @@ pub fn Rundown.set_canceled(edit self, id: Int, is_canceled: Bool) {
 pub fn Rundown.has_room_for_extra_time(self, id: Int) -> Bool {
   segment = @segments[@index_of(id)]
   logged = segment.as_logged()
-  end = logged.end() + extra_time
+  end = logged.start + logged.length + extra_time
   logged.length == logged.allotted
     and end <= closing_time
     and (segment.standby is none or end <= segment.end() - standby_margin)
 }
 
 pub fn Rundown.set_extra_time(edit self, id: Int, is_added: Bool) {
-  proved require if is_added { @has_room_for_extra_time(id) } else { @segment(id).has_extra_time() }
-  claim @bulletins == old @bulletins
+  spec extra = if is_added { 30 } else { 0 }
+  proved require every segment in @segments { segment.id != id or could_hold(segment, extra) }
+  claim @sets_extra(old self, id, extra)
   claim if old @is_standby(id) { @is_timed_as(old self) }
   claim if old @is_past_standbys(id) { @keeps_standbys(old self) }
 
@@ -399,6 +500,7 @@ pub fn Rundown.room_for_standby(self, now: Int) -> Int? {
   spec limit = min(on.start + on.airtime() - 10, closing_time) - (now + 10)
   claim (result is not none)
     == (on.kind is :stoppage(_) and on.standby is none and not @has_news_at(now) and limit >= 60)
+  claim (result is not none) == @could_take_standby(now)
   claim if result is some(length) {
     length % 15 == 0 and 60 <= length <= min(limit, 120) and min(limit, 120) < length + 15
   }
