@@ -36,8 +36,5 @@ proof fn same_slots(one: [Slot], other: [Slot]) {
   require every slot in other { one.has(slot) }
   claim one == other
 
-  if one.size > 0 {
-    prove other.has(one[0]) and one.has(other[0]) and one[0] == other[0]
-    same_slots(one[1..], other[1..])
-  }
+  if one.size > 0 { same_slots(one[1..], other[1..]) }
 }
