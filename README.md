@@ -79,8 +79,10 @@ These are proved, for any game and any commands.
 - **A spot that's cut off partway is never billed.** The billed total is the price of just those spots that ran to their last second, and the rebooked total is the part of it that aired in another break.
 - **At 10:00, each spot that was sold has been billed once or is owed once.** The revenue lost is what was sold less what was billed. Until then, the billed, still-to-air and at-risk figures add up to what was sold.
 - **A call that's taken back leaves the log exactly as it was.** Within a stretch, whenever calls bring the breaks to come back to times and lengths that they've had, they get the same spots in the same order, and the same spots are left without a place. The clock may run in between.
+- **No break ever has more than 30 seconds of your extra time.** It's never more than 30 seconds longer than it was allotted, and no call changes what it was allotted. That the schedule and the officials allot the right lengths is only tested.
+- **Wherever 30 seconds can be added, they can be dropped at once, and that leaves the log exactly as it was,** with the same times, lengths and spots. Adding them makes that one break just 30 seconds longer, and the rest do nothing but slide.
 - **A standby break never covers a second of play,** and nor does any other break. It lies within its stoppage, and is over at least 10 seconds before that is.
-- **A standby break never moves the game or another break,** whether it's added, canceled, restored, cut short or lost to news.
+- **A standby break never moves the game or another break,** whether it's added, lengthened, shortened again, canceled, restored, cut short or lost to news.
 - **No more than three standby breaks go on the air in an evening, and no more than one in a stoppage.**
 - **No call changes what has gone out, or the bill for it.** Each call that's allowed is added to the list of changes, and nothing is ever taken out of that list.
 - No spot is planned in two breaks, or planned again once it's been billed. No bumped spot waits while a break to come could take it in place of promos, and a break refuses one only for its hours, its trade or a lack of room.
@@ -99,6 +101,7 @@ These are only tested.
 
 - How far each stoppage, overtime or official's call moves the schedule, and that none of them ends a break without cause. Generated evenings, with generated meddling, are watched second by second, and the record and the bill have to match what was seen.
 - That a standby break comes at the first second that it should, what it's filled with, that no refill takes a spot out of it, and when standing by ends. Generated evenings are checked each second against a plain reading of the rules, and against the same evening with no standing by.
+- When 30 seconds may be added or dropped, and that a break keeps them while it's canceled or the evening slides. Generated evenings are checked after each step against a plain reading of the rules. That the officials go by the longer length is tried on one break.
 - The times, names and reasons in the two records, including the reasons that come back with a log, the order of the breaks in the as-run record, and the CSV files.
 - Which spot gets which break, and the order of two that pay the same rate. The best mix for one break is compared with trying every mix. Across the evening the packer is greedy, so it may not find the most revenue possible.
 - That a reload changes nothing. Generated evenings are reloaded partway, and have to match ones that weren't, then and at 10:00. The saving itself, two tabs and a refused save are tried on the page, whose tests also check after each event that no change went without a save.
@@ -120,7 +123,7 @@ A few things are checked at run time, and would panic: that no segment's length 
 
 ## The code
 
-site/src/rules has the rules, with no vars or views. Start at breaks.stet, whose type carries the first three, and playout.stet, which has the fourth. traffic.stet's type keeps each spot in one place. evening.stet joins the game, the rundown and the packer, and its type ties the breaks to the clock. taking_back.stet states the promise about calls, and standing_by.stet the one about play. A standby break isn't a segment of the rundown, but is held by its stoppage and goes by that id, which is why it can't move anything. site/src/studio.stet has the page's state, and site/src/views draws it.
+site/src/rules has the rules, with no vars or views. Start at breaks.stet, whose type carries the first three, and playout.stet, which has the fourth. traffic.stet's type keeps each spot in one place. evening.stet joins the game, the rundown and the packer, and its type ties the breaks to the clock. taking_back.stet states the promise about calls, adding_time.stet the one about extra time, and standing_by.stet the one about play. A standby break isn't a segment of the rundown, but is held by its stoppage and goes by that id, which is why it can't move anything. site/src/studio.stet has the page's state, and site/src/views draws it.
 
 What's kept is in diary.stet: the game's number, the second reached, and each call with its time. The page plays those again as it opens, which takes about 5 ms for each call that needs a fresh packing. So **a change to the game, the sales or the packer would also change an evening that's already kept.** One test holds a kept evening to its bill, to give warning of that. saved/ records the diary's layout.
 
