@@ -53,11 +53,11 @@ Hours, rivals, running order and promos are as in any break. Its spots are repla
 
 ## Taking a call back
 
-You can try a call, read what it costs, and take it back for nothing.
+You can try a call, read what it costs, and take it back for nothing. Forcing overtime can't be taken back, and nor can cutting a break short.
 
 - A *stretch* lasts until the game adds to the list of changes, a break goes on the air, or one is cut short. The clock may run, and a standby break may be added. A break that runs to its end doesn't end a stretch, and nor does one whose time passes while it's canceled or lost to news.
 - Whenever your calls bring the breaks to come back to the times and lengths that they had earlier in the stretch, the log is again exactly as it was then. That holds for any number of calls, in any order, and even if a fresh packing would earn more. In all other cases the breaks are refilled.
-- What went out is never undone, so a spot that was cut off stays unbilled.
+- What went out is never undone, so an airing that was cut off stays unbilled.
 - Every call stays in the list of changes, with the spots that it moved. A spot that gives up a place only because the log came back says "The earlier log was put back".
 - When a log comes back, each spot with no room goes back to the reason that it had with that log. The report and its download give that as the reason it's owed, and its card still has every move.
 
@@ -71,38 +71,55 @@ You can try a call, read what it costs, and take it back for nothing.
 
 ## The rules
 
-These are proved, for any game and any commands.
+These are proved, for any game and any calls that you make.
+
+Filling the breaks:
 
 - **Every planned break is filled to the exact second** by its spots and promos, which follow each other with no gap or overlap.
 - **Competing advertisers never share a break.** Two advertisers compete if they're in the same trade.
 - **No spot is placed or shown outside its permitted hours,** for even a second.
-- **A spot that's cut off partway is never billed.** The billed total is the price of just those spots that ran to their last second, and the rebooked total is the part of it that aired in another break.
+- No spot is planned in two breaks, or planned again once it's been billed.
+- No bumped spot waits while a break to come could take it in place of promos. A break refuses one only for its hours, its trade or a lack of room.
+- Within a break, the spots that pay most for each second go first, and promos go last.
+
+On the air:
+
+- The planned breaks are just those that the sliding schedule can still air, at its times and lengths.
+- Each goes on the air at its planned second, with what was last planned for it, and keeps step with the clock. It's never credited with a second that the clock hasn't reached.
+- A break comes off the air at once for news, a cancellation or an early restart. Nothing from a break is shown during the news, or from 10:00 on.
+- **No break covers a second of play.**
+
+The money:
+
+- **An airing that's cut off partway is never billed.** That spot is billed only if it runs in full in a later break.
+- The billed total is the price of just those spots that ran to their last second. The rebooked total is the part of it that aired outside the spots' booked breaks.
 - **At 10:00, each spot that was sold has been billed once or is owed once.** The revenue lost is what was sold less what was billed. Until then, the billed, still-to-air and at-risk figures add up to what was sold.
-- **A call that's taken back leaves the log exactly as it was.** Within a stretch, whenever calls bring the breaks to come back to times and lengths that they've had, they get the same spots in the same order, and the same spots are left without a place. The clock may run in between.
-- **No break ever has more than 30 seconds of your extra time.** It's never more than 30 seconds longer than it was allotted, and no call changes what it was allotted. That the schedule and the officials allot the right lengths is only tested.
-- **Wherever 30 seconds can be added, they can be dropped at once, and that leaves the log exactly as it was,** with the same times, lengths and spots. Adding them makes that one break just 30 seconds longer, and the rest do nothing but slide.
-- **A standby break never covers a second of play,** and nor does any other break. It lies within its stoppage, and is over at least 10 seconds before that is.
+- A break's lines for the record of what aired are just the spots and promos that began, each once and in order. They cover every second that it ran.
+- In those lines, a spot that ran in full has its price, and says "Aired" in its booked break or "Replacement" in another. One that didn't says "Cut off", with no charge. The whole record's charges add up to the bill.
+
+Your calls:
+
+- **No call changes what has gone out, or the bill for it.** Each call that's allowed is added to the list of changes, and nothing is ever taken out of that list.
+- **When your calls bring the breaks back, the log comes back too.** If the breaks to come return to times and lengths that they've had in the same [stretch](#taking-a-call-back), they get the same spots in the same order, and the same spots are left with no room. The clock may run in between. That Restore and ending the news do bring the breaks back is only tested.
+- **No break ever has more than 30 seconds of your extra time.** It's at most 30 seconds over the length that it was given, and no call changes that length. The officials may still give it a longer one as it begins.
+- **Wherever 30 seconds can be added, they can be dropped at once, and that leaves the log exactly as it was,** with the same times, lengths and spots. Adding them makes that break just 30 seconds longer, and changes no other break's length.
+- **A standby break lies within its stoppage,** and is over at least 10 seconds before play resumes.
 - **A standby break never moves the game or another break,** whether it's added, lengthened, shortened again, canceled, restored, cut short or lost to news.
 - **No more than three standby breaks go on the air in an evening, and no more than one in a stoppage.**
-- **No call changes what has gone out, or the bill for it.** Each call that's allowed is added to the list of changes, and nothing is ever taken out of that list.
-- No spot is planned in two breaks, or planned again once it's been billed. No bumped spot waits while a break to come could take it in place of promos, and a break refuses one only for its hours, its trade or a lack of room.
-- Within a break, the spots that pay most for each second go first, however close the rates, and promos go last.
-- The planned breaks are just those that the sliding schedule can still air, at its times and lengths. As the clock reaches one, it goes on the air as planned, and then keeps step with the clock. Once it has ended, it's never credited with a second that the clock hasn't reached.
-- A break comes off the air at once for news, a cancellation or an early restart. Nothing from a break is shown during the news, or from 10:00 on.
-- A break's lines in the as-run record are just the spots and promos that began, each once and in order, and cover every second that it ran. A spot that ran in full has its price, and says "Aired" in its booked break or "Replacement" in another. One that didn't says "Cut off", with no charge. The record's charges add up to the bill.
 
 The proofs stop in these places.
 
 - They're about the values in site/src/rules, and not about what the page draws or downloads.
 - They take on trust each advertiser's trade, and each spot's length, price and hours.
-- They say nothing of a call that panics or never ends, and the owner has agreed that it's only tested that the packer ends and that nothing panics. Eleven claims also assume that a function they call returns: `running_order`, `Playout.airings`, `Playout.current_cue`, `Accounts.of`, `Rundown.at` or `Rundown.room_for_standby`.
+- They say nothing if the code panics or never ends, and some assume that a function they use returns. The owner has agreed that it's only tested that refilling the breaks always ends, and that nothing panics.
 
 These are only tested.
 
-- How far each stoppage, overtime or official's call moves the schedule, and that none of them ends a break without cause. Generated evenings, with generated meddling, are watched second by second, and the record and the bill have to match what was seen.
+- The length that each break is given, how far each stoppage, overtime or official's call moves the schedule, and that none of them ends a break without cause. Generated evenings, with generated meddling, are watched second by second, and the record and the bill have to match what was seen.
 - That a standby break comes at the first second that it should, what it's filled with, that no refill takes a spot out of it, and when standing by ends. Generated evenings are checked each second against a plain reading of the rules, and against the same evening with no standing by.
 - When 30 seconds may be added or dropped, and that a break keeps them while it's canceled or the evening slides. Generated evenings are checked after each step against a plain reading of the rules. That the officials go by the longer length is tried on one break.
-- The times, names and reasons in the two records, including the reasons that come back with a log, the order of the breaks in the as-run record, and the CSV files.
+- The times, names and reasons in the two records, including the reasons that come back with a log, and the CSV files.
+- That the record of what aired has every break's lines, unchanged and in order. Only its totals are proved.
 - Which spot gets which break, and the order of two that pay the same rate. The best mix for one break is compared with trying every mix. Across the evening the packer is greedy, so it may not find the most revenue possible.
 - That a reload changes nothing. Generated evenings are reloaded partway, and have to match ones that weren't, then and at 10:00. The saving itself, two tabs and a refused save are tried on the page, whose tests also check after each event that no change went without a save.
 - That the breaks are refilled, and no log is put back, once a stretch has ended or when the breaks are new to it.
