@@ -1009,3 +1009,43 @@ test "a row's name, summary and buttons keep clear of each other at any width" {
     }
   }
 }
+
+test "a break that's restored into the news can be canceled again, even after a reload" {
+  set_time_limit(120s)
+  tab = open_tab("/")
+  tab.click("Cancel the 7:01 break")
+  tab.click("Cut to news")
+  before = whole_log(tab)
+  expect at_risk(tab) == 9000
+  tab.click("Restore the 7:01 break")
+  expect in_break(tab, "7:01:30", ".summary") == ["Lost to news"] and at_risk(tab) == 4050
+  expect in_break(tab, "7:01:30", row_buttons) == ["Cancel"]
+  tab.reload()
+  tab.click("Cancel the 7:01 break")
+  expect whole_log(tab) == before and at_risk(tab) == 9000
+  expect lost_and_owed(tab) == ["$32,350", "12"]
+}
+
+test "the desk and its key pass over a break that's lost to news, though its row has Cancel" {
+  tab = open_tab("/")
+  tab.click("Cut to news")
+  if each(false, true) { tab.press("c") } else { tab.click("Cancel break") }
+  expect in_break(tab, "7:11:40", ".summary") == ["Canceled"]
+  expect in_break(tab, "7:01:30", ".summary") == ["Lost to news"]
+  expect in_break(tab, "7:01:30", row_buttons) == ["Cancel"]
+}
+
+test "a break that's restored past 10:00 can be canceled again, which wins back its time" {
+  set_time_limit(120s)
+  tab = open_after_breaks(14)
+  tab.click("Cancel the 9:57 break")
+  tab.click("Add 30 seconds to the 9:04 break")
+  before = whole_log(tab)
+  tab.click("Restore the 9:57 break")
+  expect in_break(tab, "9:57:38", ".summary") == ["Runs past 10:00"]
+  expect in_break(tab, "9:57:38", "+ .break time") == ["10:07:08"]
+  expect in_break(tab, "9:57:38", row_buttons) == ["Cancel"]
+  tab.click("Cancel the 9:57 break")
+  expect in_break(tab, "9:57:38", "+ .break time") == ["10:04:38"]
+  expect whole_log(tab) == before and at_risk(tab) == 21_650
+}
