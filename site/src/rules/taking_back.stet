@@ -1,4 +1,4 @@
-// The promise that a coordinator relies on to try a call. The page never runs this.
+// The promises that a coordinator relies on to try a call. The page never runs this.
 import ./evening { Command, Evening }
 
 // Unless they cut a break short, calls that leave the breaks as they found them cost nothing.
@@ -21,5 +21,26 @@ pub fn costs_nothing(evening: Evening, calls: [Command]) -> ProofOnly<Bool> {
     } else {
       true
     }
+  )
+}
+
+// A break that's been restored can be canceled again at once, which leaves the log exactly as it
+// was before the Restore.
+pub fn can_be_canceled_again(evening: Evening, id: Int) -> ProofOnly<Bool> {
+  proved require evening.allows(:restore_break(id)) and not evening.is_standby_due()
+  claim result
+
+  var restored = copy evening
+  restored.obey(:restore_break(id))
+  var canceled = copy restored
+  canceled.obey(:cancel_break(id))
+
+  (before, after) = (evening.traffic, canceled.traffic)
+  proof_only(
+    restored.allows(:cancel_break(id))
+      and canceled.rundown == evening.rundown
+      and after.planned == before.planned
+      and after.unaired == before.unaired
+      and after.on_air == before.on_air
   )
 }

@@ -64,7 +64,27 @@ fn call(edit evening: Evening, edit stretch: List<Noted>, command: Command) {
   if earlier is none { check_reasons(note(before), evening, before.entries.size) }
   expect evening.traffic.airings() == before.traffic.airings()
   check_entry(before, evening, earlier is not none)
+  check_offers(evening)
+  if command is :restore_break(id) { check_canceled_again(before, evening, id) }
   stretch.push(now)
+}
+
+// Each break that has yet to start has either Cancel or Restore, whether or not it can air. The
+// only other that has a button is the one on the air.
+fn check_offers(evening: Evening) {
+  for segment in evening.rundown.segments.map(it => it.as_logged()) {
+    is_ahead = segment.is_break() and segment.start > evening.now and not evening.is_over()
+    is_on_air = evening.traffic.on_air?.plan.slot.id == segment.id
+    expect evening.allows(:restore_break(segment.id)) == (is_ahead and segment.is_canceled)
+    expect evening.allows(:cancel_break(segment.id))
+      == (is_on_air or (is_ahead and not segment.is_canceled))
+  }
+}
+
+fn check_canceled_again(before: Evening, restored: Evening, id: Int) {
+  var canceled = copy restored
+  canceled.obey(:cancel_break(id))
+  expect canceled.rundown == before.rundown and note(canceled) == note(before)
 }
 
 // The call is listed with just the spots that it moved, and each reason is true.
