@@ -14,7 +14,7 @@ The page has no server. It's written in Stet, whose pages are experimental, and 
 Press **Go on air** (P). An evening takes about five minutes, or you can skip to the next break (B) or to the end.
 
 - **Force overtime** (O) has the game end in a tie. That adds two short breaks, and pushes the later ones back.
-- **Cancel break** (C) drops the one that's on the air, or else the next, and wins back its time. The log has a button for each break that can still air, and can restore a canceled one until its time comes.
+- **Cancel break** (C) drops the one that's on the air, or else the next, and wins back its time. It passes over a break that falls in the news or runs past 10:00. In the log, every break that has yet to start has Cancel, even one of those, and a canceled one has Restore until its time comes.
 - **Cut to news** (N) leaves for up to ten minutes. The game goes on unseen, and any break that starts meanwhile is lost.
 - **Stand by** (S) takes an extra break the next time that play is stopped for long enough. Until then, the same button and key **Stand down**.
 - **Add :30**, in a break's row, runs that break 30 seconds long. The same button then says **Drop :30**. It has no key.

@@ -351,11 +351,14 @@ test "the keyboard can find out when halftime has slid to" {
 test "the keyboard can get to a log whose rows have no buttons, to scroll it" {
   set_time_limit(120s)
   tab = open_tab("/")
+
+  // A break that slid past 10:00 would keep its Cancel all night, so this wins back some time.
+  for _ in 0..19 { tab.press("c") }
   tab.click("Fast")
   tab.click("Cut to news")
   tab.click("Go on air")
   while tab.count(css(".break button")) > 0 {
-    wait(2s)
+    wait(if clock(tab) < "9:45:00" { 2s } else { 500ms })
     tab.press("n")
     tab.press("n")
   }
@@ -930,7 +933,7 @@ test "a break can't be lengthened past 10:00, but it can push a later one there"
   expect tab.is_disabled("Add 30 seconds to the 9:57 break")
   tab.click("Add 30 seconds to the 9:04 break")
   expect in_break(tab, "9:57:38", ".summary") == ["Runs past 10:00"] and at_risk(tab) == 21_800
-  expect in_break(tab, "9:57:38", row_buttons).is_empty()
+  expect in_break(tab, "9:57:38", row_buttons) == ["Cancel"]
 }
 
 test "dropping the time saves a break that has slid past 10:00" {
@@ -938,7 +941,7 @@ test "dropping the time saves a break that has slid past 10:00" {
   tab.click("Add 30 seconds to the 9:53 break")
   tab.click("Next break")
   expect in_break(tab, "9:57:08", ".summary") == ["Runs past 10:00"]
-  expect in_break(tab, "9:57:08", row_buttons) == ["Drop :30"]
+  expect in_break(tab, "9:57:08", row_buttons) == ["Drop :30", "Cancel"]
   tab.click("Take 30 seconds off the 9:57 break")
   expect in_break(tab, "9:57:08", ".summary")[0].contains("= 2:30")
   expect tab.is_disabled("Add 30 seconds to the 9:57 break")
@@ -951,7 +954,7 @@ test "the time can be dropped from a break that falls in the news" {
   tab.click("Cut to news")
   expect in_break(tab, "7:01:30", ".summary") == ["Lost to news"]
   tab.click("Take 30 seconds off the 7:01 break")
-  expect in_break(tab, "7:01:30", row_buttons).is_empty()
+  expect in_break(tab, "7:01:30", row_buttons) == ["Cancel"]
   tab.click("End the news")
   expect whole_log(tab) == before
 }

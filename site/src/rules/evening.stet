@@ -282,10 +282,8 @@ pub fn Evening.allows(self, command: Command) -> Bool {
   if @is_over() { return false }
   match command {
     :force_overtime => not @game.is_over and not @game.is_overtime_coming()
-    :cancel_break(id) => @is_on_air(id) or @traffic.planned.any(plan => plan.slot.id == id)
-    :restore_break(id) => @rundown.segments.any(
-      it => it.id == id and it.as_logged().is_canceled and it.as_logged().start > @now
-    )
+    :cancel_break(id) => @is_on_air(id) or @break_to_come(id)?.is_canceled == false
+    :restore_break(id) => @break_to_come(id)?.is_canceled == true
     :cut_to_news => not @is_in_news()
     :end_news => @is_in_news()
     :stand_by => @can_stand_by() and not @is_standing_by()
@@ -293,6 +291,13 @@ pub fn Evening.allows(self, command: Command) -> Bool {
     :add_time(id) => @traffic.planned.any(plan => plan.slot.id == id and @can_lengthen(plan))
     :drop_time(id) => @rundown.segments.any(it => it.id == id and @can_shorten(it.as_logged()))
   }
+}
+
+// The break with this id, if it has yet to start. It needn't be able to air, since one that falls
+// in the news or runs past 10:00 still takes its time.
+fn Evening.break_to_come(self, id: Int) -> Segment? {
+  logged = (try @rundown.segments.first_where(it => it.id == id)).as_logged()
+  if logged.is_break() and logged.start > @now { logged } else { none }
 }
 
 // A refill never takes a spot out of a standby break, so that has to stay within all their hours.
