@@ -1052,3 +1052,55 @@ test "a break that's restored past 10:00 can be canceled again, which wins back 
   expect in_break(tab, "9:57:38", "+ .break time") == ["10:04:38"]
   expect whole_log(tab) == before and at_risk(tab) == 21_650
 }
+
+// The first game is number 6. `time` is in seconds after 7:00.
+fn open_game(number: Int, time: Int = 0) -> BrowserTab {
+  tab = open_blank_tab()
+  tab.store(:local, "evening", `{"seed":` + "{5 + number}" + `,"now":` + "{time}" + `,"calls":[]}`)
+  tab.visit("/")
+  tab
+}
+
+// Why this spot is owed, which the report and its download have to agree on.
+fn reason_owed(tab: BrowserTab, brand: Str, length: Int, price: Int) -> Text {
+  rows =
+    download_rows(tab).filter(row => (row[0], row[1], row[4]) == (brand, "{length}", "{price}"))
+  [row] = rows else panic("{rows.size} such spots are owed")
+  expect tab.texts(css("tbody tr")).has("{brand} {length} {row[2]} {row[3]} ${price.with_commas()}")
+  row[3]
+}
+
+test "an airing isn't owed for a canceled break that was restored, and ran without it" {
+  set_time_limit(120s)
+  tab = open_after_breaks(19)
+  expect clock(tab) == "9:36:24"
+  tab.click("Cancel the 9:54 break")
+  tab.click("Next break")
+  tab.click("Restore the 9:54 break")
+  expect lost_and_owed(tab) == ["$28,650", "10"]
+  expect reason_owed(tab, "Zippy", 60, 3950) == "Its break came back without it"
+  expect reason_owed(tab, "Tundra", 30, 1400) == "Its break ran past 10:00"
+
+  // Its card and the list of changes keep the move as it was given.
+  expect search(tab, "Zippy $3,950").size == 1
+  tab.click(css("tbody button"))
+  expect tab.texts(css("dialog li")).last()
+    == "9:36 · You canceled the 9:54 break Its break was canceled No room"
+  tab.click("Close")
+  tab.click(role(:tab, "What moved"))
+  tab.click(css(".entry.yours:not(:has(~ .yours)) summary"))
+  expect tab.texts(css(".yours .move")).has("Zippy :60 Its break was canceled No room")
+}
+
+test "it is if that break is never restored" {
+  set_time_limit(120s)
+  tab = open_after_breaks(19)
+  tab.click("Cancel the 9:54 break")
+  expect lost_and_owed(tab)[0] == "$38,850"
+  expect reason_owed(tab, "Zippy", 60, 3950) == "Its break was canceled"
+}
+
+test "nor is one owed for a break that slid past 10:00, and then slid back" {
+  expect reason_owed(open_game(52, time: 10_800), "Hops", 60, 2700)
+    == "Its break came back without it"
+}
