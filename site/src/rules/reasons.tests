@@ -1,0 +1,120 @@
+// An advertiser is read a reason, and checks it against the records. These tests do the same. They
+// follow each spot through an evening's list of changes, to learn which break each move was from.
+import ./clock { closing_time }
+import ./evening { Evening }
+import ./records
+
+// A move, and the id of the break that the spot had been in.
+data Traced { move: Move, left: Int? }
+
+// Returns the moves of each change.
+fn trace_changes(evening: Evening) -> List<List<Traced>> {
+  var places = Map<Int, Int?>(), changes = List<List<Traced>>()
+  for plan in Evening(evening.seed).traffic.planned {
+    for spot in plan.spots { places[spot.id] = plan.slot.id }
+  }
+
+  for entry in evening.entries {
+    changes.push(entry.moves.map(move => Traced { move, left: places[move.spot.id] }))
+    for move in entry.moves { places[move.spot.id] = move.to?.id }
+  }
+
+  // No move went unlisted, or the spots would have ended up elsewhere.
+  for playout in evening.traffic.aired {
+    expect playout.plan.spots.all(
+      spot => playout.unfinished_spots().has(spot) or places[spot.id] == playout.plan.slot.id
+    )
+  }
+
+  expect evening.traffic.waiting().all(spot => places[spot.id] is none)
+  changes
+}
+
+// What the report should say of a spot that's owed for this move.
+fn true_reason_owed(evening: Evening, loss: Traced) -> Text {
+  (given, hours) = (loss.move.reason(), loss.move.spot.hours)
+  aired = evening.traffic.aired.first_where(it => it.plan.slot.id == loss.left) else return given
+  slot = aired.plan.slot
+  is_contradicted = match given {
+    "Its break was canceled" | "Its break was lost to news" | "Its break ran past 10:00" => true
+    "Slid out of its hours" => hours.has(slot.start) and hours.has(slot.start + slot.length - 1)
+    else => false
+  }
+
+  if is_contradicted { "Its break came back without it" } else { given }
+}
+
+// taking_back.tests checks which of its moves a spot is owed for.
+fn check_owed(evening: Evening, changes: [List<Traced>]) {
+  losses = changes.flat_map(change => change.filter(it => it.move.to is none))
+  for line in records.owed(evening) {
+    spot = evening.traffic.sold[line.spot_id]
+    own = losses.filter(
+      it => it.move.spot == spot and it.move.cause == evening.reasons.cause_for(spot)
+    )
+    expect own.map(loss => true_reason_owed(evening, loss)).has(line.reason)
+  }
+}
+
+fn check_evening(take evening: Evening) {
+  evening.advance(closing_time)
+  changes = trace_changes(evening)
+  check_owed(evening, changes)
+}
+
+type Wait = Int where 0 <= it <= 900
+type Start = Int where 0 <= it < closing_time
+
+// These are picked from the three nearest breaks and the two last that start by about 10:00.
+type Pick = Int where 0 <= it <= 4
+
+type Step =
+  | toggle_break(Pick)
+  | restore_all
+  | toggle_time(Pick)
+  | toggle_news
+  | overtime
+  | stand_by
+  | wait(Wait)
+  | next_break
+
+fn take_step(edit evening: Evening, step: Step) {
+  ahead = evening.rundown.breaks()
+    .filter(it => it.end() > evening.now and it.start < closing_time + 300)
+    .map(it => it.id)
+  match step {
+    :toggle_break(pick) => {
+      id = picked(ahead, pick) else return
+      evening.obey(
+        if evening.allows(:restore_break(id)) { :restore_break(id) } else { :cancel_break(id) }
+      )
+    }
+    :restore_all => for id in ahead { evening.obey(:restore_break(id)) }
+    :toggle_time(pick) => {
+      id = picked(ahead, pick) else return
+      evening.obey(if evening.allows(:drop_time(id)) { :drop_time(id) } else { :add_time(id) })
+    }
+    :toggle_news => evening.obey(if evening.is_in_news() { :end_news } else { :cut_to_news })
+    :overtime => evening.obey(:force_overtime)
+    :stand_by => evening.obey(:stand_by)
+    :wait(seconds) => evening.advance(seconds)
+    :next_break => evening.advance_to_next_break()
+  }
+}
+
+fn picked(ids: [Int], pick: Pick) -> Int? {
+  ids.get(if pick < 3 { pick } else { ids.size + 2 - pick })
+}
+
+test "every reason is true, whatever the calls" (seed: u16, start: Start, steps: [Step; 30]) {
+  set_time_limit(120s)
+  var evening = Evening(seed)
+  evening.advance(start)
+  for step in steps { take_step(edit evening, step) }
+  check_evening(evening)
+}
+
+test "every reason is true in the first 60 games, left alone" {
+  set_time_limit(120s)
+  check_evening(Evening(each(6..66)))
+}
