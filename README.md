@@ -61,6 +61,13 @@ You can try a call, read what it costs, and take it back for nothing. Forcing ov
 - Every call stays in the list of changes, with the spots that it moved. A spot that gives up a place only because the log came back says "The earlier log was put back".
 - When a log comes back, each spot with no room goes back to the reason that it had with that log. The report and its download give that as the reason it's owed, and its card still has every move.
 
+## The reasons
+
+An airing is owed for the move that left its spot with no room. But the report and its download say "Its break came back without it" in two cases. The spot's card and the list of changes keep the move as it was given.
+
+- Its break was canceled, was lost to news or ran past 10:00, and went on the air after all, however briefly.
+- It "Slid out of its hours", and that break then went on the air wholly within them. That goes by the length that the break had as it began, so one that's within them only because it was cut short hasn't come back.
+
 ## Keeping the evening
 
 - One evening is kept in the browser. Opening the page brings it back, paused at the second that it had reached, or at its report. It goes on just as it would have, standing by if you were, and a call can still be taken back. The speed, the report's tab and an open card aren't kept.

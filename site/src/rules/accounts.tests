@@ -107,12 +107,13 @@ fn check_record(evening: Evening, tape: [Sighting]) {
   }
 
   // An airing is owed only for a move that left its spot with no place. taking_back.tests checks
-  // which of those moves it is.
+  // which of those moves it is, and reasons.tests what the report says of it.
   moves = evening.entries.flat_map(entry => entry.moves)
   for line in records.owed(evening) {
     own = moves.filter(move => move.spot.id == line.spot_id)
     expect own.last() is some(last) and last.to is none
-    expect own.any(it => it.to is none and it.cause != :put_back and it.cause?.label == line.reason)
+    loss = evening.reasons.loss_of(evening.traffic.sold[line.spot_id])
+    expect own.any(it => it.to is none and it.cause != :put_back and it == loss)
   }
 }
 

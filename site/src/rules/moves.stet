@@ -22,13 +22,22 @@ pub table Cause | label: Str {
   put_back      | "The earlier log was put back"
 }
 
-// `cause` is none if the spot was waiting for a place, and `to` is none if it now is.
-pub data Move { spot: Spot, cause: Cause?, to: Slot? }
+// `from` and `cause` are none if the spot was waiting for a place, and `to` is none if it now is.
+pub data Move { spot: Spot, from: Slot?, cause: Cause?, to: Slot? }
 
 pub fn Move.reason(self) -> Text { @cause?.label else "Room opened up" }
 
 pub fn Move.outcome(self) -> Text {
   if @to is some(slot) { "→ {short_time(slot.start)}" } else { "No room" }
+}
+
+// Whether this move's reason stops being true if a break goes on the air in this slot.
+pub fn Move.is_contradicted_by(self, slot: Slot) -> Bool {
+  @from?.id == slot.id and match @cause {
+    some(:canceled | :news | :out_of_time) => true
+    some(:hours) => slot.is_in_hours_of(@spot)
+    else => false
+  }
 }
 
 // `is_put_back` says that `after` is an earlier log, and so isn't the packer's doing.
@@ -47,7 +56,7 @@ pub fn between(
       slot => cause_on_air(spot, before)
         else cause_in_plan(spot, slot, to, rundown, is_put_back, joined)
     )
-    moves.push(Move { spot, cause, to })
+    moves.push(Move { spot, from, cause, to })
   }
 
   moves.sorted_by(move => move.cause.map(cause => Int(cause)) else Cause.all.size)

@@ -46,13 +46,11 @@ fn true_reason_owed(evening: Evening, loss: Traced) -> Text {
 
 // taking_back.tests checks which of its moves a spot is owed for.
 fn check_owed(evening: Evening, changes: [List<Traced>]) {
-  losses = changes.flat_map(change => change.filter(it => it.move.to is none))
+  traced = changes.flat_map(change => change)
   for line in records.owed(evening) {
-    spot = evening.traffic.sold[line.spot_id]
-    own = losses.filter(
-      it => it.move.spot == spot and it.move.cause == evening.reasons.cause_for(spot)
-    )
-    expect own.map(loss => true_reason_owed(evening, loss)).has(line.reason)
+    move = evening.reasons.loss_of(evening.traffic.sold[line.spot_id])
+    loss = traced.first_where(it => it.move == move) else panic("that move is in the list")
+    expect line.reason == true_reason_owed(evening, loss)
   }
 }
 

@@ -161,7 +161,9 @@ proof fn counted_once(spots: [Spot], spot: Spot) {
 }
 
 fn reason_owed(evening: Evening, spot: Spot) -> Text {
-  evening.reasons.cause_for(spot)?.label else panic("every spot began with a place")
+  loss = evening.reasons.loss_of(spot) else panic("every spot began with a place")
+  has_come_back = evening.traffic.playouts().any(it => loss.is_contradicted_by(it.plan.slot))
+  if has_come_back { "Its break came back without it" } else { loss.reason() }
 }
 
 // What this game would have cost if the coordinator had touched nothing.

@@ -39,3 +39,16 @@ test "that spot's card agrees with the sheets" {
     "Never aired in full. It isn't billed, and an airing is owed.",
   ]
 }
+
+fn reasons_at_ten(take evening: Evening, brand: Str, price: Int) -> List<Text> {
+  evening.advance(closing_time)
+  owed(evening).filter(it => it.title == brand and it.price == price).map(it => it.reason)
+}
+
+test "a break that slid out of a spot's hours has come back only if all its airtime is in them" {
+  // This one is trimmed as it begins, to run from 7:58:12 to 7:59:29.
+  expect reasons_at_ten(Evening(256), "Volta", 5650) == ["Its break came back without it"]
+
+  // This one goes on the air to end at 8:00:20, and is over by 8:00 only as play restarts early.
+  expect reasons_at_ten(Evening(131), "Wobble", 1850) == ["Slid out of its hours"]
+}

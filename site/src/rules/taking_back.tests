@@ -1,6 +1,7 @@
 // A coordinator tries calls and takes them back, and notes each log that the stretch has shown.
 import ./breaks { Break, Slot }
 import ./clock { closing_time }
+import ./moves { Move }
 import ./packing
 import ./records { OwedLine }
 
@@ -17,13 +18,14 @@ type Step =
   | wait(u8)
   | next_break
 
-data Noted { slots: List<Slot>, planned: List<Break>, at_risk: List<OwedLine> }
+data Noted { slots: List<Slot>, planned: List<Break>, at_risk: List<OwedLine>, losses: List<Move> }
 
 fn note(evening: Evening) -> Noted {
   Noted {
     slots: evening.rundown.slots_after(evening.now),
     planned: evening.traffic.planned,
     at_risk: records.owed(evening),
+    losses: evening.traffic.waiting().filter_map(spot => evening.reasons.loss_of(spot)),
   }
 }
 
@@ -36,11 +38,10 @@ fn is_refilled(before: Evening, after: Evening) -> Bool {
 // A spot is owed for its last move since `entries` were listed, or else for what it was before.
 fn check_reasons(before: Noted, after: Evening, entries: Int) {
   moves = after.entries[entries..].flat_map(entry => entry.moves)
-  for line in records.owed(after) {
-    expect match moves.last_where(move => move.spot.id == line.spot_id) {
-      some(move) => line.reason == move.reason()
-      none => before.at_risk.has(line)
-    }
+  for spot in after.traffic.waiting() {
+    loss = moves.last_where(move => move.spot == spot)
+      else before.losses.first_where(it => it.spot == spot)
+    expect loss is not none and after.reasons.loss_of(spot) == loss
   }
 }
 
@@ -96,6 +97,7 @@ fn check_entry(before: Evening, after: Evening, is_put_back: Bool) {
   )
   expect moves.map(move => move.spot.id).sorted() == moved.map(spot => spot.id).sorted()
   for move in moves {
+    expect move.from == before.traffic.slot_of(move.spot)
     expect move.to == after.traffic.slot_of(move.spot)
     expect (move.cause is none) == (before.traffic.slot_of(move.spot) is none)
     cause = move.cause else continue
