@@ -1104,3 +1104,40 @@ test "nor is one owed for a break that slid past 10:00, and then slid back" {
   expect reason_owed(open_game(52, time: 10_800), "Hops", 60, 2700)
     == "Its break came back without it"
 }
+
+// Opens the change with this headline, if it's closed, and returns its moves.
+fn moves_in(tab: BrowserTab, headline: Str) -> List<Text> {
+  index = tab.texts(css(".entry h3")).find(headline) else panic("no change says {headline}")
+  entry = ".entry:nth-child({index + 1})"
+  if tab.count(css("{entry} details[open]")) == 0 { tab.click(css("{entry} summary")) }
+  tab.texts(css("{entry} .move"))
+}
+
+test "a spot that puts others out of a full break says that it took their place" {
+  set_time_limit(120s)
+  tab = open_game(1, time: 8600)
+  expect moves_in(tab, "Play restarts 24 seconds early") == [
+    "Orbit :30 Cut off partway → 9:31",
+    "Nimbus :15 Its break ended early → 9:31",
+    "Bison :30 Outbid for its place No room",
+    "Tundra :30 Outbid for its place No room",
+    "Bison :15 Outbid for its place No room",
+    "Nimbus :20 Outbid for its place No room",
+    "Hops :15 Made way for another spot → 9:52",
+    "Volta :45 Took another spot's place → 9:52",
+  ]
+  expect lost_and_owed(tab) == ["$28,500", "11"]
+  expect download_rows(tab)[1..].map(row => "{row[0]} :{row[1]} {row[3]}") == [
+    "Chirp :60 Its break was shortened",
+    "Bison :60 Outbid for its place",
+    "Hops :60 Outbid for its place",
+    "Anvil :60 Outbid for its place",
+    "Volta :45 Cut off partway",
+    "Bison :30 Outbid for its place",
+    "Tundra :30 Outbid for its place",
+    "Fizzo :30 Outbid for its place",
+    "Nimbus :20 Outbid for its place",
+    "Tundra :30 Its break ran past 10:00",
+    "Bison :15 Outbid for its place",
+  ]
+}
