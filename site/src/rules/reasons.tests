@@ -54,9 +54,29 @@ fn check_owed(evening: Evening, changes: [List<Traced>]) {
   }
 }
 
+// What a spot that had no room should say, as it joins this break.
+fn true_reason_placed(change: [Traced], break_id: Int?) -> Text {
+  put_out =
+    change.filter(it => it.left == break_id and it.move.to is none).map(it => it.move.reason())
+  if put_out.has("Outbid for its place") or put_out.has("Lost its place in a reshuffle") {
+    "Took another spot's place"
+  } else {
+    "Room opened up"
+  }
+}
+
+fn check_change(change: [Traced]) {
+  for traced in change {
+    if traced.left is none {
+      expect traced.move.reason() == true_reason_placed(change, traced.move.to?.id)
+    }
+  }
+}
+
 fn check_evening(take evening: Evening) {
   evening.advance(closing_time)
   changes = trace_changes(evening)
+  for change in changes { check_change(change) }
   check_owed(evening, changes)
 }
 
