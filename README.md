@@ -63,6 +63,10 @@ You can try a call, read what it costs, and take it back for nothing. Forcing ov
 
 ## The reasons
 
+A reason compares the log before a change with the log after it, and doesn't follow the packer's steps in between.
+
+- A spot that had no room says "Took another spot's place" if the same change leaves a spot from the break that it joins with no room, as outbid. Otherwise it says "Room opened up".
+
 An airing is owed for the move that left its spot with no room. But the report and its download say "Its break came back without it" in two cases. The spot's card and the list of changes keep the move as it was given.
 
 - Its break was canceled, was lost to news or ran past 10:00, and went on the air after all, however briefly.

@@ -23,9 +23,13 @@ pub table Cause | label: Str {
 }
 
 // `from` and `cause` are none if the spot was waiting for a place, and `to` is none if it now is.
-pub data Move { spot: Spot, from: Slot?, cause: Cause?, to: Slot? }
+// `took_a_place` says that the break which it joins has put out a spot that now has no room.
+pub data Move { spot: Spot, from: Slot?, cause: Cause?, to: Slot?, took_a_place: Bool = false }
 
-pub fn Move.reason(self) -> Text { @cause?.label else "Room opened up" }
+pub fn Move.reason(self) -> Text {
+  if @cause is some(cause) { return cause.label }
+  if @took_a_place { "Took another spot's place" } else { "Room opened up" }
+}
 
 pub fn Move.outcome(self) -> Text {
   if @to is some(slot) { "→ {short_time(slot.start)}" } else { "No room" }
@@ -59,6 +63,8 @@ pub fn between(
     moves.push(Move { spot, from, cause, to })
   }
 
+  contested = moves.filter(move => move.cause == :outbid).filter_map(move => move.from?.id)
+  for edit move in moves { move.took_a_place = move.to is some(slot) and contested.has(slot.id) }
   moves.sorted_by(move => move.cause.map(cause => Int(cause)) else Cause.all.size)
 }
 
