@@ -1141,3 +1141,47 @@ test "a spot that puts others out of a full break says that it took their place"
     "Bison :15 Outbid for its place",
   ]
 }
+
+test "a spot doesn't say that it made way if only a promo took its seconds" {
+  tab = open_at_third_break()
+  tab.click("Cut to news")
+  tab.click("Add 30 seconds to the 7:31 break")
+  expect moves_in(tab, "You added 30 seconds to the 7:31 break") == [
+    "Anvil :15 Lost its place in a reshuffle → 8:27",
+    "Stride :15 Returned to its booked break → 7:31",
+    "Koko :15 Room opened up → 7:31",
+  ]
+  expect at_risk(tab) == 9600
+  row = tab.texts(css(".break time")).find_where(it => it.starts_with("8:27"))
+    else panic("it's there")
+  tab.click(css(".break:nth-child({row + 1}) [data-tip^='Anvil :15']"))
+  expect tab.texts(css("dialog li")).last()
+    == "7:14 · You added 30 seconds to the 7:31 break Lost its place in a reshuffle → 8:27"
+}
+
+test "nor does it after a single call" {
+  tab = open_game(6)
+  skip_breaks(tab, 3)
+  expect clock(tab) == "7:24:53"
+  tab.click("Cancel the 9:39 break")
+  expect moves_in(tab, "You canceled the 9:39 break").filter(it => it.starts_with("Orbit :15")) == [
+    "Orbit :15 Its break was canceled → 9:55",
+    "Orbit :15 Made way for another spot → 7:50",
+    "Orbit :15 Lost its place in a reshuffle → 7:59",
+  ]
+  expect at_risk(tab) == 1750
+}
+
+test "a spot isn't outbid at its own price" {
+  set_time_limit(120s)
+  tab = open_game(26)
+  skip_breaks(tab, 11)
+  expect clock(tab) == "8:13:57" and at_risk(tab) == 2700
+  expect moves_in(tab, "Foxes timeout, an extra break (+1:14)") == [
+    "Zippy :30 Lost its place in a reshuffle No room",
+    "Zippy :30 Took another spot's place → 9:07",
+    "Fizzo :30 Room opened up → 8:13",
+    "Anvil :15 Room opened up → 8:13",
+    "Doze :20 Room opened up → 8:13",
+  ]
+}

@@ -64,7 +64,10 @@ pub fn between(
   }
 
   contested = moves.filter(move => move.cause == :outbid).filter_map(move => move.from?.id)
-  for edit move in moves { move.took_a_place = move.to is some(slot) and contested.has(slot.id) }
+  for edit move in moves {
+    move.took_a_place = move.to is some(slot) and contested.has(slot.id)
+  }
+
   moves.sorted_by(move => move.cause.map(cause => Int(cause)) else Cause.all.size)
 }
 
