@@ -65,11 +65,32 @@ fn true_reason_placed(change: [Traced], break_id: Int?) -> Text {
   }
 }
 
+// What a spot should say if it left a break that had nothing wrong with it.
+fn true_reason_left(change: [Traced], traced: Traced) -> Text {
+  joined = change.filter(it => it.move.to?.id == traced.left).map(it => it.move.spot)
+  if traced.move.to is none {
+    if joined.sum(it => it.price) > traced.move.spot.price { return "Outbid for its place" }
+  } else if joined.size > 0 {
+    return "Made way for another spot"
+  }
+
+  "Lost its place in a reshuffle"
+}
+
+const knock_on_reasons: List<Text> = [
+  "Outbid for its place",
+  "Made way for another spot",
+  "Lost its place in a reshuffle",
+]
+
 fn check_change(change: [Traced]) {
   for traced in change {
+    reason = traced.move.reason()
     if traced.left is none {
-      expect traced.move.reason() == true_reason_placed(change, traced.move.to?.id)
+      expect reason == true_reason_placed(change, traced.move.to?.id)
     }
+
+    if knock_on_reasons.has(reason) { expect reason == true_reason_left(change, traced) }
   }
 }
 
