@@ -65,7 +65,10 @@ You can try a call, read what it costs, and take it back for nothing. Forcing ov
 
 A reason compares the log before a change with the log after it, and doesn't follow the packer's steps in between.
 
-- A spot that had no room says "Took another spot's place" if the same change leaves a spot from the break that it joins with no room, as outbid. Otherwise it says "Room opened up".
+- A spot says "Made way for another spot" only if some spot joined the break that it left, in the same change.
+- It says "Outbid for its place" only if the spots that joined its break in the same change pay more, together, than it does.
+- Otherwise, each of those says "Lost its place in a reshuffle", which is also its reason if it's owed. It's listed among those that made way if it has a new place, and among the outbid if it hasn't.
+- A spot that had no room says "Took another spot's place" if the same change leaves a spot from the break that it joins with no room, as outbid or reshuffled. Otherwise it says "Room opened up".
 
 An airing is owed for the move that left its spot with no room. But the report and its download say "Its break came back without it" in two cases. The spot's card and the list of changes keep the move as it was given.
 

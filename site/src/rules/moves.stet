@@ -6,7 +6,7 @@ import ./rundown { Rundown }
 import ./spots { Spot }
 import ./traffic { Traffic }
 
-// Why a spot lost its place. Moves are listed in this order, with the knock-on effects last.
+// Why a spot lost its place. `rank` lists moves in this order, with the knock-on effects last.
 pub table Cause | label: Str {
   cut_off       | "Cut off partway"
   never_reached | "Its break ended early"
@@ -18,6 +18,7 @@ pub table Cause | label: Str {
   pulled        | "Pulled forward to a standby break"
   outbid        | "Outbid for its place"
   made_way      | "Made way for another spot"
+  reshuffled    | "Lost its place in a reshuffle"
   went_home     | "Returned to its booked break"
   put_back      | "The earlier log was put back"
 }
@@ -33,6 +34,16 @@ pub fn Move.reason(self) -> Text {
 
 pub fn Move.outcome(self) -> Text {
   if @to is some(slot) { "→ {short_time(slot.start)}" } else { "No room" }
+}
+
+// A reshuffled spot is listed among those that were outbid if it has no room, and otherwise among
+// those that made way.
+fn Move.rank(self) -> Int {
+  match @cause {
+    some(:reshuffled) => Int(if @to is none { Cause.outbid } else { Cause.made_way })
+    some(cause) => Int(cause)
+    none => Cause.all.size
+  }
 }
 
 // Whether this move's reason stops being true if a break goes on the air in this slot.
@@ -56,19 +67,29 @@ pub fn between(
   for spot in after.unaired {
     (from, to) = (before.slot_of(spot), after.slot_of(spot))
     if from?.id == to?.id { continue }
-    cause = from.map(
-      slot => cause_on_air(spot, before)
-        else cause_in_plan(spot, slot, to, rundown, is_put_back, joined)
-    )
+    cause = from.map(slot => {
+      newcomers = newcomers_to(slot, before, after)
+      cause_on_air(spot, before)
+        else cause_in_plan(spot, slot, to, rundown, is_put_back, joined, newcomers)
+    })
+
     moves.push(Move { spot, from, cause, to })
   }
 
-  contested = moves.filter(move => move.cause == :outbid).filter_map(move => move.from?.id)
+  contested = moves
+    .filter(move => move.to is none and move.cause is some(:outbid | :reshuffled))
+    .filter_map(move => move.from?.id)
   for edit move in moves {
     move.took_a_place = move.to is some(slot) and contested.has(slot.id)
   }
 
-  moves.sorted_by(move => move.cause.map(cause => Int(cause)) else Cause.all.size)
+  moves.sorted_by(move => move.rank())
+}
+
+// The spots that are in this break after the change, and weren't before it.
+fn newcomers_to(slot: Slot, before: Traffic, after: Traffic) -> List<Spot> {
+  plan = after.planned.first_where(it => it.slot.id == slot.id) else return []
+  plan.spots.filter(spot => before.slot_of(spot)?.id != slot.id)
 }
 
 fn cause_on_air(spot: Spot, before: Traffic) -> Cause? {
@@ -77,7 +98,8 @@ fn cause_on_air(spot: Spot, before: Traffic) -> Cause? {
   if playout.airings().any(airing => airing.spot() == spot) { :cut_off } else { :never_reached }
 }
 
-// `joined` is the standby break that has just joined the breaks to come, if one has.
+// `joined` is the standby break that has just joined the breaks to come, if one has. `newcomers`
+// are the spots that have joined the break that this one left.
 fn cause_in_plan(
   spot: Spot,
   from: Slot,
@@ -85,6 +107,7 @@ fn cause_in_plan(
   rundown: Rundown,
   is_put_back: Bool,
   joined: Slot?,
+  newcomers: [Spot],
 ) -> Cause {
   segment = rundown.segment(from.id)
   slid = Slot { id: segment.id, start: segment.start, length: segment.length }
@@ -96,8 +119,10 @@ fn cause_in_plan(
     none if to?.id == spot.booked_break => :went_home
     none if is_put_back => :put_back
     none if slid.length < from.length => :shortened
-    none if to is none => :outbid
+    none if to is none and newcomers.sum(it => it.price) > spot.price => :outbid
+    none if to is none => :reshuffled
     none if to == joined and from.start >= rundown.game_end() => :pulled
-    none => :made_way
+    none if not newcomers.is_empty() => :made_way
+    none => :reshuffled
   }
 }

@@ -92,6 +92,11 @@ fn check_change(change: [Traced]) {
 
     if knock_on_reasons.has(reason) { expect reason == true_reason_left(change, traced) }
   }
+
+  // Reshuffled or not, those that have no room are listed ahead of those that have a new place.
+  have_places =
+    change.filter(it => knock_on_reasons.has(it.move.reason())).map(it => it.move.to is not none)
+  expect have_places == have_places.sorted()
 }
 
 fn check_evening(take evening: Evening) {
@@ -156,4 +161,16 @@ test "every reason is true, whatever the calls" (seed: u16, start: Start, steps:
 test "every reason is true in the first 60 games, left alone" {
   set_time_limit(120s)
   check_evening(Evening(each(6..66)))
+}
+
+test "a reshuffled spot keeps its turn among those that made way" {
+  var evening = Evening(4)
+  evening.advance(4388)
+  moves = evening.entries.last()?.moves else panic("play has just restarted")
+  expect moves[2..6].map(move => "{move.spot.label()} {move.reason()}") == [
+    "Tern Air :20 Its break ended early",
+    "Brolly :20 Lost its place in a reshuffle",
+    "Doze :15 Made way for another spot",
+    "Stride :15 Returned to its booked break",
+  ]
 }

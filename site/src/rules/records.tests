@@ -52,3 +52,10 @@ test "a break that slid out of a spot's hours has come back only if all its airt
   // This one goes on the air to end at 8:00:20, and is over by 8:00 only as play restarts early.
   expect reasons_at_ten(Evening(131), "Wobble", 1850) == ["Slid out of its hours"]
 }
+
+test "a spot that lost its place to one at the same price is owed for a reshuffle" {
+  var evening = Evening(31)
+  evening.advance(4437)
+  expect owed(evening).map(it => "{it.title} {it.price} {it.reason}")
+    == ["Volta 1350 Outbid for its place", "Zippy 1350 Lost its place in a reshuffle"]
+}

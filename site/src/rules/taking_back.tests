@@ -112,7 +112,7 @@ fn check_entry(before: Evening, after: Evening, is_put_back: Bool) {
       :shortened =>
         not is_put_back and after.entries.last()?.source == :coordinator(:drop_time(left.id))
       :pulled => not is_put_back and move.to?.is_standby == true
-      :outbid | :made_way => not is_put_back
+      :outbid | :made_way | :reshuffled => not is_put_back
       :put_back => is_put_back
     }
   }
