@@ -1,5 +1,5 @@
 // The promise that a coordinator relies on to try 30 extra seconds. The page never runs this.
-import ./breaks { Slot, are_in_order }
+import ./breaks { same_slots }
 import ./evening { Evening }
 import ./rundown { extra_time_is_ahead, extra_time_undone }
 
@@ -27,14 +27,4 @@ pub fn can_be_dropped(evening: Evening, id: Int) -> ProofOnly<Bool> {
       and after.unaired == before.unaired
       and after.on_air == before.on_air
   )
-}
-
-// There's only one way to put the same slots in order.
-proof fn same_slots(one: [Slot], other: [Slot]) {
-  require are_in_order(one), are_in_order(other)
-  require every slot in one { other.has(slot) }
-  require every slot in other { one.has(slot) }
-  claim one == other
-
-  if one.size > 0 { same_slots(one[1..], other[1..]) }
 }

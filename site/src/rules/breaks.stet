@@ -20,6 +20,16 @@ pub spec fn are_in_order(slots: [Slot]) -> Bool {
   }
 }
 
+// There's only one way to put the same slots in order.
+pub proof fn same_slots(one: [Slot], other: [Slot]) {
+  require are_in_order(one), are_in_order(other)
+  require every slot in one { other.has(slot) }
+  require every slot in other { one.has(slot) }
+  claim one == other
+
+  if one.size > 0 { same_slots(one[1..], other[1..]) }
+}
+
 // A planned break. Only this file can make or change one, so no packer can break these rules.
 pub type Break {
   pub readonly slot: Slot,

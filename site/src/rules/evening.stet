@@ -6,7 +6,7 @@ import ./clock { Span, closing_time, minute, minutes_and_seconds, short_time }
 import ./game { Game, Whistle }
 import ./moves { Move }
 import ./reasons { Reasons }
-import ./rundown { Rundown, extra_time, extra_time_is_ahead }
+import ./rundown { Rundown, canceling_is_ahead, extra_time, extra_time_is_ahead }
 import ./sales
 import ./schedule
 import ./segments { Part, Segment }
@@ -330,6 +330,16 @@ spec fn extra_set_by(command: Command) -> (Int, Int)? {
   }
 }
 
+// The break that this command cancels or restores before it starts, and whether it's to be
+// canceled.
+spec fn Evening.canceled_by(self, command: Command) -> (Int, Bool)? {
+  match command {
+    :cancel_break(id) if not @is_on_air(id) => (id, true)
+    :restore_break(id) => (id, false)
+    else => none
+  }
+}
+
 // A command that isn't allowed, such as one that comes too late, does nothing.
 pub fn Evening.obey(edit self, command: Command) {
   // No command changes what has already gone out, or the bill for it.
@@ -355,6 +365,13 @@ pub fn Evening.obey(edit self, command: Command) {
       and not old @is_standby_due()
       and extra_set_by(command) is some((id, extra)) {
     @rundown.sets_extra(old @rundown, id, extra) and @traffic.on_air == old @traffic.on_air
+  }
+
+  // Canceling or restoring a break that's to come does no more than that.
+  claim if old @allows(command)
+      and not old @is_standby_due()
+      and old @canceled_by(command) is some((id, is_canceled)) {
+    @rundown.sets_canceled(old @rundown, id, is_canceled) and @traffic.on_air == old @traffic.on_air
   }
 
   // Unless it cuts a break short, any breaks that it brings back get the log that they had before.
@@ -383,6 +400,10 @@ pub fn Evening.obey(edit self, command: Command) {
     if extra_set_by(command) is some((id, extra)) {
       extra_time_is_ahead(@rundown, rundown, id, extra, @now)
     }
+
+    if @canceled_by(command) is some((id, is_canceled)) {
+      canceling_is_ahead(@rundown, rundown, id, is_canceled, @now)
+    }
   }
 
   @report(rundown, :coordinator(command), headline)
@@ -399,6 +420,10 @@ fn Evening.change_rundown(edit self, edit rundown: Rundown, command: Command) ->
   claim rundown.keeps_standbys(@rundown) and rundown.allots_as(@rundown)
   claim if extra_set_by(command) is some((id, extra)) {
     rundown.sets_extra(@rundown, id, extra) and identical(self, old self)
+  }
+
+  claim if old @canceled_by(command) is some((id, is_canceled)) {
+    rundown.sets_canceled(@rundown, id, is_canceled) and identical(self, old self)
   }
 
   claim if old @takes_no_time(command) {

@@ -131,6 +131,27 @@ spec fn has_extra(segment: Segment, was: Segment, extra: Int) -> Bool {
   }
 }
 
+// Whether the break with this id is now canceled, or restored, and the rest have only slid.
+pub spec fn Rundown.sets_canceled(self, before: Rundown, id: Int, is_canceled: Bool) -> Bool {
+  @bulletins == before.bulletins
+    and @segments.size == before.segments.size
+    and every i, was in before.segments {
+      if was.id == id {
+        is_marked(@segments[i], was, is_canceled)
+      } else {
+        @segments[i] == Segment { ..was, start: @segments[i].start }
+      }
+    }
+}
+
+spec fn is_marked(segment: Segment, was: Segment, is_canceled: Bool) -> Bool {
+  match was.standby {
+    some(held) => segment
+      == Segment { ..was, start: segment.start, standby: Standby { ..held, is_canceled } }
+    none => segment == Segment { ..was, start: segment.start, is_canceled }
+  }
+}
+
 pub spec fn Rundown.has_no_standby_after(self, time: Int) -> Bool {
   every segment in @segments { segment.standby is none or segment.start <= time }
 }
@@ -191,6 +212,16 @@ pub spec fn Rundown.is_to_come(self, id: Int, time: Int) -> Bool {
     segment.id == id and match segment.standby {
       some(standby) => not standby.is_canceled and time < segment.start + standby.offset
       none => not segment.is_canceled and time < segment.start
+    }
+  }
+}
+
+// Whether there's a break with this id that starts after `time`, canceled or not.
+pub spec fn Rundown.has_break_after(self, id: Int, time: Int) -> Bool {
+  any segment in @segments {
+    segment.id == id and match segment.standby {
+      some(standby) => time < segment.start + standby.offset
+      none => segment.kind is :commercials(_) and time < segment.start
     }
   }
 }
@@ -405,6 +436,38 @@ pub proof fn extra_time_undone(first: Rundown, longer: Rundown, last: Rundown, i
   }
 }
 
+// Canceling or restoring a break that has yet to start changes nothing that's on `now`.
+pub proof fn canceling_is_ahead(
+  before: Rundown,
+  after: Rundown,
+  id: Int,
+  is_canceled: Bool,
+  now: Int,
+) {
+  require now >= 0, after.sets_canceled(before, id, is_canceled)
+  require before.has_break_after(id, now)
+  claim every slot: Slot {
+    if slot.start <= now and before.offers(slot) { after.offers(slot) }
+  }
+
+  claim after.could_take_standby(now) == before.could_take_standby(now)
+  claim after.has_break_after(id, now)
+
+  index = before.index_of(id)
+  same_starts(before.segments, after.segments, index)
+}
+
+// Restoring a break and then canceling it leaves the rundown as it was.
+pub proof fn restoring_undone(first: Rundown, restored: Rundown, last: Rundown, id: Int) {
+  require every was in first.segments { was.id != id or is_marked(was, was, true) }
+  require restored.sets_canceled(first, id, false), last.sets_canceled(restored, id, true)
+  claim last == first
+
+  if first.segments.size > 0 {
+    same_starts(first.segments, last.segments, first.segments.size - 1)
+  }
+}
+
 // The officials never change a standby break.
 pub fn Rundown.resize(edit self, id: Int, length: Int) {
   proved require not @is_standby(id)
@@ -443,13 +506,7 @@ pub fn Rundown.cut_short(edit self, time: Int) {
 }
 
 pub fn Rundown.set_canceled(edit self, id: Int, is_canceled: Bool) {
-  claim @bulletins == old @bulletins
-  claim every segment in @segments {
-    if segment.id == id {
-      (segment.standby?.is_canceled else segment.is_canceled) == is_canceled
-    }
-  }
-
+  claim @sets_canceled(old self, id, is_canceled)
   claim if old @is_standby(id) { @is_timed_as(old self) }
   claim if old @is_past_standbys(id) { @keeps_standbys(old self) }
 

@@ -1,5 +1,7 @@
 // The promises that a coordinator relies on to try a call. The page never runs this.
+import ./breaks { same_slots }
 import ./evening { Command, Evening }
+import ./rundown { canceling_is_ahead, restoring_undone }
 
 // Unless they cut a break short, calls that leave the breaks as they found them cost nothing.
 pub fn costs_nothing(evening: Evening, calls: [Command]) -> ProofOnly<Bool> {
@@ -32,10 +34,17 @@ pub fn can_be_canceled_again(evening: Evening, id: Int) -> ProofOnly<Bool> {
 
   var restored = copy evening
   restored.obey(:restore_break(id))
+  proof canceling_is_ahead(evening.rundown, restored.rundown, id, false, evening.now)
   var canceled = copy restored
   canceled.obey(:cancel_break(id))
+  proof restoring_undone(evening.rundown, restored.rundown, canceled.rundown, id)
+  proof same_slots(evening.traffic.slots(), canceled.traffic.slots())
 
   (before, after) = (evening.traffic, canceled.traffic)
+  prove restored.traffic.remembers(before) and after.remembers(restored.traffic)
+  prove before.log_for(before.slots()) == before.planned
+  prove after.log_for(before.slots()) == before.planned
+  prove after.planned == before.planned
   proof_only(
     restored.allows(:cancel_break(id))
       and canceled.rundown == evening.rundown
