@@ -59,7 +59,7 @@ You can try a call, read what it costs, and take it back for nothing. Forcing ov
 - Whenever your calls bring the breaks to come back to the times and lengths that they had earlier in the stretch, the log is again exactly as it was then. That holds for any number of calls, in any order, and even if a fresh packing would earn more. In all other cases the breaks are refilled.
 - What went out is never undone, so an airing that was cut off stays unbilled.
 - Every call stays in the list of changes, with the spots that it moved. A spot that gives up a place only because the log came back says "The earlier log was put back".
-- When a log comes back, each spot with no room goes back to the reason that it had with that log. The report and its download give that as the reason it's owed, and its card still has every move.
+- When a log comes back, each spot with no room goes back to the reason that it had with that log. The report and its download go by that for the [reason it's owed](#the-reasons), and its card still has every move.
 
 ## The reasons
 
@@ -110,11 +110,13 @@ The money:
 - **At 10:00, each spot that was sold has been billed once or is owed once.** The revenue lost is what was sold less what was billed. Until then, the billed, still-to-air and at-risk figures add up to what was sold.
 - A break's lines for the record of what aired are just the spots and promos that began, each once and in order. They cover every second that it ran.
 - In those lines, a spot that ran in full has its price, and says "Aired" in its booked break or "Replacement" in another. One that didn't says "Cut off", with no charge. The whole record's charges add up to the bill.
+- **No airing is owed for the loss of a break that went on the air.** If the break that's noted as the one where a spot lost its place has aired, the reason isn't that it was canceled, lost to news or past 10:00. If it hasn't, the reason isn't that it came back. That the right break is noted is only tested.
 
 Your calls:
 
 - **No call changes what has gone out, or the bill for it.** Each call that's allowed is added to the list of changes, and nothing is ever taken out of that list.
 - **When your calls bring the breaks back, the log comes back too.** If the breaks to come return to times and lengths that they've had in the same [stretch](#taking-a-call-back), they get the same spots in the same order, and the same spots are left with no room. The clock may run in between. That Restore and ending the news do bring the breaks back is only tested.
+- **Any break that you restore can be canceled again at once, and that leaves the log exactly as it was,** with the same times, lengths and spots. That goes for one that falls in the news or runs past 10:00, too.
 - **No break ever has more than 30 seconds of your extra time.** It's at most 30 seconds over the length that it was given, and no call changes that length. The officials may still give it a longer one as it begins.
 - **Wherever 30 seconds can be added, they can be dropped at once, and that leaves the log exactly as it was,** with the same times, lengths and spots. Adding them makes that break just 30 seconds longer, and changes no other break's length.
 - **A standby break lies within its stoppage,** and is over at least 10 seconds before play resumes.
@@ -132,12 +134,14 @@ These are only tested.
 - The length that each break is given, how far each stoppage, overtime or official's call moves the schedule, and that none of them ends a break without cause. Generated evenings, with generated meddling, are watched second by second, and the record and the bill have to match what was seen.
 - That a standby break comes at the first second that it should, what it's filled with, that no refill takes a spot out of it, and when standing by ends. Generated evenings are checked each second against a plain reading of the rules, and against the same evening with no standing by.
 - When 30 seconds may be added or dropped, and that a break keeps them while it's canceled or the evening slides. Generated evenings are checked after each step against a plain reading of the rules. That the officials go by the longer length is tried on one break.
-- The times, names and reasons in the two records, including the reasons that come back with a log, and the CSV files.
+- That every break to come has Cancel or Restore, and that canceling a restored one brings back the reasons too. Generated evenings are checked after each call.
+- Whether a spot made way, was outbid, was reshuffled or took another's place, and when a break has come back within a spot's hours. Each spot is followed through the list of changes, in generated evenings and in 60 games left alone, and its reasons have to match a plain reading of [the rules for them](#the-reasons).
+- The times, names and other reasons in the two records, including the reasons that come back with a log, and the CSV files.
 - That the record of what aired has every break's lines, unchanged and in order. Only its totals are proved.
 - Which spot gets which break, and the order of two that pay the same rate. The best mix for one break is compared with trying every mix. Across the evening the packer is greedy, so it may not find the most revenue possible.
 - That a reload changes nothing. Generated evenings are reloaded partway, and have to match ones that weren't, then and at 10:00. The saving itself, two tabs and a refused save are tried on the page, whose tests also check after each event that no change went without a save.
 - That the breaks are refilled, and no log is put back, once a stretch has ended or when the breaks are new to it.
-- The game, what's sold, the reasons that are given for each move, the comparison with leaving the game alone, and all that the page draws.
+- The game, what's sold, the other reasons that are given for a move, the comparison with leaving the game alone, and all that the page draws.
 
 A few things are checked at run time, and would panic: that no segment's length is negative, that no play follows the final buzzer, that a break is cut short only while it's on, that an owed spot has a reason, and any sum, index or range that the compiler couldn't prove safe.
 
@@ -154,7 +158,7 @@ A few things are checked at run time, and would panic: that no segment's length 
 
 ## The code
 
-site/src/rules has the rules, with no vars or views. Start at breaks.stet, whose type carries the first three, and playout.stet, which has the fourth. traffic.stet's type keeps each spot in one place. evening.stet joins the game, the rundown and the packer, and its type ties the breaks to the clock. taking_back.stet states the promise about calls, adding_time.stet the one about extra time, and standing_by.stet the one about play. A standby break isn't a segment of the rundown, but is held by its stoppage and goes by that id, which is why it can't move anything. site/src/studio.stet has the page's state, and site/src/views draws it.
+site/src/rules has the rules, with no vars or views. Start at breaks.stet, whose type carries the first three, and playout.stet, which has the fourth. traffic.stet's type keeps each spot in one place. evening.stet joins the game, the rundown and the packer, and its type ties the breaks to the clock. taking_back.stet states the promises about calls, adding_time.stet the one about extra time, and standing_by.stet the one about play. A standby break isn't a segment of the rundown, but is held by its stoppage and goes by that id, which is why it can't move anything. moves.stet gives each move its reason, and reasons.stet keeps the move that a spot would be owed for. site/src/studio.stet has the page's state, and site/src/views draws it.
 
 What's kept is in diary.stet: the game's number, the second reached, and each call with its time. The page plays those again as it opens, which takes about 5 ms for each call that needs a fresh packing. So **a change to the game, the sales or the packer would also change an evening that's already kept.** One test holds a kept evening to its bill, to give warning of that. saved/ records the diary's layout.
 

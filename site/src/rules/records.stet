@@ -100,6 +100,19 @@ spec fn is_billed_or_owed(spot: Spot, billed: [Spot], lines: [OwedLine]) -> Bool
   billed.count_of(spot) + lines.count(line => line.spot_id == spot.id) == 1
 }
 
+spec fn blames_loss_of_break(reason: Str) -> Bool {
+  reason == "Its break was canceled"
+    or reason == "Its break was lost to news"
+    or reason == "Its break ran past 10:00"
+}
+
+// Whether the break in which this spot lost its place has gone on the air.
+spec fn has_its_break_aired(evening: Evening, spot: Spot) -> Bool {
+  any playout in evening.traffic.playouts() {
+    evening.reasons.loss_of(spot)?.from?.id == playout.plan.slot.id
+  }
+}
+
 pub fn owed(evening: Evening) -> List<OwedLine> {
   // At closing time, each spot that was sold has been billed once or is owed once, and not both.
   spec billed = evening.traffic.finished_spots()
@@ -115,6 +128,19 @@ pub fn owed(evening: Evening) -> List<OwedLine> {
   claim every line in result {
     any spot in evening.traffic.sold {
       line.spot_id == spot.id and line.length == spot.length and line.price == spot.price
+    }
+  }
+
+  // No airing is owed for the loss of a break that went on the air, and no other is said to have
+  // come back.
+  claim every line in result {
+    any spot in evening.traffic.sold {
+      line.spot_id == spot.id
+        and if has_its_break_aired(evening, spot) {
+          not blames_loss_of_break(line.reason)
+        } else {
+          line.reason != "Its break came back without it"
+        }
     }
   }
 
