@@ -134,7 +134,7 @@ These are only tested.
 - The length that each break is given, how far each stoppage, overtime or official's call moves the schedule, and that none of them ends a break without cause. Generated evenings, with generated meddling, are watched second by second, and the record and the bill have to match what was seen.
 - That a standby break comes at the first second that it should, what it's filled with, that no refill takes a spot out of it, and when standing by ends. Generated evenings are checked each second against a plain reading of the rules, and against the same evening with no standing by.
 - When 30 seconds may be added or dropped, and that a break keeps them while it's canceled or the evening slides. Generated evenings are checked after each step against a plain reading of the rules. That the officials go by the longer length is tried on one break.
-- That every break to come has Cancel or Restore, and that canceling a restored one brings back the reasons too. Generated evenings are checked after each call.
+- That every break that has yet to start has Cancel or Restore, and that canceling a restored one brings back the reasons too. Generated evenings are checked after each call.
 - Whether a spot made way, was outbid, was reshuffled or took another's place, and when a break has come back within a spot's hours. Each spot is followed through the list of changes, in generated evenings and in 60 games left alone, and its reasons have to match a plain reading of [the rules for them](#the-reasons).
 - The times, names and other reasons in the two records, including the reasons that come back with a log, and the CSV files.
 - That the record of what aired has every break's lines, unchanged and in order. Only its totals are proved.

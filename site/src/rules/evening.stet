@@ -282,8 +282,8 @@ pub fn Evening.allows(self, command: Command) -> Bool {
   if @is_over() { return false }
   match command {
     :force_overtime => not @game.is_over and not @game.is_overtime_coming()
-    :cancel_break(id) => @is_on_air(id) or @break_to_come(id)?.is_canceled == false
-    :restore_break(id) => @break_to_come(id)?.is_canceled == true
+    :cancel_break(id) => @is_on_air(id) or @break_yet_to_start(id)?.is_canceled == false
+    :restore_break(id) => @break_yet_to_start(id)?.is_canceled == true
     :cut_to_news => not @is_in_news()
     :end_news => @is_in_news()
     :stand_by => @can_stand_by() and not @is_standing_by()
@@ -295,7 +295,7 @@ pub fn Evening.allows(self, command: Command) -> Bool {
 
 // The break with this id, if it has yet to start. It needn't be able to air, since one that falls
 // in the news or runs past 10:00 still takes its time.
-fn Evening.break_to_come(self, id: Int) -> Segment? {
+fn Evening.break_yet_to_start(self, id: Int) -> Segment? {
   logged = (try @rundown.segments.first_where(it => it.id == id)).as_logged()
   if logged.is_break() and logged.start > @now { logged } else { none }
 }
@@ -367,7 +367,7 @@ pub fn Evening.obey(edit self, command: Command) {
     @rundown.sets_extra(old @rundown, id, extra) and @traffic.on_air == old @traffic.on_air
   }
 
-  // Canceling or restoring a break that's to come does no more than that.
+  // Canceling or restoring a break that has yet to start does no more than that.
   claim if old @allows(command)
       and not old @is_standby_due()
       and old @canceled_by(command) is some((id, is_canceled)) {
