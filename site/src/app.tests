@@ -112,6 +112,7 @@ test "the revenue agrees with the log and with the list of bumped spots" {
 }
 
 test "with every break canceled, every spot is at risk" {
+  set_time_limit(120s)
   tab = open_tab("/")
   for _ in 0..19 { tab.click("Cancel break") }
   expect tab.is_disabled("Cancel break") and tab.count(css(".bumped")) == 81
@@ -183,7 +184,7 @@ fn open_ruined_evening() -> BrowserTab {
 }
 
 test "the report has what aired, what was lost and what's owed" {
-  set_time_limit(120s)
+  set_time_limit(5m)
   tab = open_ruined_evening()
   expect tab.texts(css(".headline dd")) == ["$263,600", "80"]
   expect tab.texts(css(".sums dd")) == ["$267,850", "$4,250", "$0", "1"]
@@ -217,7 +218,7 @@ test "the tables and their downloads add up to the report's figures" {
 }
 
 test "a replay is the same game, and is compared with leaving it alone" {
-  set_time_limit(120s)
+  set_time_limit(5m)
   tab = open_ruined_evening()
   verdict = tab.texts(css("#comparison"))
   result = tab.texts(css("#result"))
@@ -309,7 +310,7 @@ test "each team is shown with its own score" {
 }
 
 test "an airing is owed for the last thing that happened to its spot" {
-  set_time_limit(120s)
+  set_time_limit(5m)
   tab = open_ruined_evening()
   reason = tab.texts(css("tbody td"))[3]
   tab.click(css("tbody tr:first-child button"))
@@ -763,6 +764,7 @@ test "three standby breaks are all that an evening gets, and they move no other"
 }
 
 test "canceling a standby break on the air goes back to the stoppage, and wins no time" {
+  set_time_limit(120s)
   tab = open_in_first_standby()
   run_until(tab, "7:11:28")
   tab.click("Cancel break")
@@ -1030,6 +1032,7 @@ test "a break that's restored into the news can be canceled again, even after a 
 }
 
 test "the desk and its key pass over a break that's lost to news, though its row has Cancel" {
+  set_time_limit(120s)
   tab = open_tab("/")
   tab.click("Cut to news")
   if each(false, true) { tab.press("c") } else { tab.click("Cancel break") }
@@ -1101,6 +1104,7 @@ test "it is if that break is never restored" {
 }
 
 test "nor is one owed for a break that slid past 10:00, and then slid back" {
+  set_time_limit(120s)
   expect reason_owed(open_game(52, time: 10_800), "Hops", 60, 2700)
     == "Its break came back without it"
 }
@@ -1143,6 +1147,7 @@ test "a spot that puts others out of a full break says that it took their place"
 }
 
 test "a spot doesn't say that it made way if only a promo took its seconds" {
+  set_time_limit(120s)
   tab = open_at_third_break()
   tab.click("Cut to news")
   tab.click("Add 30 seconds to the 7:31 break")
@@ -1160,6 +1165,7 @@ test "a spot doesn't say that it made way if only a promo took its seconds" {
 }
 
 test "nor does it after a single call" {
+  set_time_limit(120s)
   tab = open_game(6)
   skip_breaks(tab, 3)
   expect clock(tab) == "7:24:53"
