@@ -75,6 +75,8 @@ An airing is owed for the move that left its spot with no room. But the report a
 - Its break was canceled, was lost to news or ran past 10:00, and went on the air after all, however briefly.
 - It "Slid out of its hours", and that break then went on the air wholly within them. That goes by the length that the break had as it began, so one that's within them only because it was cut short hasn't come back.
 
+"Its break was shortened" stays the reason owed, even if that break gets its length back.
+
 ## Keeping the evening
 
 - One evening is kept in the browser. Opening the page brings it back, paused at the second that it had reached, or at its report. It goes on just as it would have, standing by if you were, and a call can still be taken back. The speed, the report's tab and an open card aren't kept.
