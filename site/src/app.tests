@@ -1,9 +1,9 @@
-// The first game is always the same. Its first three breaks are sold like this:
-//   7:01:30  Lagoon :45 $4,050, Doze :30 $4,250, Stride :20 $1,700
-//   7:11:40  Koko :15 $1,500, Volta :60 $6,500, Nimbus :15 $1,450, Orbit :30 $3,350
-//   7:20:20  Hops :30 $3,800, Klix :20 $2,000, Orbit :20 $2,750, Anvil :20 $1,700, Bison :30 $3,000
-import csv
 import test_tabs { BrowserTab, css, open_blank_tab, open_tab, role, wait }
+import ./page_tests/helpers {
+  at_risk, clock, download_rows, in_break, lost_and_owed, on_air, open_during_lagoon, open_game,
+  open_in_first_standby, open_ruined_evening, row_buttons, run_until, search, skip_breaks, total,
+  whole_log,
+}
 import ./rules/evening { Evening }
 
 with test_tabs
@@ -22,10 +22,10 @@ test "the clock waits to be started, follows the speed, and stops when paused" {
   wait(1s)
   tab.click("Go on air")
   wait(1050ms)
-  expect tab.texts(css("#clock")) == ["7:01:00"]
+  expect clock(tab) == "7:01:00"
   tab.click("Slow")
   wait(2s)
-  expect tab.texts(css("#clock")) == ["7:01:40"]
+  expect clock(tab) == "7:01:40"
   tab.click("Pause")
   wait(5s)
   expect tab.texts(css(".on-air .summary")) == ["On air · 0:10 of 2:00 · $0 billed"]
@@ -45,23 +45,11 @@ test "a canceled break pulls the log up, and restoring it brings its spots back"
 
 test "a timeout adds a break and slides the rest" {
   tab = open_tab("/")
-  tab.click("Next break")
-  tab.click("Next break")
+  skip_breaks(tab, 2)
   expect tab.texts(css(".on-air h3, .on-air .slip")) == ["Herons timeout", "extra"]
   expect tab.texts(css(".on-air .summary")) == ["On air · 0:00 of 0:46 · $0 billed"]
   expect tab.texts(css("#break-4 time, #break-4 .slip")) == ["7:12:26", "+0:46"]
   expect tab.texts(css("#overrun")) == ["0:46 late"]
-}
-
-// Pauses 40 seconds into the first break, when Doze has aired and Lagoon has had 10 of its 45.
-fn open_during_lagoon(browser: Str = "tab") -> BrowserTab {
-  tab = open_tab("/", browser: browser)
-  tab.click("Next break")
-  tab.click("Resume")
-  wait(2050ms)
-  tab.click("Pause")
-  expect tab.texts(css("#clock")) == ["7:02:10"]
-  tab
 }
 
 test "a spot that's cut off, by news or by canceling, isn't billed" {
@@ -95,11 +83,6 @@ test "news wipes out a break, unless it's ended in time" {
   expect tab.texts(css(".entry h3")) == ["You came back from the news", "You cut away for news"]
 }
 
-// Adds up the sums of money that these texts end with.
-fn total(texts: [Text]) -> Int {
-  texts.sum(text => text.cut_last('$').1?.replace(",", "").to_int() else panic("{text} has no sum"))
-}
-
 test "the revenue agrees with the log and with the list of bumped spots" {
   tab = open_tab("/")
   expect tab.texts(css("#to-come dd")) == ["81 spots", "$267,850"]
@@ -130,7 +113,7 @@ test "the monitor shows what's going out" {
   // The game tips off at 7:05, and its clock runs at half speed.
   tab.click("Resume")
   wait(3050ms)
-  expect tab.texts(css("#clock")) == ["7:05:10"]
+  expect clock(tab) == "7:05:10"
   expect tab.texts(css("#score span")) == ["Foxes 0", "Herons 0", "Q1 9:55"]
 }
 
@@ -169,24 +152,13 @@ test "the clock waits while a card is open, and goes on when it's closed" {
   wait(5s)
   tab.press("escape")
   wait(1050ms)
-  expect tab.texts(css("#clock")) == ["7:01:00"]
-}
-
-// Lets Doze air, cuts Lagoon off, and then leaves every break as it starts.
-fn open_ruined_evening() -> BrowserTab {
-  tab = open_during_lagoon()
-  while tab.is_visible("Next break") {
-    tab.click("Cancel break")
-    tab.click("Next break")
-  }
-
-  tab
+  expect clock(tab) == "7:01:00"
 }
 
 test "the report has what aired, what was lost and what's owed" {
   set_time_limit(5m)
   tab = open_ruined_evening()
-  expect tab.texts(css(".headline dd")) == ["$263,600", "80"]
+  expect lost_and_owed(tab) == ["$263,600", "80"]
   expect tab.texts(css(".sums dd")) == ["$267,850", "$4,250", "$0", "1"]
   expect tab.texts(css("tbody td"))[..3] == ["Tern Air", "60", "7:00–8:00"]
   tab.click("What aired")
@@ -194,12 +166,6 @@ test "the report has what aired, what was lost and what's owed" {
     "7:01:30", "Pregame", "Doze", "Aired", "30 of 30", "$4,250",
     "7:02:00", "Pregame", "Lagoon", "Cut off", "10 of 45", "$0",
   ]
-}
-
-fn download_rows(tab: BrowserTab) -> List<List<Text>> {
-  tab.click("Download CSV")
-  file = tab.downloads().last() else panic("nothing was downloaded")
-  csv.rows(file.text(), ',')
 }
 
 test "the tables and their downloads add up to the report's figures" {
@@ -239,10 +205,10 @@ test "an evening plays to its end, and the next one waits to be started" {
   tab.click("Fast")
   tab.click("Go on air")
   wait(90s)
-  expect tab.texts(css("#clock")) == ["10:00:00"]
+  expect clock(tab) == "10:00:00"
   tab.click("Next game")
   wait(1s)
-  expect tab.texts(css("#clock")) == ["7:00:00"] and tab.count(css(".entry")) == 0
+  expect clock(tab) == "7:00:00" and tab.count(css(".entry")) == 0
   expect tab.texts(css("#sold")) == ["$252,200 sold"]
 }
 
@@ -290,7 +256,7 @@ test "spots that air in a replacement break are counted as rebooked" {
 
   // These are the dearest two minutes of the first two breaks.
   expect tab.texts(css("#break-1 .spot b")) == ["Doze", "Orbit", "Volta"]
-  for _ in 0..2 { tab.click("Next break") }
+  skip_breaks(tab, 2)
   expect tab.texts(css("#billed dd, #recovered dd")) == ["3 spots", "$14,100", "2 spots", "$9,850"]
   expect tab.attribute(css(".money-bar .billed"), "style") == "flex-grow: 4250;"
   expect tab.attribute(css(".money-bar .recovered"), "style") == "flex-grow: 9850;"
@@ -298,12 +264,9 @@ test "spots that air in a replacement break are counted as rebooked" {
 
 test "each team is shown with its own score" {
   tab = open_tab("/")
+  skip_breaks(tab, 8)
   var same = Evening(6)
-  for _ in 0..8 {
-    tab.click("Next break")
-    same.advance_to_next_break()
-  }
-
+  for _ in 0..8 { same.advance_to_next_break() }
   tab.click("Cancel break")
   (away, home) = (same.game.away_score, same.game.home_score)
   expect away != home and tab.texts(css("#score span"))[..2] == ["Foxes {away}", "Herons {home}"]
@@ -396,18 +359,12 @@ test "the keyboard reaches every tooltip, on both screens" {
   set_time_limit(5m)
   is_over = each(false, true)
   tab = open_tab("/")
-  for _ in 0..17 { tab.press("b") }
+  skip_breaks(tab, 17)
   for letter in ["c", "c", "o", "n"] { tab.press(letter) }
   expect [".promo", ".stoppage", ".gone", ".news"].all(kind => tab.count(css(kind)) > 0)
   if is_over { tab.click("Skip to 10:00") }
   tips = tab.count(css("[data-tip]"))
   expect count_tips_by_keyboard(tab, if is_over { "Next game" } else { "Resume" }) == tips
-}
-
-fn search(tab: BrowserTab, words: Str) -> List<Text> {
-  tab.type("Search", words)
-  wait(1s)
-  tab.texts(css("tbody tr"))
 }
 
 test "an airing that's owed is found by its price, as the table writes it" {
@@ -451,20 +408,10 @@ test "what aired can be filtered by outcome, and sorted by the amount billed" {
   expect tab.texts(css("tbody .badge")) == List.filled(5, Text("Cut off"))
 }
 
-fn at_risk(tab: BrowserTab) -> Int { total(tab.texts(css("#unplaced"))) }
-
-// Each row of the log, and each spot that has no room.
-fn whole_log(tab: BrowserTab) -> List<Text> { tab.texts(css(".break, .bumped")) }
-
-fn open_at_third_break() -> BrowserTab {
-  tab = open_tab("/")
-  for _ in 0..3 { tab.click("Next break") }
-  expect tab.texts(css("#clock")) == ["7:14:35"] and at_risk(tab) == 0
-  tab
-}
-
 test "restoring a break puts the log back as it was" {
-  tab = open_at_third_break()
+  tab = open_tab("/")
+  skip_breaks(tab, 3)
+  expect clock(tab) == "7:14:35" and at_risk(tab) == 0
   before = whole_log(tab)
   tab.click("Cancel the 8:27 break")
   expect at_risk(tab) == 4250
@@ -488,12 +435,14 @@ test "a call that was taken back makes no difference to the night" {
   tab.click("Cancel the 7:29 break")
   tab.click("Restore the 7:29 break")
   tab.click("Skip to 10:00")
-  expect tab.texts(css(".headline dd")) == ["$28,500", "11"]
+  expect lost_and_owed(tab) == ["$28,500", "11"]
   expect tab.texts(css("#comparison"))[0].ends_with("Your calls made no difference.")
 }
 
 test "two calls can be taken back in the order that they were made" {
-  tab = open_at_third_break()
+  tab = open_tab("/")
+  skip_breaks(tab, 3)
+  expect clock(tab) == "7:14:35" and at_risk(tab) == 0
   before = whole_log(tab)
   tab.click("Cancel the 8:27 break")
   tab.click("Cancel the 7:40 break")
@@ -512,11 +461,9 @@ test "two calls can be taken back in the order that they were made" {
 test "ending the news puts the log back, at once or after 30 seconds" {
   set_time_limit(120s)
   tab = open_tab("/")
-  while tab.texts(css("#clock"))[0] < "7:35:00" { tab.click("Next break") }
+  while clock(tab) < "7:35:00" { tab.click("Next break") }
   tab.click("Fast")
-  tab.click("Resume")
-  while tab.texts(css("#clock"))[0] < "7:39:00" { wait(100ms) }
-  tab.click("Pause")
+  run_until(tab, "7:39:00")
   before = whole_log(tab)
   expect at_risk(tab) == 1850
   tab.click("Cut to news")
@@ -539,8 +486,6 @@ test "ending the news doesn't undo a break that it cut short" {
   expect tab.texts(css("#break-1 .summary")) == ["Ran 0:40 of 2:00 · $4,250 billed"]
   expect at_risk(tab) == 2000
 }
-
-fn clock(tab: BrowserTab) -> Text { tab.texts(css("#clock"))[0] }
 
 fn finish_and_download(tab: BrowserTab) -> List<List<List<Text>>> {
   if tab.is_visible("Skip to 10:00") { tab.click("Skip to 10:00") }
@@ -576,7 +521,9 @@ test "a tab that's closed while the clock runs comes back at the second that it 
 }
 
 test "a call that was made before a reload can be taken back" {
-  tab = open_at_third_break()
+  tab = open_tab("/")
+  skip_breaks(tab, 3)
+  expect clock(tab) == "7:14:35" and at_risk(tab) == 0
   before = whole_log(tab)
   tab.click("Cancel the 8:27 break")
   tab.reload()
@@ -591,7 +538,7 @@ test "the report is kept until the next game replaces it, and nonsense opens the
   tab.click("Skip to 10:00")
   downloads = finish_and_download(tab)
   tab.reload()
-  expect tab.texts(css(".headline dd")) == ["$28,500", "11"]
+  expect lost_and_owed(tab) == ["$28,500", "11"]
   expect finish_and_download(tab) == downloads
   tab.click("Next game")
   tab.reload()
@@ -665,7 +612,7 @@ test "if the browser won't save, the page goes on, and says so until it will" {
 test "a spot that a call left with no room for a while is owed for the reason that it had before" {
   set_time_limit(120s)
   tab = open_tab("/")
-  for _ in 0..10 { tab.click("Next break") }
+  skip_breaks(tab, 10)
   expect clock(tab) == "8:11:15"
   tab.click("Cancel the 8:40 break")
   tab.click("Restore the 8:40 break")
@@ -680,34 +627,6 @@ test "a spot that a call left with no room for a while is owed for the reason th
   tab.click(css("tbody button"))
   expect tab.texts(css("dialog li")).last()?.ends_with("The earlier log was put back No room")
     == true
-}
-
-fn skip_breaks(tab: BrowserTab, count: Int) {
-  for _ in 0..count { tab.click("Next break") }
-}
-
-fn run_until(tab: BrowserTab, time: Str) {
-  tab.click("Resume")
-  while clock(tab) < time { wait(100ms) }
-  tab.click("Pause")
-}
-
-// The heading and the blocks of the row that's on the air.
-fn on_air(tab: BrowserTab) -> List<Text> {
-  tab.texts(css(".on-air time, .on-air h3, .on-air .summary, .on-air .spot b, .on-air .promo"))
-}
-
-fn lost_and_owed(tab: BrowserTab) -> List<Text> {
-  tab.click("Skip to 10:00")
-  tab.texts(css(".headline dd"))
-}
-
-fn open_in_first_standby() -> BrowserTab {
-  tab = open_tab("/")
-  expect tab.texts(css("#hint-standby")) == ["3 breaks left"]
-  tab.click("Stand by")
-  skip_breaks(tab, 3)
-  tab
 }
 
 test "standing by takes a break in the replay review, with spots from after the game" {
@@ -726,6 +645,7 @@ test "standing by takes a break in the replay review, with spots from after the 
   expect tab.texts(css(".on-air + .break time")) == ["7:14:35"]
   expect tab.count(css("#actual .pod[data-tip='Standby break, 7:10:48']")) == 1
   expect tab.count(css("#actual .stoppage[data-tip='Replay review, 7:10:38']")) == 1
+  tab.click("Skip to 10:00")
   expect lost_and_owed(tab) == ["$21,550", "9"]
   tab.click(role(:tab, "What aired"))
   expect download_rows(tab).filter(row => row[1] == "Standby break") == [
@@ -755,6 +675,7 @@ test "three standby breaks are all that an evening gets, and they move no other"
   tab.click("Next break")
   expect on_air(tab)[..3] == ["7:30:57", "Standby break", "On air · 0:00 of 2:00 · $0 billed"]
   expect tab.is_disabled("Stand by") and tab.texts(css("#hint-standby")) == ["None left tonight"]
+  tab.click("Skip to 10:00")
   expect lost_and_owed(tab) == ["$12,800", "4"]
   expect tab.texts(css("#comparison"))
     == ["Left alone, this game would have lost $28,500. Your calls saved $15,700."]
@@ -836,6 +757,7 @@ test "a standby break that spans 9:00 takes only spots that may air on both side
     == ["8:59:34", "Standby break", "On air · 0:00 of 2:00 · $0 billed", "Bison", "Fizzo", "Tundra"]
   expect at_risk(tab) == 17_250
   expect tab.texts(css(".bumped")).any(it => it.starts_with("Hops :60 9:00–10:00"))
+  tab.click("Skip to 10:00")
   expect lost_and_owed(tab) == ["$20,650", "7"]
 }
 
@@ -843,6 +765,7 @@ test "standing by and then down, with the key, makes no difference to the night"
   tab = open_tab("/")
   for _ in 0..2 { tab.press("s") }
   expect tab.texts(css(".entry.yours h3")) == ["You stood down", "You stood by for a stoppage"]
+  tab.click("Skip to 10:00")
   expect lost_and_owed(tab) == ["$28,500", "11"]
   expect tab.count(css("[data-tip^='Standby break']")) == 0
 }
@@ -863,20 +786,6 @@ test "the desk's four buttons fit a small phone" {
   }
 }
 
-fn open_after_breaks(count: Int) -> BrowserTab {
-  tab = open_tab("/")
-  skip_breaks(tab, count)
-  tab
-}
-
-// The text of some parts of the row for the break that starts at this time.
-fn in_break(tab: BrowserTab, time: Str, part: Str) -> List<Text> {
-  index = tab.texts(css(".break time")).find(time) else panic("no break starts at {time}")
-  tab.texts(css(".break:nth-child({index + 1}) {part}"))
-}
-
-const row_buttons = ".heading button"
-
 test "adding 30 seconds slides the evening, and moves no spot without cause" {
   tab = open_tab("/")
   spots = tab.texts(css(".spot b"))
@@ -887,6 +796,7 @@ test "adding 30 seconds slides the evening, and moves no spot without cause" {
   expect tab.texts(css(".spot b")) == spots and tab.count(css(".move")) == 0
   expect tab.texts(css("#break-8 time")) == ["7:29:30"]
   expect tab.is_focused("Take 30 seconds off the 7:20 break")
+  tab.click("Skip to 10:00")
   expect lost_and_owed(tab) == ["$22,700", "9"]
   expect tab.texts(css("#comparison"))[0]
     .starts_with("Left alone, this game would have lost $28,500")
@@ -894,7 +804,8 @@ test "adding 30 seconds slides the evening, and moves no spot without cause" {
 }
 
 test "a longer break takes a spot from another, whose place goes to a bumped one" {
-  tab = open_after_breaks(13)
+  tab = open_tab("/")
+  skip_breaks(tab, 13)
   expect clock(tab) == "8:43:37" and at_risk(tab) == 15_550
   expect in_break(tab, "8:43:37", row_buttons) == ["Cancel"]
   tab.click("Add 30 seconds to the 8:52 break")
@@ -902,11 +813,13 @@ test "a longer break takes a spot from another, whose place goes to a bumped one
   expect tab.texts(css(".entry:first-child .move"))
     == ["Stride :30 Made way for another spot → 8:52", "Fizzo :30 Room opened up → 9:10"]
   expect in_break(tab, "9:10:37", ".spot b").has("Fizzo") and at_risk(tab) == 13_850
+  tab.click("Skip to 10:00")
   expect lost_and_owed(tab) == ["$24,100", "11"]
 }
 
 test "the time can be dropped after a reload, which puts every row back" {
-  tab = open_after_breaks(13)
+  tab = open_tab("/")
+  skip_breaks(tab, 13)
   before = whole_log(tab)
   tab.click("Add 30 seconds to the 8:52 break")
   tab.reload()
@@ -915,11 +828,13 @@ test "the time can be dropped after a reload, which puts every row back" {
   expect whole_log(tab) == before and at_risk(tab) == 15_550
   expect tab.texts(css(".entry.yours h3"))
     == ["You took 30 seconds off the 8:52 break", "You added 30 seconds to the 8:52 break"]
+  tab.click("Skip to 10:00")
   expect lost_and_owed(tab) == ["$28,500", "11"]
 }
 
 test "a canceled break offers only Restore, and comes back with its extra time" {
-  tab = open_after_breaks(13)
+  tab = open_tab("/")
+  skip_breaks(tab, 13)
   tab.click("Add 30 seconds to the 8:52 break")
   tab.click("Cancel the 8:52 break")
   expect in_break(tab, "8:52:17", row_buttons) == ["Restore"]
@@ -929,7 +844,8 @@ test "a canceled break offers only Restore, and comes back with its extra time" 
 }
 
 test "a break can't be lengthened past 10:00, but it can push a later one there" {
-  tab = open_after_breaks(14)
+  tab = open_tab("/")
+  skip_breaks(tab, 14)
   expect clock(tab) == "8:55:38" and at_risk(tab) == 15_550
   expect in_break(tab, "9:57:08", ".summary")[0].contains("= 2:30")
   expect tab.is_disabled("Add 30 seconds to the 9:57 break")
@@ -939,7 +855,8 @@ test "a break can't be lengthened past 10:00, but it can push a later one there"
 }
 
 test "dropping the time saves a break that has slid past 10:00" {
-  tab = open_after_breaks(13)
+  tab = open_tab("/")
+  skip_breaks(tab, 13)
   tab.click("Add 30 seconds to the 9:53 break")
   tab.click("Next break")
   expect in_break(tab, "9:57:08", ".summary") == ["Runs past 10:00"]
@@ -973,18 +890,21 @@ test "the officials go by the longer length" {
 }
 
 test "30 seconds on the last break saves a spot that would be owed" {
-  tab = open_after_breaks(20)
+  tab = open_tab("/")
+  skip_breaks(tab, 20)
   expect clock(tab) == "9:44:14"
   tab.click("Add 30 seconds to the 9:54 break")
   expect tab.texts(css(".entry:first-child .move")) == ["Tundra :30 Room opened up → 9:54"]
   expect tab.count(css(".on-air + .break [data-tip^='Tundra :30'][data-tip*='$1,900']")) == 1
   expect tab.count(css(".on-air + .break .promo")) == 0
+  tab.click("Skip to 10:00")
   expect lost_and_owed(tab) == ["$26,600", "10"]
 }
 
 test "a standby break takes 30 seconds from a long stoppage, and no other break moves" {
   set_time_limit(120s)
-  tab = open_after_breaks(4)
+  tab = open_tab("/")
+  skip_breaks(tab, 4)
   tab.click("Fast")
   run_until(tab, "7:31:00")
   tab.click("Stand by")
@@ -996,7 +916,8 @@ test "a standby break takes 30 seconds from a long stoppage, and no other break 
 
 test "a row's name, summary and buttons keep clear of each other at any width" {
   set_time_limit(120s)
-  tab = open_after_breaks(13)
+  tab = open_tab("/")
+  skip_breaks(tab, 13)
   tab.click("Add 30 seconds to the 9:10 break")
   for width in [320, 390, 420, 640, 800, 1200, 1366] {
     tab.resize(width, 768)
@@ -1028,6 +949,7 @@ test "a break that's restored into the news can be canceled again, even after a 
   tab.reload()
   tab.click("Cancel the 7:01 break")
   expect whole_log(tab) == before and at_risk(tab) == 9000
+  tab.click("Skip to 10:00")
   expect lost_and_owed(tab) == ["$32,350", "12"]
 }
 
@@ -1043,7 +965,8 @@ test "the desk and its key pass over a break that's lost to news, though its row
 
 test "a break that's restored past 10:00 can be canceled again, which wins back its time" {
   set_time_limit(120s)
-  tab = open_after_breaks(14)
+  tab = open_tab("/")
+  skip_breaks(tab, 14)
   tab.click("Cancel the 9:57 break")
   tab.click("Add 30 seconds to the 9:04 break")
   before = whole_log(tab)
@@ -1054,14 +977,6 @@ test "a break that's restored past 10:00 can be canceled again, which wins back 
   tab.click("Cancel the 9:57 break")
   expect in_break(tab, "9:57:38", "+ .break time") == ["10:04:38"]
   expect whole_log(tab) == before and at_risk(tab) == 21_650
-}
-
-// The first game is number 6. `time` is in seconds after 7:00.
-fn open_game(number: Int, time: Int = 0) -> BrowserTab {
-  tab = open_blank_tab()
-  tab.store(:local, "evening", `{"seed":` + "{5 + number}" + `,"now":` + "{time}" + `,"calls":[]}`)
-  tab.visit("/")
-  tab
 }
 
 // Why this spot is owed, which the report and its download have to agree on.
@@ -1075,11 +990,13 @@ fn reason_owed(tab: BrowserTab, brand: Str, length: Int, price: Int) -> Text {
 
 test "an airing isn't owed for a canceled break that was restored, and ran without it" {
   set_time_limit(120s)
-  tab = open_after_breaks(19)
+  tab = open_tab("/")
+  skip_breaks(tab, 19)
   expect clock(tab) == "9:36:24"
   tab.click("Cancel the 9:54 break")
   tab.click("Next break")
   tab.click("Restore the 9:54 break")
+  tab.click("Skip to 10:00")
   expect lost_and_owed(tab) == ["$28,650", "10"]
   expect reason_owed(tab, "Zippy", 60, 3950) == "Its break came back without it"
   expect reason_owed(tab, "Tundra", 30, 1400) == "Its break ran past 10:00"
@@ -1097,8 +1014,10 @@ test "an airing isn't owed for a canceled break that was restored, and ran witho
 
 test "it is if that break is never restored" {
   set_time_limit(120s)
-  tab = open_after_breaks(19)
+  tab = open_tab("/")
+  skip_breaks(tab, 19)
   tab.click("Cancel the 9:54 break")
+  tab.click("Skip to 10:00")
   expect lost_and_owed(tab)[0] == "$38,850"
   expect reason_owed(tab, "Zippy", 60, 3950) == "Its break was canceled"
 }
@@ -1130,6 +1049,7 @@ test "a spot that puts others out of a full break says that it took their place"
     "Hops :15 Made way for another spot → 9:52",
     "Volta :45 Took another spot's place → 9:52",
   ]
+  tab.click("Skip to 10:00")
   expect lost_and_owed(tab) == ["$28,500", "11"]
   expect download_rows(tab)[1..].map(row => "{row[0]} :{row[1]} {row[3]}") == [
     "Chirp :60 Its break was shortened",
@@ -1148,7 +1068,9 @@ test "a spot that puts others out of a full break says that it took their place"
 
 test "a spot doesn't say that it made way if only a promo took its seconds" {
   set_time_limit(120s)
-  tab = open_at_third_break()
+  tab = open_tab("/")
+  skip_breaks(tab, 3)
+  expect clock(tab) == "7:14:35" and at_risk(tab) == 0
   tab.click("Cut to news")
   tab.click("Add 30 seconds to the 7:31 break")
   expect moves_in(tab, "You added 30 seconds to the 7:31 break") == [
