@@ -60,7 +60,7 @@ test "a break can't be lengthened past 10:00, but it can push a later one there"
   expect in_break(tab, "9:57:38", row_buttons) == ["Cancel"]
 }
 
-test "the officials go by the longer length" {
+test "the officials count a break's extra time when they trim it" {
   is_added = each(false, true)
   tab = open_tab("/")
   if is_added { tab.click("Add 30 seconds to the 7:11 break") }
@@ -95,7 +95,7 @@ test "a canceled break offers only Restore, and comes back with its extra time" 
   expect in_break(tab, "8:52:17", row_buttons) == ["Drop :30", "Cancel"]
 }
 
-test "the time can be dropped after a reload, which puts every row back" {
+test "extra time can be dropped after a reload, which puts every row back" {
   tab = open_tab("/")
   skip_breaks(tab, 13)
   before = whole_log(tab)
@@ -110,7 +110,7 @@ test "the time can be dropped after a reload, which puts every row back" {
   expect lost_and_owed(tab) == ["$28,500", "11"]
 }
 
-test "dropping the time saves a break that has slid past 10:00" {
+test "dropping its extra time saves a break that has slid past 10:00" {
   tab = open_tab("/")
   skip_breaks(tab, 13)
   tab.click("Add 30 seconds to the 9:53 break")
@@ -122,7 +122,7 @@ test "dropping the time saves a break that has slid past 10:00" {
   expect tab.is_disabled("Add 30 seconds to the 9:57 break")
 }
 
-test "the time can be dropped from a break that falls in the news" {
+test "extra time can be dropped from a break that falls in the news" {
   tab = open_tab("/")
   before = whole_log(tab)
   tab.click("Add 30 seconds to the 7:01 break")

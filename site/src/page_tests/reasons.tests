@@ -73,7 +73,7 @@ test "a spot doesn't say that it made way if only a promo took its seconds" {
     == "7:14 · You added 30 seconds to the 7:31 break Lost its place in a reshuffle → 8:27"
 }
 
-test "nor does it after a single call" {
+test "of three spots that one Cancel moves, only the one that made way says so" {
   set_time_limit(120s)
   tab = open_game(6)
   skip_breaks(tab, 3)
@@ -155,7 +155,7 @@ test "an airing isn't owed for a canceled break that was restored, and ran witho
   expect tab.texts(css(".yours .move")).has("Zippy :60 Its break was canceled No room")
 }
 
-test "it is if that break is never restored" {
+test "an airing is owed for a canceled break that was never restored" {
   set_time_limit(120s)
   tab = open_tab("/")
   skip_breaks(tab, 19)
@@ -165,7 +165,7 @@ test "it is if that break is never restored" {
   expect reason_owed(tab, "Zippy", 60, 3950) == "Its break was canceled"
 }
 
-test "nor is one owed for a break that slid past 10:00, and then slid back" {
+test "an airing isn't owed for a break that slid past 10:00, and then slid back" {
   set_time_limit(120s)
   expect reason_owed(open_game(52, time: 10_800), "Hops", 60, 2700)
     == "Its break came back without it"

@@ -148,7 +148,7 @@ test "standing by and then down, with the key, makes no difference to the night"
   expect tab.count(css("[data-tip^='Standby break']")) == 0
 }
 
-test "after the final buzzer, the button says why it's disabled" {
+test "after the final buzzer, Stand by says why it's disabled" {
   set_time_limit(120s)
   tab = open_tab("/")
   while not tab.is_disabled("Stand by") { tab.click("Next break") }

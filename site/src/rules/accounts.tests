@@ -147,7 +147,7 @@ test "the bill and the record match a recording of the channel" (seed: u16, turn
   check_endings(evening)
 }
 
-test "they also match after any two commands in the same second, at the edges of a break" {
+test "the bill and the record match a recording after any two calls at the edges of a break" {
   set_time_limit(120s)
 
   // In game 6, a timeout begins at 373 seconds, and play restarts early at 401.

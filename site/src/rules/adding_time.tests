@@ -129,7 +129,7 @@ test "a break has 30 extra seconds just when it should, and never more" (
   check_steps(seed, start, steps)
 }
 
-test "so it does after any four steps on one break, standby or not" {
+test "a break's extra time is right after any four steps on that break, standby or not" {
   set_time_limit(120s)
 
   // In game 6, play is stopped for an injury at 1860 seconds.

@@ -43,7 +43,7 @@ fn check_same(one: Evening, other: Evening) {
   expect picture(one) == picture(other) and one.game.last_basket == other.game.last_basket
 }
 
-test "reloads change nothing, then or later" (seed: u16, turns: [[Step; 8]; 2]) {
+test "reloading an evening changes nothing, then or later" (seed: u16, turns: [[Step; 8]; 2]) {
   set_time_limit(120s)
   var steady = Evening(seed), shaken = Evening(seed)
   for steps in turns {
@@ -63,7 +63,7 @@ test "reloads change nothing, then or later" (seed: u16, turns: [[Step; 8]; 2]) 
   check_same(steady, reloaded(shaken))
 }
 
-test "nor does one after two calls in the same second, at the edges of a break" {
+test "a reload changes nothing after two calls in one second, at the edges of a break" {
   set_time_limit(120s)
 
   // In game 6, a timeout begins at 373 seconds, and play restarts early at 401.
@@ -78,7 +78,7 @@ test "nor does one after two calls in the same second, at the edges of a break" 
   check_same(steady, shaken)
 }
 
-test "nor does one after three calls in the same second, at the edges of a standby break" {
+test "a reload changes nothing after three calls in one second, at the edges of a standby break" {
   set_time_limit(120s)
 
   // In game 6, play stops for a review at 638 seconds.
@@ -106,7 +106,7 @@ test "a diary that's already kept still gives the same bill" {
   expect Diary.of(evening).encode() == text
 }
 
-test "text that no evening could have left isn't read" {
+test "a diary that no evening could have left isn't read" {
   text = each(
     "",
     "nonsense",

@@ -154,7 +154,7 @@ test "a standby break is added in the first second of a stoppage, and ends the s
   expect evening.entries.last()?.source == :standby and evening.standbys_left() == 3
 }
 
-test "it waits for the news to end, whether by itself or by a call" {
+test "a standby break waits for the news to end, whether by itself or by a call" {
   is_ended = each(false, true)
   var evening = standing_by_from(60)
   evening.obey(:cut_to_news)
@@ -164,7 +164,7 @@ test "it waits for the news to end, whether by itself or by a call" {
   expect standby_slots(evening) == [(if is_ended { "7:11:09" } else { "7:11:10" }, 105)]
 }
 
-test "one that's left in its first second is used up, and one that never starts isn't" {
+test "a standby break that's left in its first second is used up, and one that never starts isn't" {
   (seconds, is_news) = (each(9, 10), each(false, true))
   var evening = standing_by_from(638)
   evening.advance(seconds)
@@ -177,7 +177,7 @@ test "one that's left in its first second is used up, and one that never starts 
   expect evening.is_standing_by() and standby_slots(evening).size == 1
 }
 
-test "standing by ends as the third goes on the air" {
+test "standing by ends as the third standby break goes on the air" {
   var evening = Evening(6)
   while evening.standbys_left() > 0 {
     evening.obey(:stand_by)
@@ -222,7 +222,7 @@ test "in game 6, the standby break at 8:59 takes $6,800 off what's at risk" {
   expect evening.traffic.waiting().sum(it => it.price) == 17_250
 }
 
-test "time can be added or dropped only until the break is due, even under the news" {
+test "extra time can be added or dropped only until its break is due, even under the news" {
   (seconds, is_news) = (each(89, 90), each(false, true))
   var plain = Evening(1), longer = Evening(1)
   longer.obey(:add_time(1))
@@ -250,7 +250,7 @@ test "a canceled break keeps its extra time, which can't be changed until it's r
   expect evening.allows(:drop_time(1)) == is_added and evening.allows(:add_time(1)) != is_added
 }
 
-test "only a break can be given time" {
+test "only a break can be given extra time" {
   command: Command = each(:add_time(0), :add_time(3), :add_time(999), :drop_time(999))
   expect not Evening(1).allows(command)
 }
@@ -268,7 +268,7 @@ test "a standby break gets extra time only if its stoppage has that to spare, an
   expect evening.traffic.planned == before
 }
 
-test "nor does it get time that would take it out of the hours of a spot that it has" {
+test "a standby break gets no extra time that would take it out of the hours of one of its spots" {
   // In game 45, a standby break that's called at 3440 seconds ends at 7:59:30.
   time = each(3440, 3441)
   var evening = Evening(45)

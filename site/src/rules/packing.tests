@@ -107,7 +107,7 @@ test "a standby break takes the best mix of the spots with no room, ahead of any
   expect ids(with_standby(sold, [slot(1, 500)])) == [[2, 3], [5]]
 }
 
-test "it then pulls spots from after the game, from the last break first, in running order" {
+test "a standby break pulls spots from after the game, from the last break first, in running order" {
   sold = [
     spot(1, :doze, 5),
     spot(2, :zippy, 15, 900, booked_break: 1),

@@ -22,7 +22,7 @@ test "the as-run sheet bills nothing for a spot that was one second short" {
   ]
 }
 
-test "the sheet of airings owed has that spot, with its terms" {
+test "the sheet of airings owed has a spot that was cut off and never aired, with its terms" {
   // It's rebooked for 7:20, and then loses that place to its rival Tern Air, which pays $8,400.
   lines = owed(all_news())
   expect lines.size == 80
@@ -32,7 +32,7 @@ test "the sheet of airings owed has that spot, with its terms" {
   ]
 }
 
-test "that spot's card agrees with the sheets" {
+test "a spot's card says whether it was billed or is owed, as the sheets do" {
   evening = all_news()
   expect evening.traffic.aired[0].plan.spots[..2].map(spot => standing(evening, spot)) == [
     "Aired in full at 7:01:30, and billed $4,250.",

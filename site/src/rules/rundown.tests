@@ -131,7 +131,7 @@ test "a standby break's extra time comes out of its stoppage, and leaves ten sec
     == [Slot { id, start: 410, length: 150, is_standby: true }] + with_review(170).slots_after(400)
 }
 
-test "nor may a standby break's extra time run past ten" {
+test "a standby break's extra time may not run past ten" {
   left = each(159, 160)
   var rundown = with_review(20_000)
   rundown.add_standby(closing_time - left, 120)

@@ -190,7 +190,7 @@ test "standby breaks come just when they should, and move nothing" (
   desks.check_nothing_moved()
 }
 
-test "so they do after any four steps, in an injury with spots at risk" {
+test "standby breaks keep their rules after any four steps, in an injury with spots at risk" {
   set_time_limit(120s)
   choices: List<Step> = [:stand_by, :wait(10), :toggle_standby, :toggle_other(2), :toggle_news]
   var desks = desks_at(6, 1860)
@@ -200,7 +200,7 @@ test "so they do after any four steps, in an injury with spots at risk" {
   desks.check_nothing_moved()
 }
 
-test "and after any three, once that standby break has its extra time" {
+test "a standby break that has its extra time keeps its rules after any three steps" {
   set_time_limit(120s)
   choices: List<Step> = [:toggle_standby_time, :toggle_standby, :toggle_other(0), :toggle_news]
   var desks = desks_at(6, 1860)
@@ -212,7 +212,7 @@ test "and after any three, once that standby break has its extra time" {
   desks.check_nothing_moved()
 }
 
-test "and when overtime after overtime keeps the game going to ten" {
+test "standby breaks keep their rules when overtime after overtime keeps the game going to ten" {
   set_time_limit(120s)
   var desks = desks_at(each(0..40), 7000)
   while not desks.plain.is_over() {
