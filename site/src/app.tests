@@ -1,10 +1,25 @@
 // The page as a whole, and what it shows while an evening runs. page_tests has a file for each of
 // the other subjects.
 import test_tabs { css, open_tab, wait }
-import ./page_tests/helpers { at_risk, clock, open_during_lagoon, skip_breaks, total }
+import ./page_tests/helpers {
+  at_risk, clock, lost_and_owed, open_during_lagoon, skip_breaks, total,
+}
 import ./rules/evening { Evening }
 
 with test_tabs
+
+// README.md opens with this example.
+test "a newcomer stands by, skips to 10:00, and learns what that saved" {
+  set_time_limit(120s)
+  tab = open_tab("/")
+  expect tab.texts(css("#overrun, .monitor h2")) == ["On time", "The game is going to run long."]
+  expect tab.texts(css(".monitor p"))[0].starts_with("You have 81 commercials to air by 10:00.")
+  tab.click("Stand by")
+  tab.click("Skip to 10:00")
+  expect lost_and_owed(tab) == ["$21,550", "9"]
+  expect tab.texts(css("#comparison"))
+    == ["Left alone, this game would have lost $28,500. Your calls saved $6,950."]
+}
 
 test "the log opens with every break filled" {
   tab = open_tab("/")
@@ -128,6 +143,17 @@ test "a spot's card gives its terms and its history" {
   expect tab.texts(css("#standing")) == ["In the 7:20 break."]
   tab.click("Close")
   expect tab.texts(css("#break-6 .replacement b")).has("Lagoon")
+}
+
+test "a bumped spot's card says why no break can take it" {
+  tab = open_tab("/")
+  tab.click("Cut to news")
+  expect tab.texts(css(".bumped b")) == ["Lagoon :45"]
+  tab.click(css(".bumped"))
+  expect tab.texts(css("#standing")) == [
+    "No break to come can take it: 12 are outside its hours, 4 have a spot from its trade, "
+      + "2 are too full.",
+  ]
 }
 
 test "the clock waits while a card is open, and goes on when it's closed" {

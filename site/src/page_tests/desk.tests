@@ -1,6 +1,8 @@
 // Forcing overtime, canceling a break and cutting to news.
 import test_tabs { css, open_tab }
-import ./helpers { in_break, open_during_lagoon, row_buttons }
+import ./helpers {
+  at_risk, clock, in_break, lost_and_owed, open_during_lagoon, row_buttons, skip_breaks,
+}
 
 with test_tabs
 
@@ -11,6 +13,21 @@ test "forcing overtime adds two breaks and pushes one off the end" {
   expect tab.is_disabled("Force overtime") and tab.texts(css("#hint-overtime")) == ["OT is coming"]
   expect tab.count(css(".break")) == 21 and tab.texts(css("#overrun")) == ["12:30 late"]
   expect tab.texts(css(".lost h3, .lost .summary")) == ["Legends, part 3", "Runs past 10:00"]
+}
+
+test "overtime can be forced again and again, until the game outlasts the log" {
+  set_time_limit(120s)
+  tab = open_tab("/")
+  tab.click("Force overtime")
+  skip_breaks(tab, 19)
+  expect clock(tab) == "9:36:24"
+  tab.click("Force overtime")
+  expect tab.texts(css("#hint-overtime")) == ["2OT is coming"]
+  skip_breaks(tab, 2)
+  tab.click("Force overtime")
+  tab.click("Skip to 10:00")
+  expect tab.texts(css("#result")) == ["Foxes 92, Herons 92, and still playing when we left"]
+  expect lost_and_owed(tab) == ["$33,400", "14"]
 }
 
 test "a canceled break pulls the log up, and restoring it brings its spots back" {
@@ -55,6 +72,24 @@ test "the desk and its key pass over a break that's lost to news, though its row
   expect in_break(tab, "7:11:40", ".summary") == ["Canceled"]
   expect in_break(tab, "7:01:30", ".summary") == ["Lost to news"]
   expect in_break(tab, "7:01:30", row_buttons) == ["Cancel"]
+}
+
+test "with no break left to air, the desk cancels nothing, but a row past 10:00 still can" {
+  set_time_limit(120s)
+  tab = open_tab("/")
+  skip_breaks(tab, 21)
+  expect clock(tab) == "9:54:44"
+  tab.click("Cancel break")
+  expect tab.is_disabled("Cancel break") and tab.texts(css("#hint-cancel")) == ["None left"]
+  changes = tab.texts(css(".entry h3"))
+  tab.press("c")
+  expect tab.texts(css(".entry h3")) == changes
+  tab.click(css("li:first-child > .bumped"))
+  expect tab.texts(css("dialog h2, #standing")) == ["Chirp :60", "No breaks are left tonight."]
+  tab.click("Close")
+  expect in_break(tab, "10:02:44", "+ .break time") == ["10:14:44"] and at_risk(tab) == 38_950
+  tab.click("Cancel the 10:02 break")
+  expect in_break(tab, "10:02:44", "+ .break time") == ["10:12:14"] and at_risk(tab) == 38_950
 }
 
 test "the keys work the desk, but not from behind a card" {

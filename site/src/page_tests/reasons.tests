@@ -170,3 +170,33 @@ test "an airing isn't owed for a break that slid past 10:00, and then slid back"
   expect reason_owed(open_game(52, time: 10_800), "Hops", 60, 2700)
     == "Its break came back without it"
 }
+
+test "an airing isn't owed for a break that was lost to news, and came back when that ended" {
+  set_time_limit(120s)
+  tab = open_tab("/")
+  skip_breaks(tab, 5)
+  expect clock(tab) == "7:36:28"
+  tab.click("Cut to news")
+  tab.click("End the news")
+  tab.click("Skip to 10:00")
+  expect lost_and_owed(tab) == ["$31,300", "12"]
+  expect reason_owed(tab, "Chirp", 60, 5300) == "Its break came back without it"
+  expect search(tab, "Chirp $5,300").size == 1
+  tab.click(css("tbody button"))
+  expect tab.texts(css("dialog li")).last()?.ends_with("Its break was lost to news No room") == true
+}
+
+test "an airing is owed for a shortened break, even if that break gets its length back" {
+  set_time_limit(120s)
+  tab = open_tab("/")
+  skip_breaks(tab, 17)
+  expect clock(tab) == "9:20:46"
+  tab.click("Add 30 seconds to the 9:31 break")
+  tab.click("Next break")
+  tab.click("Take 30 seconds off the 9:44 break")
+  tab.click("Next break")
+  tab.click("Add 30 seconds to the 9:44 break")
+  tab.click("Skip to 10:00")
+  expect lost_and_owed(tab) == ["$26,600", "10"]
+  expect reason_owed(tab, "Bison", 15, 1050) == "Its break was shortened"
+}

@@ -1,6 +1,6 @@
 // The report at 10:00, with its tables and downloads.
 import test_tabs { css, open_tab, role }
-import ./helpers { download_rows, lost_and_owed, open_ruined_evening, search, total }
+import ./helpers { download_rows, lost_and_owed, open_game, open_ruined_evening, search, total }
 
 with test_tabs
 
@@ -15,6 +15,20 @@ test "the report has what aired, what was lost and what's owed" {
     "7:01:30", "Pregame", "Doze", "Aired", "30 of 30", "$4,250",
     "7:02:00", "Pregame", "Lagoon", "Cut off", "10 of 45", "$0",
   ]
+}
+
+test "a night can end with nothing owed, though airings were cut off" {
+  set_time_limit(120s)
+  tab = open_game(43)
+  tab.click("Skip to 10:00")
+  expect tab.texts(css("#result")) == ["Final: Foxes 80, Herons 79"]
+  expect tab.texts(css("#comparison"))[0].starts_with("You left the log alone.")
+  expect lost_and_owed(tab) == ["$0", "0"]
+  sums = tab.texts(css(".sums dd"))
+  (billed, cut_off) = (sums[1], sums[3])
+  expect billed == "$270,150" and cut_off == "2"
+  expect tab.is_visible("Nothing is owed. Every spot aired in full.")
+  expect download_rows(tab) == [["Advertiser", "Length", "Permitted hours", "Reason", "Price"]]
 }
 
 test "the tables and their downloads add up to the report's figures" {

@@ -1,8 +1,8 @@
 // Standing by, and the breaks that it takes.
 import test_tabs { BrowserTab, css, open_tab, role }
 import ./helpers {
-  at_risk, clock, download_rows, lost_and_owed, on_air, open_in_first_standby, run_until,
-  skip_breaks, whole_log,
+  at_risk, clock, download_rows, in_break, lost_and_owed, on_air, open_in_first_standby,
+  row_buttons, run_until, skip_breaks, whole_log,
 }
 
 with test_tabs
@@ -122,6 +122,27 @@ test "a standby break can be added at once, and taken back after a reload" {
   expect whole_log(tab) == canceled and tab.is_visible("Stand down")
   tab.click("Restore the 7:31 break")
   expect whole_log(tab) == added
+}
+
+test "a standby break that's lost to news can be canceled and restored, and is filled after it" {
+  set_time_limit(120s)
+  tab = open_tab("/")
+  skip_breaks(tab, 4)
+  tab.click("Fast")
+  run_until(tab, "7:31:00")
+  expect clock(tab) == "7:31:03"
+  tab.click("Stand by")
+  tab.click("Cut to news")
+  expect in_break(tab, "7:31:13", ".summary") == ["Lost to news"]
+  expect in_break(tab, "7:31:13", row_buttons) == ["Cancel"] and at_risk(tab) == 14_200
+  times = tab.texts(css(".break time"))
+  for button in ["Cancel the 7:31 break", "Restore the 7:31 break"] {
+    tab.click(button)
+    expect tab.texts(css(".break time")) == times and at_risk(tab) == 14_200
+  }
+
+  tab.click("End the news")
+  expect in_break(tab, "7:31:13", ".spot b") == ["Bison", "Fizzo", "Nonna's"] and at_risk(tab) == 0
 }
 
 test "standing by lasts through a reload, and through a stoppage that's too short" {
