@@ -1,23 +1,20 @@
 // An advertiser checks its bill against a recording of the channel. These tests do the same, by
 // watching each second of an evening while a coordinator does their worst.
 import ./clock { closing_time, exact_time }
+import ./coordinator
 import ./evening { Command }
 import ./log_rows { log_rows }
 import ./records
+import ./segments { Segment }
 
-type Meddling =
-  | overtime
-  | cancel(u8)
-  | cancel_on_air
-  | restore
-  | news
-  | end_news
-  | stand_by
-  | add_time(u8)
-  | drop_time
-
+// Any break can be picked, even one that's over. The other two picks often cut a break short, or
+// take a call back.
+type Pick = any_break(u8) | on_air | last_changed
 type Wait = Int where 0 <= it <= 1500
-data Turn { waits_for_break: Bool, wait: Wait, meddling: Meddling }
+
+// Time passes only in a pause, which may end partway through a break, and three steps follow each.
+data Pause { waits_for_break: Bool, wait: Wait }
+type Step = coordinator.Step<Pick, Wait> where it is not :wait(_) | :next_break
 
 // One unbroken run of a spot on the screen.
 data Sighting { spot: Spot, break_id: Int, start: Int, seconds: Int }
@@ -41,18 +38,12 @@ fn watch(edit evening: Evening, edit tape: List<Sighting>, seconds: Int) {
   }
 }
 
-fn command_for(meddling: Meddling, evening: Evening) -> Command {
+fn picked(evening: Evening, pick: Pick) -> Segment? {
   breaks = evening.rundown.breaks()
-  match meddling {
-    :overtime => :force_overtime
-    :cancel(pick) => :cancel_break(breaks[pick % breaks.size].id)
-    :cancel_on_air => :cancel_break(evening.rundown.at(evening.now).id)
-    :restore => :restore_break(breaks.last_where(it => it.is_canceled)?.id else 0)
-    :news => :cut_to_news
-    :end_news => :end_news
-    :stand_by => :stand_by
-    :add_time(pick) => :add_time(breaks[pick % breaks.size].id)
-    :drop_time => :drop_time(breaks.last_where(it => it.has_extra_time())?.id else 0)
+  match pick {
+    :any_break(number) => breaks[number % breaks.size]
+    :on_air => evening.rundown.at(evening.now).as_logged()
+    :last_changed => breaks.last_where(it => it.is_canceled or it.has_extra_time())
   }
 }
 
@@ -127,18 +118,24 @@ fn check_endings(evening: Evening) {
   }
 }
 
-test "the bill and the record match a recording of the channel" (seed: u16, turns: [Turn; 16]) {
+test "the bill and the record match a recording of the channel" (
+  seed: u16,
+  pauses: [Pause; 16],
+  steps: [Step; 48],
+) {
   set_time_limit(120s)
   var evening = Evening(seed), tape = List<Sighting>()
-  for turn in turns {
-    watch(edit evening, edit tape, turn.wait)
-    if turn.waits_for_break and evening.traffic.planned.first()?.slot.start is some(start) {
-      watch(edit evening, edit tape, start - evening.now + turn.wait % 100)
+  for i, pause in pauses {
+    watch(edit evening, edit tape, pause.wait)
+    if pause.waits_for_break and evening.traffic.planned.first()?.slot.start is some(start) {
+      watch(edit evening, edit tape, start - evening.now + pause.wait % 100)
     }
 
-    evening.obey(command_for(turn.meddling, evening))
-    check_bill(evening, tape)
-    check_log(evening)
+    for step in steps[3 * i..3 * i + 3] {
+      for command in step.calls(evening, pick => picked(evening, pick)) { evening.obey(command) }
+      check_bill(evening, tape)
+      check_log(evening)
+    }
   }
 
   watch(edit evening, edit tape, closing_time)
@@ -152,10 +149,14 @@ test "the bill and the record match a recording after any two calls at the edges
 
   // In game 6, a timeout begins at 373 seconds, and play restarts early at 401.
   time = each(372, 373, 374, 400, 401)
-  choices: List<Meddling> = [:overtime, :cancel(2), :cancel_on_air, :restore, :news, :end_news]
   var evening = Evening(6), tape = List<Sighting>()
   watch(edit evening, edit tape, time)
-  for _ in 0..2 { evening.obey(command_for(choices[each(0..6)], evening)) }
+  (third, on_now) = (evening.rundown.breaks()[2].id, evening.rundown.at(time).id)
+  choices: List<Command> = [
+    :force_overtime, :cancel_break(third), :cancel_break(on_now), :restore_break(third),
+    :cut_to_news, :end_news,
+  ]
+  for _ in 0..2 { evening.obey(choices[each(0..6)]) }
   check_bill(evening, tape)
   check_log(evening)
   watch(edit evening, edit tape, closing_time)

@@ -1,24 +1,15 @@
 // A coordinator lengthens breaks among other calls, and keeps a note of which. After each step,
 // every break is checked against that note and a plain reading of the rules for extra time.
 import ./clock { closing_time }
+import ./coordinator { breaks_ahead, near_or_late }
 import ./evening { Command, Evening }
 import ./segments { Segment }
 
-type Wait = Int where 0 <= it <= 600
-type Start = Int where 0 <= it < closing_time
-
-// These are picked from the two nearest breaks and the two last that start by about 10:00.
+// The picks are the two nearest breaks, and the two last that start by about 10:00.
 type Pick = Int where 0 <= it <= 3
-
-type Step =
-  | add(Pick)
-  | drop(Pick)
-  | toggle_break(Pick)
-  | toggle_news
-  | overtime
-  | stand_by_for_stoppage
-  | wait(Wait)
-  | next_break
+type Wait = Int where 0 <= it <= 600
+type Step = coordinator.Step<Pick, Wait>
+type Start = Int where 0 <= it < closing_time
 
 // `first_lengths` has each break's length when it was first seen.
 data Desk { evening: Evening, first_lengths: Map<Int, Int> = Map(), lengthened: Set<Int> = Set() }
@@ -83,58 +74,63 @@ fn Desk.drop(edit self, id: Int) {
   if is_allowed { _ = @lengthened.swap_remove(id) }
 }
 
-fn Desk.picked(self, pick: Pick) -> Int? {
-  ahead = @evening.rundown.breaks()
-    .filter(it => it.end() > @evening.now and it.start < closing_time + 300)
-  ahead.get(if pick < 2 { pick } else { ahead.size + 1 - pick })?.id
-}
-
-fn Desk.take_step(edit self, step: Step) {
-  match step {
-    :add(pick) => @add(@picked(pick) else return)
-    :drop(pick) => @drop(@picked(pick) else return)
-    :toggle_break(pick) => {
-      id = @picked(pick) else return
-      is_canceled = @evening.rundown.segment(id).is_canceled
-      @evening.obey(if is_canceled { :restore_break(id) } else { :cancel_break(id) })
-    }
-    :toggle_news => @evening.obey(if @evening.is_in_news() { :end_news } else { :cut_to_news })
-    :overtime => @evening.obey(:force_overtime)
-    :stand_by_for_stoppage => {
-      @evening.obey(:stand_by)
-      while @evening.is_standing_by() and not @evening.is_over() { @evening.advance(1) }
-    }
-    :wait(seconds) => @evening.advance(seconds)
-    :next_break => @evening.advance_to_next_break()
+fn Desk.call(edit self, command: Command) {
+  match command {
+    :add_time(id) => @add(id)
+    :drop_time(id) => @drop(id)
+    else => @evening.obey(command)
   }
 }
 
-fn check_steps(seed: Int, start: Int, steps: [Step]) {
+fn Desk.take_step(edit self, step: Step) {
+  for command in step.calls(@evening, pick => near_or_late(@evening, pick, 2)) { @call(command) }
+  match step {
+    :wait(seconds) => @evening.advance(seconds)
+    :next_break => @evening.advance_to_next_break()
+
+    // This waits for the standby break, which is then the nearest to pick.
+    :stand_by => while @evening.is_standing_by() and not @evening.is_over() { @evening.advance(1) }
+    else => {}
+  }
+}
+
+fn desk_at(seed: Int, time: Int) -> Desk {
   var desk = Desk { evening: Evening(seed) }
-  desk.evening.advance(start)
+  desk.evening.advance(time)
   desk.check()
+  desk
+}
+
+fn Desk.check_steps(edit self, steps: [Step]) {
   for step in steps {
-    if desk.evening.is_over() { return }
-    desk.take_step(step)
-    desk.check()
+    if @evening.is_over() { return }
+    @take_step(step)
+    @check()
   }
 }
 
 test "a break has 30 extra seconds just when it should, and never more" (
   seed: u16,
   start: Start,
-  steps: [Step; 30],
+  steps: [Step; 50],
 ) {
   set_time_limit(120s)
-  check_steps(seed, start, steps)
+  var desk = desk_at(seed, start)
+  desk.check_steps(steps)
 }
 
 test "a break's extra time is right after any four steps on that break, standby or not" {
   set_time_limit(120s)
 
   // In game 6, play is stopped for an injury at 1860 seconds.
-  var steps: List<Step> = [each(Step.wait(0), Step.stand_by_for_stoppage)]
-  choices: List<Step> = [:add(0), :drop(0), :toggle_break(0), :toggle_news]
-  for _ in 0..4 { steps.push(choices[each(0..4)]) }
-  check_steps(6, 1860, steps)
+  var desk = desk_at(6, 1860)
+  if each(false, true) { desk.check_steps([:stand_by]) }
+  id = breaks_ahead(desk.evening).first()?.id else panic("there are breaks to come")
+  choices: List<Step> = [
+    :call(:add_time(id)),
+    :call(:drop_time(id)),
+    :toggle_break(0),
+    :toggle_news,
+  ]
+  for _ in 0..4 { desk.check_steps([choices[each(0..4)]]) }
 }

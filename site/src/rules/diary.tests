@@ -1,33 +1,18 @@
 import ./accounts { Accounts }
+import ./coordinator { breaks_ahead }
 import ./picture { picture }
 
-type Wait = Int where 0 <= it <= 1500
+// The picks are the four nearest breaks. The waits are long, so that a few steps cover an evening.
 type Pick = Int where 0 <= it <= 3
-
-type Step =
-  | wait(Wait)
-  | next_break
-  | overtime
-  | toggle_news
-  | toggle_standing
-  | toggle_break(Pick)
-  | toggle_time(Pick)
+type Wait = Int where 0 <= it <= 1500
+type Step = coordinator.Step<Pick, Wait>
 
 fn take_step(edit evening: Evening, step: Step) {
   match step {
     :wait(seconds) => evening.advance(seconds)
     :next_break => evening.advance_to_next_break()
-    :overtime => evening.obey(:force_overtime)
-    :toggle_news => evening.obey(if evening.is_in_news() { :end_news } else { :cut_to_news })
-    :toggle_standing => evening.obey(if evening.is_standing_by() { :stand_down } else { :stand_by })
-    :toggle_break(pick) => {
-      ahead = evening.rundown.breaks().filter(it => it.end() > evening.now)
-      id = ahead.get(pick)?.id else return
-      evening.obey(if ahead[pick].is_canceled { :restore_break(id) } else { :cancel_break(id) })
-    }
-    :toggle_time(pick) => {
-      id = evening.rundown.breaks().filter(it => it.end() > evening.now).get(pick)?.id else return
-      evening.obey(if evening.allows(:drop_time(id)) { :drop_time(id) } else { :add_time(id) })
+    else => for command in step.calls(evening, pick => breaks_ahead(evening).get(pick)) {
+      evening.obey(command)
     }
   }
 }
@@ -43,7 +28,7 @@ fn check_same(one: Evening, other: Evening) {
   expect picture(one) == picture(other) and one.game.last_basket == other.game.last_basket
 }
 
-test "reloading an evening changes nothing, then or later" (seed: u16, turns: [[Step; 8]; 2]) {
+test "reloading an evening changes nothing, then or later" (seed: u16, turns: [[Step; 12]; 2]) {
   set_time_limit(120s)
   var steady = Evening(seed), shaken = Evening(seed)
   for steps in turns {

@@ -1,6 +1,7 @@
 // An advertiser is read a reason, and checks it against the records. These tests do the same. They
 // follow each spot through an evening's list of changes, to learn which break each move was from.
 import ./clock { closing_time }
+import ./coordinator { near_or_late }
 import ./evening { Evening }
 import ./records
 
@@ -106,55 +107,39 @@ fn check_evening(take evening: Evening) {
   check_owed(evening, changes)
 }
 
+// The picks are the three nearest breaks, and the two last that start by about 10:00.
+type Pick = Int where 0 <= it <= 4
 type Wait = Int where 0 <= it <= 900
+type Step = coordinator.Step<Pick, Wait>
 type Start = Int where 0 <= it < closing_time
 
-// These are picked from the three nearest breaks and the two last that start by about 10:00.
-type Pick = Int where 0 <= it <= 4
-
-type Step =
-  | toggle_break(Pick)
-  | restore_all
-  | toggle_time(Pick)
-  | toggle_news
-  | overtime
-  | stand_by
-  | wait(Wait)
-  | next_break
-
 fn take_step(edit evening: Evening, step: Step) {
-  ahead = evening.rundown.breaks()
-    .filter(it => it.end() > evening.now and it.start < closing_time + 300)
-    .map(it => it.id)
   match step {
-    :toggle_break(pick) => {
-      id = picked(ahead, pick) else return
-      evening.obey(
-        if evening.allows(:restore_break(id)) { :restore_break(id) } else { :cancel_break(id) }
-      )
-    }
-    :restore_all => for id in ahead { evening.obey(:restore_break(id)) }
-    :toggle_time(pick) => {
-      id = picked(ahead, pick) else return
-      evening.obey(if evening.allows(:drop_time(id)) { :drop_time(id) } else { :add_time(id) })
-    }
-    :toggle_news => evening.obey(if evening.is_in_news() { :end_news } else { :cut_to_news })
-    :overtime => evening.obey(:force_overtime)
-    :stand_by => evening.obey(:stand_by)
     :wait(seconds) => evening.advance(seconds)
     :next_break => evening.advance_to_next_break()
+    else => for command in step.calls(evening, pick => near_or_late(evening, pick, 3)) {
+      evening.obey(command)
+    }
   }
 }
 
-fn picked(ids: [Int], pick: Pick) -> Int? {
-  ids.get(if pick < 3 { pick } else { ids.size + 2 - pick })
-}
-
-test "every reason is true, whatever the calls" (seed: u16, start: Start, steps: [Step; 30]) {
+test "every reason is true, whatever the calls" (seed: u16, start: Start, steps: [Step; 50]) {
   set_time_limit(120s)
   var evening = Evening(seed)
   evening.advance(start)
   for step in steps { take_step(edit evening, step) }
+  check_evening(evening)
+}
+
+test "every reason is true after any two steps on a standby break" {
+  set_time_limit(120s)
+
+  // In game 6, play is stopped for an injury at 1860 seconds.
+  var evening = Evening(6)
+  evening.advance(1860)
+  take_step(edit evening, :stand_by)
+  choices: List<Step> = [:toggle_time(0), :toggle_break(0), :toggle_news]
+  for _ in 0..2 { take_step(edit evening, choices[each(0..3)]) }
   check_evening(evening)
 }
 

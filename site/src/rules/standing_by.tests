@@ -3,25 +3,20 @@
 import ./best_mix { best_mix }
 import ./breaks { Break, Slot }
 import ./clock { closing_time }
+import ./coordinator { breaks_ahead }
 import ./evening { Command, Evening }
 import ./picture { picture }
 import ./segments { Segment }
 
-type Wait = Int where 0 <= it <= 14
-type Pick = Int where 0 <= it <= 2
-type Start = Int where 0 <= it <= 8000
+// The picks are the latest standby break, and the first, the middle or the last of the other breaks
+// that have yet to end.
+type Pick = standby | other(Place)
+type Place = Int where 0 <= it <= 2
 
-type Step =
-  | stand_by
-  | stand_down
-  | stand_by_for_stoppage
-  | wait(Wait)
-  | toggle_standby
-  | toggle_standby_time
-  | toggle_other(Pick)
-  | toggle_other_time(Pick)
-  | toggle_news
-  | overtime
+// Time passes only a few seconds at once, so that many calls fall within one stoppage.
+type Wait = Int where 0 <= it <= 14
+type Step = coordinator.Step<Pick, Wait> where it is not :next_break
+type Start = Int where 0 <= it <= 8000
 
 // `served` has the stoppages that have had a standby break, and `aired` counts those that began.
 data Desks {
@@ -127,46 +122,34 @@ fn Desks.call(edit self, command: Command) {
   }
 }
 
+// The plain desk never stands by, and has no standby break, so a call about one does nothing there.
 fn Desks.call_both(edit self, command: Command) {
-  @plain.obey(command)
+  match command {
+    :stand_by => @is_standing_by = true
+    :stand_down => @is_standing_by = false
+    else => @plain.obey(command)
+  }
+
   @call(command)
 }
 
-fn toggle(evening: Evening, id: Int) -> Command {
-  if evening.allows(:restore_break(id)) { :restore_break(id) } else { :cancel_break(id) }
-}
-
-fn toggle_time(evening: Evening, id: Int) -> Command {
-  if evening.allows(:drop_time(id)) { :drop_time(id) } else { :add_time(id) }
-}
-
-// The first, the middle or the last of the other breaks that have yet to end.
-fn Desks.other_break(self, pick: Pick) -> Int? {
-  ahead = @plain.rundown.breaks().filter(it => it.end() > @plain.now)
-  ahead.get(pick * (ahead.size - 1) / 2)?.id
-}
-
-fn Desks.stand_by(edit self, is_standing_by: Bool) {
-  @is_standing_by = is_standing_by
-  @call(if is_standing_by { :stand_by } else { :stand_down })
+fn Desks.picked(self, pick: Pick) -> Segment? {
+  others = breaks_ahead(@plain)
+  match pick {
+    :standby => @evening.rundown.segment(try @served.last())
+    :other(place) => others.get(place * (others.size - 1) / 2)
+  }
 }
 
 fn Desks.take_step(edit self, step: Step) {
   if @plain.is_over() { return }
+  for command in step.calls(@evening, pick => @picked(pick)) { @call_both(command) }
   match step {
-    :stand_by => @stand_by(true)
-    :stand_down => @stand_by(false)
-    :stand_by_for_stoppage => {
-      @stand_by(true)
-      while @is_standing_by and not @plain.is_over() { @wait_one_second() }
-    }
     :wait(seconds) => for _ in 0..seconds { @wait_one_second() }
-    :toggle_standby => @call(toggle(@evening, @served.last() else return))
-    :toggle_standby_time => @call(toggle_time(@evening, @served.last() else return))
-    :toggle_other(pick) => @call_both(toggle(@plain, @other_break(pick) else return))
-    :toggle_other_time(pick) => @call_both(toggle_time(@plain, @other_break(pick) else return))
-    :toggle_news => @call_both(if @plain.is_in_news() { :end_news } else { :cut_to_news })
-    :overtime => @call_both(:force_overtime)
+
+    // This waits for the standby break, where a toggle or a plain call goes straight on.
+    :stand_by => while @is_standing_by and not @plain.is_over() { @wait_one_second() }
+    else => {}
   }
 
   @check_nothing_moved()
@@ -181,7 +164,7 @@ fn desks_at(seed: Int, time: Int) -> Desks {
 test "standby breaks come just when they should, and move nothing" (
   seed: u16,
   start: Start,
-  steps: [Step; 30],
+  steps: [Step; 100],
 ) {
   set_time_limit(120s)
   var desks = desks_at(seed, start)
@@ -192,9 +175,12 @@ test "standby breaks come just when they should, and move nothing" (
 
 test "standby breaks keep their rules after any four steps, in an injury with spots at risk" {
   set_time_limit(120s)
-  choices: List<Step> = [:stand_by, :wait(10), :toggle_standby, :toggle_other(2), :toggle_news]
+  choices: List<Step> = [
+    :call(:stand_by), :wait(10), :toggle_break(:standby), :toggle_break(:other(2)),
+    :toggle_news,
+  ]
   var desks = desks_at(6, 1860)
-  desks.take_step(:stand_by)
+  desks.take_step(:call(:stand_by))
   for _ in 0..4 { desks.take_step(choices[each(0..5)]) }
   for _ in 0..200 { desks.wait_one_second() }
   desks.check_nothing_moved()
@@ -202,14 +188,26 @@ test "standby breaks keep their rules after any four steps, in an injury with sp
 
 test "a standby break that has its extra time keeps its rules after any three steps" {
   set_time_limit(120s)
-  choices: List<Step> = [:toggle_standby_time, :toggle_standby, :toggle_other(0), :toggle_news]
+  choices: List<Step> = [
+    :toggle_time(:standby), :toggle_break(:standby), :toggle_break(:other(0)), :toggle_news,
+  ]
   var desks = desks_at(6, 1860)
-  desks.take_step(:stand_by)
-  desks.take_step(:toggle_standby_time)
+  desks.take_step(:call(:stand_by))
+  desks.take_step(:toggle_time(:standby))
   expect planned_standby(desks.evening)?.slot.length == 150
   for _ in 0..3 { desks.take_step(choices[each(0..4)]) }
   for _ in 0..200 { desks.wait_one_second() }
   desks.check_nothing_moved()
+}
+
+test "standby breaks keep their rules after another break is canceled on the air" {
+  // In game 6, these are partway through the first break and through a timeout.
+  var desks = desks_at(6, each(100, 380))
+  desks.take_step(:call(:stand_by))
+  desks.take_step(:toggle_break(:other(0)))
+  expect desks.evening.entries.last()?.headline == "You canceled the break on the air"
+  desks.take_step(:stand_by)
+  expect desks.served.size == 1
 }
 
 test "standby breaks keep their rules when overtime after overtime keeps the game going to ten" {
@@ -217,7 +215,7 @@ test "standby breaks keep their rules when overtime after overtime keeps the gam
   var desks = desks_at(each(0..40), 7000)
   while not desks.plain.is_over() {
     desks.take_step(:overtime)
-    if desks.plain.now > closing_time - 600 { desks.take_step(:stand_by) }
+    if desks.plain.now > closing_time - 600 { desks.take_step(:call(:stand_by)) }
     for _ in 0..60 { desks.wait_one_second() }
   }
 }

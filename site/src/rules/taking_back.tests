@@ -1,22 +1,24 @@
 // A coordinator tries calls and takes them back, and notes each log that the stretch has shown.
 import ./breaks { Break, Slot }
 import ./clock { closing_time }
+import ./coordinator { breaks_ahead }
+import ./evening { Command, Evening }
 import ./moves { Move }
 import ./packing
 import ./records { OwedLine }
+import ./segments { Segment }
 
-// Only a few breaks are picked from, so that the calls often come back to an earlier log.
-type Pick = Int where 0 <= it <= 3
+// The picks are the four nearest breaks, and the last that starts before 10:00. They're few and the
+// waits are short, so that the calls often come back to an earlier log.
+type Pick = near(Place) | last
+type Place = Int where 0 <= it <= 3
+
+// These checks take each call to make one change, and standing by can add a second. The last test
+// below has a standby break.
+type Step = coordinator.Step<Pick, u8>
+  where it is not :stand_by | :toggle_standing | :call(:stand_by)
+
 type Start = Int where 0 <= it < closing_time
-
-type Step =
-  | toggle_near(Pick)
-  | toggle_last
-  | toggle_time(Pick)
-  | toggle_news
-  | overtime
-  | wait(u8)
-  | next_break
 
 data Noted { slots: List<Slot>, planned: List<Break>, at_risk: List<OwedLine>, losses: List<Move> }
 
@@ -118,39 +120,31 @@ fn check_entry(before: Evening, after: Evening, is_put_back: Bool) {
   }
 }
 
-fn toggle(evening: Evening, id: Int) -> Command {
-  if evening.rundown.segment(id).is_canceled { :restore_break(id) } else { :cancel_break(id) }
+fn picked(evening: Evening, pick: Pick) -> Segment? {
+  ahead = breaks_ahead(evening)
+  match pick {
+    :near(place) => ahead.get(place)
+    :last => ahead.last_where(it => it.start < closing_time)
+  }
 }
 
 fn take_step(edit evening: Evening, edit stretch: List<Noted>, step: Step) {
-  ahead = evening.rundown.breaks().filter(it => it.end() > evening.now)
-  command = match step {
-    :toggle_near(pick) => toggle(evening, ahead.get(pick)?.id else return)
-    :toggle_last => toggle(evening, ahead.last_where(it => it.start < closing_time)?.id else return)
-    :toggle_time(pick) => {
-      id = ahead.get(pick)?.id else return
-      if evening.allows(:drop_time(id)) { Command.drop_time(id) } else { Command.add_time(id) }
-    }
-    :toggle_news => if evening.is_in_news() { Command.end_news } else { Command.cut_to_news }
-    :overtime => Command.force_overtime
-    :wait(seconds) => {
-      for _ in 0..seconds { wait_one_second(edit evening, edit stretch) }
-      return
-    }
+  match step {
+    :wait(seconds) => for _ in 0..seconds { wait_one_second(edit evening, edit stretch) }
     :next_break => {
       start = evening.traffic.planned.first()?.slot.start else return
       for _ in evening.now..start { wait_one_second(edit evening, edit stretch) }
-      return
+    }
+    else => for command in step.calls(evening, pick => picked(evening, pick)) {
+      call(edit evening, edit stretch, command)
     }
   }
-
-  call(edit evening, edit stretch, command)
 }
 
 test "the log comes back with its breaks, or else is refilled" (
   seed: u16,
   start: Start,
-  steps: [Step; 40],
+  steps: [Step; 80],
 ) {
   set_time_limit(120s)
   var evening = Evening(seed)
@@ -165,13 +159,13 @@ test "three calls can be taken back in any order, while a break runs to its end"
   for _ in 0..3 { evening.advance_to_next_break() }
   first = note(evening)
   var stretch: List<Noted> = [first]
-  var steps: List<Step> = [:toggle_near(2), :toggle_near(3), :toggle_news]
+  var steps: List<Step> = [:toggle_break(:near(2)), :toggle_break(:near(3)), :toggle_news]
   for step in steps[..2] { take_step(edit evening, edit stretch, step) }
   while evening.traffic.on_air is not none { wait_one_second(edit evening, edit stretch) }
 
   // The break that has ended is no longer among those to pick from.
   take_step(edit evening, edit stretch, :toggle_news)
-  steps = [:toggle_near(1), :toggle_near(2), :toggle_news]
+  steps = [:toggle_break(:near(1)), :toggle_break(:near(2)), :toggle_news]
   while not steps.is_empty() {
     take_step(edit evening, edit stretch, steps.remove(each(0..steps.size)))
   }
@@ -212,6 +206,12 @@ test "the log comes back around a standby break too, with the clock running" {
   first = note(evening)
   evening.obey(:stand_by)
   var stretch: List<Noted> = [first, note(evening)]
-  choices: List<Step> = [:toggle_near(0), :toggle_near(1), :toggle_last, :toggle_news, :wait(4)]
+  choices: List<Step> = [
+    :toggle_break(:near(0)),
+    :toggle_break(:near(1)),
+    :toggle_break(:last),
+    :toggle_news,
+    :wait(4),
+  ]
   for _ in 0..4 { take_step(edit evening, edit stretch, choices[each(0..5)]) }
 }
