@@ -14,7 +14,7 @@ test "news and canceling both cut off the spot on the air, but only canceling sa
   evening.obey(command)
   expect evening.traffic.on_air is none
   expect evening.traffic.airings().map(it => (it.seconds, it.charge())) == [(5, 0)]
-  expect evening.entries[0].moves.count(move => move.cause == :cut_off) == 1
+  expect evening.entries[0].moves.count(move => move.reason == :cut_off) == 1
   expect evening.rundown.overrun() == if command is :cut_to_news { 0 } else { -115 }
 }
 
@@ -208,8 +208,8 @@ test "a restored standby break gets its earlier log back, or else is filled afre
   is_changed = each(false, true)
   if is_changed { evening.obey(:cancel_break(first[first.size - 1].slot.id)) }
   evening.obey(:restore_break(id))
-  causes = evening.entries.last()?.moves.filter(it => it.to?.id == id).map(it => it.cause) else []
-  expect causes.has(some(if is_changed { :pulled } else { :put_back }))
+  reasons = evening.entries.last()?.moves.filter(it => it.to?.id == id).map(it => it.reason) else []
+  expect reasons.has(if is_changed { :pulled } else { :put_back })
   expect is_changed or evening.traffic.planned == first
 }
 

@@ -8,11 +8,11 @@ const printed = Rundown.as_printed()
 const first = printed.slots_after(0)[0]
 const second = printed.slots_after(0)[1]
 
-fn summary(moves: [Move]) -> List<(Int, Cause?, Int?)> {
-  moves.map(move => (move.spot.id, move.cause, move.to?.id))
+fn summary(moves: [Move]) -> List<(Int, Reason, Int?)> {
+  moves.map(move => (move.spot.id, move.reason, move.to?.id))
 }
 
-fn moves_for(sold: [Spot], was: Rundown, now: Rundown) -> List<(Int, Cause?, Int?)> {
+fn moves_for(sold: [Spot], was: Rundown, now: Rundown) -> List<(Int, Reason, Int?)> {
   before = Traffic(sold, was.slots_after(0))
   var after = copy before
   after.refill(now.slots_after(0))
@@ -21,9 +21,9 @@ fn moves_for(sold: [Spot], was: Rundown, now: Rundown) -> List<(Int, Cause?, Int
 
 test "each change to a break is given as the reason that its spot left" {
   sold = [spot(1, :klix, 90, until: 900, booked_break: second.id)]
-  cause = each(Cause.canceled, Cause.news, Cause.hours, Cause.shortened, Cause.out_of_time)
+  reason = each(Reason.canceled, Reason.news, Reason.hours, Reason.shortened, Reason.out_of_time)
   var rundown = printed
-  match cause {
+  match reason {
     :canceled => rundown.set_canceled(second.id, true)
     :news => rundown.add_bulletin(Span { start: 600, end: 800 })
     :hours => rundown.interrupt(400, Part { kind: :stoppage(:review), length: 81 })
@@ -31,8 +31,8 @@ test "each change to a break is given as the reason that its spot left" {
     else => rundown.interrupt(400, Part { kind: :stoppage(:review), length: 11_000 })
   }
 
-  expect moves_for(sold, printed, rundown) == [(1, some(cause), some(first.id))]
-  expect moves_for(sold, rundown, printed) == [(1, some(Cause.went_home), some(second.id))]
+  expect moves_for(sold, printed, rundown) == [(1, reason, some(first.id))]
+  expect moves_for(sold, rundown, printed) == [(1, Reason.went_home, some(second.id))]
 }
 
 test "a spot that's outbid is listed after the one that took its place" {
@@ -41,7 +41,7 @@ test "a spot that's outbid is listed after the one that took its place" {
   var rundown = printed
   rundown.set_canceled(second.id, true)
   expect moves_for([cheap, dear], printed, rundown)
-    == [(2, some(Cause.canceled), some(first.id)), (1, some(Cause.outbid), none)]
+    == [(2, Reason.canceled, some(first.id)), (1, Reason.outbid, none)]
 }
 
 test "leaving a break rebooks the spot that was cut off and the one behind it, and no other" {
@@ -53,7 +53,7 @@ test "leaving a break rebooks the spot that was cut off and the one behind it, a
   after.leave_break()
   after.refill([second])
   expect summary(between(before, after, printed))
-    == [(2, some(Cause.cut_off), some(second.id)), (3, some(Cause.never_reached), some(second.id))]
+    == [(2, Reason.cut_off, some(second.id)), (3, Reason.never_reached, some(second.id))]
   expect after.airings().map(airing => airing.charge()) == [1000, 0]
 }
 
@@ -64,5 +64,5 @@ test "a spot that moves over for a bumped one made way, and wasn't outbid" {
   var rundown = printed
   rundown.set_canceled(second.id, true)
   expect moves_for([flexible, early], printed, rundown)
-    == [(2, some(Cause.canceled), some(first.id)), (1, some(Cause.made_way), some(third.id))]
+    == [(2, Reason.canceled, some(first.id)), (1, Reason.made_way, some(third.id))]
 }

@@ -33,7 +33,7 @@ fn trace_changes(evening: Evening) -> List<List<Traced>> {
 
 // What the report should say of a spot that's owed for this move.
 fn true_reason_owed(evening: Evening, loss: Traced) -> Text {
-  (given, hours) = (loss.move.reason(), loss.move.spot.hours)
+  (given, hours) = (loss.move.reason.label, loss.move.spot.hours)
   aired = evening.traffic.aired.first_where(it => it.plan.slot.id == loss.left) else return given
   slot = aired.plan.slot
   is_contradicted = match given {
@@ -58,7 +58,7 @@ fn check_owed(evening: Evening, changes: [List<Traced>]) {
 // What a spot that had no room should say, as it joins this break.
 fn true_reason_placed(change: [Traced], break_id: Int?) -> Text {
   put_out =
-    change.filter(it => it.left == break_id and it.move.to is none).map(it => it.move.reason())
+    change.filter(it => it.left == break_id and it.move.to is none).map(it => it.move.reason.label)
   if put_out.has("Outbid for its place") or put_out.has("Lost its place in a reshuffle") {
     "Took another spot's place"
   } else {
@@ -86,7 +86,7 @@ const knock_on_reasons: List<Text> = [
 
 fn check_change(change: [Traced]) {
   for traced in change {
-    reason = traced.move.reason()
+    reason = traced.move.reason.label
     if traced.left is none {
       expect reason == true_reason_placed(change, traced.move.to?.id)
     }
@@ -95,8 +95,9 @@ fn check_change(change: [Traced]) {
   }
 
   // Reshuffled or not, those that have no room are listed ahead of those that have a new place.
-  have_places =
-    change.filter(it => knock_on_reasons.has(it.move.reason())).map(it => it.move.to is not none)
+  have_places = change
+    .filter(it => knock_on_reasons.has(it.move.reason.label))
+    .map(it => it.move.to is not none)
   expect have_places == have_places.sorted()
 }
 
@@ -152,7 +153,7 @@ test "a reshuffled spot keeps its turn among those that made way" {
   var evening = Evening(4)
   evening.advance(4388)
   moves = evening.entries.last()?.moves else panic("play has just restarted")
-  expect moves[2..6].map(move => "{move.spot.label()} {move.reason()}") == [
+  expect moves[2..6].map(move => "{move.spot.label()} {move.reason.label}") == [
     "Tern Air :20 Its break ended early",
     "Brolly :20 Lost its place in a reshuffle",
     "Doze :15 Made way for another spot",

@@ -3,6 +3,7 @@ import csv
 import fields
 import ./clock { closing_time, exact_time }
 import ./evening { Evening }
+import ./moves { Reason }
 import ./playout { Airing, Playout }
 import ./segments { Segment }
 import ./spots { Spot }
@@ -151,7 +152,7 @@ pub fn owed(evening: Evening) -> List<OwedLine> {
     title: spot.advertiser.brand,
     length: spot.length,
     hours: spot.hours.label(),
-    reason: reason_owed(evening, spot),
+    reason: reason_owed(evening, spot).label,
     price: spot.price,
   })
 
@@ -186,10 +187,10 @@ proof fn counted_once(spots: [Spot], spot: Spot) {
   claim spots.count_of(spot) <= 1
 }
 
-fn reason_owed(evening: Evening, spot: Spot) -> Text {
+fn reason_owed(evening: Evening, spot: Spot) -> Reason {
   loss = evening.reasons.loss_of(spot) else panic("every spot began with a place")
   has_come_back = evening.traffic.playouts().any(it => loss.is_contradicted_by(it.plan.slot))
-  if has_come_back { "Its break came back without it" } else { loss.reason() }
+  if has_come_back { :came_back } else { loss.reason }
 }
 
 // What this game would have cost if the coordinator had touched nothing.

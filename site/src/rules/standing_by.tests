@@ -98,7 +98,7 @@ fn check_filling(before: Evening, after: Evening, standby: Break) {
 
   expect model.spots.all(spot => standby.spots.has(spot))
   moves = after.entries.last()?.moves else panic("it's listed")
-  expect moves.filter(it => it.cause == :pulled).map(it => it.spot.id).sorted() == pulled.sorted()
+  expect moves.filter(it => it.reason == :pulled).map(it => it.spot.id).sorted() == pulled.sorted()
 }
 
 fn Desks.call(edit self, command: Command) {

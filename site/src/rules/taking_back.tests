@@ -101,10 +101,9 @@ fn check_entry(before: Evening, after: Evening, is_put_back: Bool) {
   for move in moves {
     expect move.from == before.traffic.slot_of(move.spot)
     expect move.to == after.traffic.slot_of(move.spot)
-    expect (move.cause is none) == (before.traffic.slot_of(move.spot) is none)
-    cause = move.cause else continue
-    left = after.rundown.segment(before.traffic.slot_of(move.spot)?.id else panic("it had a place"))
-    expect match cause {
+    expect (move.reason is :room_opened | :took_a_place) == (move.from is none)
+    left = after.rundown.segment(move.from?.id else continue)
+    expect match move.reason {
       :cut_off | :never_reached => before.traffic.on_air?.plan.slot.id == left.id
       :canceled => left.is_canceled
       :news => after.rundown.bulletins.any(it => it.has(left.start))
@@ -116,6 +115,7 @@ fn check_entry(before: Evening, after: Evening, is_put_back: Bool) {
       :pulled => not is_put_back and move.to?.is_standby == true
       :outbid | :made_way | :reshuffled => not is_put_back
       :put_back => is_put_back
+      :room_opened | :took_a_place | :came_back => false
     }
   }
 }

@@ -37,7 +37,7 @@ view History(spot: Spot) {
     for i, step in spot_history.steps(studio.evening, spot) key i {
       <li>
         <small>"{short_time(step.time)} · {step.headline}"</small>
-        "{step.move.reason()} "
+        "{step.move.reason.label} "
         <b class.danger={step.move.to is none}>{step.move.outcome()}</b>
       </li>
     }

@@ -38,7 +38,7 @@ view Story(entry: Entry, is_newest: Bool) {
           for move in entry.moves key move.spot.id {
             <li class="move trade-{move.spot.advertiser.trade.name}">
               <b>{move.spot.label()}</b>
-              <span>{move.reason()}</span>
+              <span>{move.reason.label}</span>
               <em class.danger={move.to is none}>{move.outcome()}</em>
             </li>
           }
