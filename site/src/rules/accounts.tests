@@ -103,7 +103,7 @@ fn check_record(evening: Evening, tape: [Sighting]) {
   for line in records.owed(evening) {
     own = moves.filter(move => move.spot.id == line.spot_id)
     expect own.last() is some(last) and last.to is none
-    loss = evening.reasons.loss_of(evening.traffic.sold[line.spot_id])
+    loss = evening.traffic.loss_of(evening.traffic.sold[line.spot_id])
     expect own.any(it => it.to is none and it.reason != :put_back and it == loss)
   }
 }

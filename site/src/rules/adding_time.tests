@@ -63,8 +63,8 @@ fn Desk.add(edit self, id: Int) {
   undone.obey(:drop_time(id))
   expect undone.rundown == before.rundown and undone.traffic.planned == before.traffic.planned
   expect undone.traffic.on_air == before.traffic.on_air
-  expect undone.traffic.waiting().map(spot => (spot, undone.reasons.loss_of(spot)))
-    == before.traffic.waiting().map(spot => (spot, before.reasons.loss_of(spot)))
+  expect undone.traffic.waiting().map(spot => (spot, undone.traffic.loss_of(spot)))
+    == before.traffic.waiting().map(spot => (spot, before.traffic.loss_of(spot)))
 }
 
 fn Desk.drop(edit self, id: Int) {

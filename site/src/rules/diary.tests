@@ -24,7 +24,7 @@ fn reloaded(evening: Evening) -> Evening {
 fn check_same(one: Evening, other: Evening) {
   expect (one.seed, one.now, one.rundown) == (other.seed, other.now, other.rundown)
   expect one.traffic == other.traffic and one.entries == other.entries
-  expect one.is_standing_by() == other.is_standing_by() and one.reasons == other.reasons
+  expect one.is_standing_by() == other.is_standing_by()
   expect picture(one) == picture(other) and one.game.last_basket == other.game.last_basket
 }
 

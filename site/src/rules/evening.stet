@@ -4,8 +4,8 @@ import json { Json }
 import ./breaks { Break, Slot, are_in_order }
 import ./clock { Span, closing_time, minute, minutes_and_seconds, short_time }
 import ./game { Game, Whistle }
-import ./moves { Move }
-import ./reasons { Reasons }
+import ./moves
+import ./reasons { Move }
 import ./rundown { Rundown, canceling_is_ahead, extra_time, extra_time_is_ahead }
 import ./sales
 import ./schedule
@@ -45,7 +45,6 @@ pub type Evening {
   pub readonly rundown: Rundown,
   pub readonly traffic: Traffic,
   pub readonly entries: List<Entry> = [],
-  pub readonly reasons: Reasons = Reasons(),
   early_restart: Int? = none,
   wants_standby: Bool = false,
 }
@@ -506,14 +505,12 @@ fn Evening.report(edit self, take rundown: Rundown, source: Source, headline: St
   slots = @rundown.slots_after(@now)
   var is_put_back = false
   if source is :game or is_cut_short {
-    @reasons.forget_earlier()
     @traffic.refill(slots)
   } else {
-    @reasons.set_aside(before.planned.map(plan => plan.slot))
     is_put_back = @traffic.revise(slots, @rundown.game_end())
   }
 
   moved = moves.between(before, @traffic, @rundown, is_put_back: is_put_back)
-  if is_put_back { @reasons.put_back(slots) } else { @reasons.note(moved) }
+  if not is_put_back { @traffic.note_losses(moved) }
   @entries.push(Entry { time: @now, source, headline, moves: moved })
 }

@@ -1,34 +1,44 @@
-// The move that left each spot with no room, which is the reason that it may be owed.
+// A spot's move, and every reason that the page gives for one. moves.stet chooses among them.
 import ./breaks { Slot }
-import ./moves { Move }
+import ./clock { short_time }
 import ./spots { Spot }
 
-// `losses` goes by the spot's id. `earlier` has the losses that went with each of the logs that
-// Traffic can put back, under the same slots.
-pub type Reasons {
-  losses: Map<Int, Move> = Map(),
-  earlier: Map<List<Slot>, Map<Int, Move>> = Map(),
+// A change lists the spots that lost their places in this order, with the knock-on effects last.
+// Those that had no room come after them all.
+pub table Reason | label: Str {
+  cut_off        | "Cut off partway"
+  never_reached  | "Its break ended early"
+  canceled       | "Its break was canceled"
+  news           | "Its break was lost to news"
+  out_of_time    | "Its break ran past 10:00"
+  hours          | "Slid out of its hours"
+  shortened      | "Its break was shortened"
+  pulled         | "Pulled forward to a standby break"
+  outbid         | "Outbid for its place"
+  made_way       | "Made way for another spot"
+  reshuffled     | "Lost its place in a reshuffle"
+  went_home      | "Returned to its booked break"
+  put_back       | "The earlier log was put back"
+  room_opened    | "Room opened up"
+  took_a_place   | "Took another spot's place"
+  came_back      | "Its break came back without it"
 }
 
-pub fn Reasons.new() -> Reasons { Reasons {} }
+// That a break came back is known only later, so just the report says it.
+pub type MoveReason = Reason where it is not :came_back
 
-pub fn Reasons.loss_of(self, spot: Spot) -> Move? { @losses.get(spot.id) }
+// `from` is none if the spot was waiting for a place, and `to` is none if it now is.
+pub data Move { spot: Spot, from: Slot?, to: Slot?, reason: MoveReason }
 
-pub fn Reasons.note(edit self, moves: [Move]) {
-  for move in moves {
-    if move.to is none {
-      @losses[move.spot.id] = move
-    } else {
-      _ = @losses.swap_remove(move.spot.id)
-    }
+pub fn Move.outcome(self) -> Text {
+  if @to is some(slot) { "→ {short_time(slot.start)}" } else { "No room" }
+}
+
+// Whether this move's reason stops being true if a break goes on the air in this slot.
+pub fn Move.is_contradicted_by(self, slot: Slot) -> Bool {
+  @from?.id == slot.id and match @reason {
+    :canceled | :news | :out_of_time => true
+    :hours => slot.is_in_hours_of(@spot)
+    else => false
   }
 }
-
-// Keeps the reasons that go with the log for these slots, which a call is about to replace.
-pub fn Reasons.set_aside(edit self, slots: List<Slot>) { @earlier[slots] = @losses }
-
-pub fn Reasons.put_back(edit self, slots: List<Slot>) {
-  @losses = @earlier.get(slots) else panic("they were set aside with the log")
-}
-
-pub fn Reasons.forget_earlier(edit self) { @earlier.clear() }

@@ -49,7 +49,7 @@ fn true_reason_owed(evening: Evening, loss: Traced) -> Text {
 fn check_owed(evening: Evening, changes: [List<Traced>]) {
   traced = changes.flat_map(change => change)
   for line in records.owed(evening) {
-    move = evening.reasons.loss_of(evening.traffic.sold[line.spot_id])
+    move = evening.traffic.loss_of(evening.traffic.sold[line.spot_id])
     loss = traced.first_where(it => it.move == move) else panic("that move is in the list")
     expect line.reason == true_reason_owed(evening, loss)
   }

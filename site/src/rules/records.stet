@@ -3,7 +3,7 @@ import csv
 import fields
 import ./clock { closing_time, exact_time }
 import ./evening { Evening }
-import ./moves { Reason }
+import ./reasons { Reason }
 import ./playout { Airing, Playout }
 import ./segments { Segment }
 import ./spots { Spot }
@@ -110,7 +110,7 @@ spec fn blames_loss_of_break(reason: Str) -> Bool {
 // Whether the break in which this spot lost its place has gone on the air.
 spec fn has_its_break_aired(evening: Evening, spot: Spot) -> Bool {
   any playout in evening.traffic.playouts() {
-    evening.reasons.loss_of(spot)?.from?.id == playout.plan.slot.id
+    evening.traffic.loss_of(spot)?.from?.id == playout.plan.slot.id
   }
 }
 
@@ -188,7 +188,7 @@ proof fn counted_once(spots: [Spot], spot: Spot) {
 }
 
 fn reason_owed(evening: Evening, spot: Spot) -> Reason {
-  loss = evening.reasons.loss_of(spot) else panic("every spot began with a place")
+  loss = evening.traffic.loss_of(spot) else panic("every spot began with a place")
   has_come_back = evening.traffic.playouts().any(it => loss.is_contradicted_by(it.plan.slot))
   if has_come_back { :came_back } else { loss.reason }
 }

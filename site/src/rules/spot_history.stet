@@ -2,7 +2,7 @@
 import ./breaks { Obstacle }
 import ./clock { exact_time, short_time }
 import ./evening { Evening }
-import ./moves { Move }
+import ./reasons { Move }
 import ./spots { Spot, dollars }
 
 pub data Step { time: Int, headline: Text, move: Move }

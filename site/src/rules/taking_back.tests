@@ -3,7 +3,7 @@ import ./breaks { Break, Slot }
 import ./clock { closing_time }
 import ./coordinator { breaks_ahead }
 import ./evening { Command, Evening }
-import ./moves { Move }
+import ./reasons { Move }
 import ./packing
 import ./records { OwedLine }
 import ./segments { Segment }
@@ -27,7 +27,7 @@ fn note(evening: Evening) -> Noted {
     slots: evening.rundown.slots_after(evening.now),
     planned: evening.traffic.planned,
     at_risk: records.owed(evening),
-    losses: evening.traffic.waiting().filter_map(spot => evening.reasons.loss_of(spot)),
+    losses: evening.traffic.waiting().filter_map(spot => evening.traffic.loss_of(spot)),
   }
 }
 
@@ -43,7 +43,7 @@ fn check_reasons(before: Noted, after: Evening, entries: Int) {
   for spot in after.traffic.waiting() {
     loss = moves.last_where(move => move.spot == spot)
       else before.losses.first_where(it => it.spot == spot)
-    expect loss is not none and after.reasons.loss_of(spot) == loss
+    expect loss is not none and after.traffic.loss_of(spot) == loss
   }
 }
 

@@ -2,9 +2,14 @@
 import ./breaks { Break, Slot, is_dearest_first }
 import ./packing { draws_from, shares_no_spot }
 import ./playout { Airing, Playout }
+import ./reasons { Move }
 import ./spots { Spot }
 
+// A log that a call has replaced, with the reasons that went with it.
+pub data EarlierLog { planned: List<Break>, losses: Map<Int, Move> }
+
 // `unaired` has the spots that are neither billed nor in the break that's on the air.
+// `losses` has the move that left each spot with no room, under the spot's id.
 // `earlier` has the logs that the coordinator's calls have replaced in this stretch, each under its
 // slots. A stretch ends when a break starts or is cut short, or when the game has them refilled.
 pub type Traffic {
@@ -13,7 +18,8 @@ pub type Traffic {
   pub readonly planned: List<Break>,
   pub readonly on_air: Playout? = none,
   pub readonly aired: List<Playout> = [],
-  pub readonly earlier: Map<List<Slot>, List<Break>> = Map(),
+  losses: Map<Int, Move> = Map(),
+  pub readonly earlier: Map<List<Slot>, EarlierLog> = Map(),
 }
   claim @sold.all_distinct(spot => spot.id)
   // Each spot that was sold is in just one of three places, so none is lost or billed twice.
@@ -23,7 +29,7 @@ pub type Traffic {
   // Each of them runs its dearest seconds first.
   claim every plan in @planned { is_dearest_first(plan.spots) }
   // An earlier log can always be put back, since it was packed from these very spots.
-  claim every slots, log in @earlier { is_packing_of(log, slots, @unaired) }
+  claim every slots, log in @earlier { is_packing_of(log.planned, slots, @unaired) }
   // Neither what was sold nor what has aired is ever rewritten.
   claim every method { @sold == old @sold and (old @aired).is_prefix_of(@aired) }
 
@@ -54,7 +60,7 @@ spec fn is_packing_of(log: [Break], slots: [Slot], unaired: [Spot]) -> Bool {
 
 // The log that this stretch has had for just these slots, whether now or earlier.
 pub spec fn Traffic.log_for(self, slots: List<Slot>) -> List<Break>? {
-  if slots == @slots() { @planned } else { @earlier.get(slots) }
+  if slots == @slots() { @planned } else { @earlier.get(slots)?.planned }
 }
 
 // Whether it's still the same stretch, with the same spots to place and none of its logs changed.
@@ -73,8 +79,8 @@ pub fn Traffic.new(sold: [Spot], slots: [Slot]) -> Traffic {
   Traffic { sold, unaired: sold, planned: packing.repack([], slots, sold) }
 }
 
-// A copy to compare with later. It leaves out the earlier logs, since there may be many.
-pub fn Traffic.snapshot(self) -> Traffic { Traffic { ..self, earlier: Map() } }
+// A copy of where each spot is, to compare with later. The rest would only be slow to copy.
+pub fn Traffic.snapshot(self) -> Traffic { Traffic { ..self, losses: Map(), earlier: Map() } }
 
 // This begins a new stretch.
 pub fn Traffic.refill(edit self, slots: [Slot]) {
@@ -96,11 +102,33 @@ pub fn Traffic.revise(edit self, slots: List<Slot>, game_end: Int) -> Bool {
   claim result == (old @log_for(slots) is not none)
   claim @remembers(old self)
 
-  @earlier[@planned.map(plan => plan.slot)] = @planned
-  @planned = @earlier.get(slots)
-    else packing.repack(packing.open_standby(@planned, slots, @unaired, game_end), slots, @unaired)
-  @earlier.has(slots)
+  @earlier[@planned.map(plan => plan.slot)] = EarlierLog { planned: @planned, losses: @losses }
+  if @earlier.get(slots) is some(log) {
+    @planned = log.planned
+    @losses = log.losses
+    return true
+  }
+
+  opened = packing.open_standby(@planned, slots, @unaired, game_end)
+  @planned = packing.repack(opened, slots, @unaired)
+  false
 }
+
+// Takes in the moves that a refill has made.
+pub fn Traffic.note_losses(edit self, moves: [Move]) {
+  claim identical(self, Traffic { ..old self, losses: @losses })
+
+  for move in moves {
+    if move.to is none {
+      @losses[move.spot.id] = move
+    } else {
+      _ = @losses.swap_remove(move.spot.id)
+    }
+  }
+}
+
+// The move that a spot with no room would be owed for.
+pub fn Traffic.loss_of(self, spot: Spot) -> Move? { @losses.get(spot.id) }
 
 // Puts the next break on the air, if it's due at this very second.
 pub fn Traffic.roll(edit self, now: Int) {

@@ -1,7 +1,7 @@
 // What has changed the log, newest first.
 import ../rules/clock { short_time }
 import ../rules/evening { Entry }
-import ../rules/moves { Move }
+import ../rules/reasons { Move }
 import ../studio
 
 pub view Wire() {
