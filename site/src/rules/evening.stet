@@ -1,5 +1,5 @@
 // One evening on the air. The game and the coordinator both change the rundown, and every change
-// goes through `report`, which refills the breaks to match.
+// goes through `put_into_effect`, which refills the breaks to match.
 import json { Json }
 import ./breaks { Break, Slot, are_in_order }
 import ./clock { Span, closing_time, minute, minutes_and_seconds, short_time }
@@ -176,7 +176,7 @@ fn Evening.take_standby_if_due(edit self) {
   @wants_standby = false
   var rundown = copy @rundown
   rundown.add_standby(@now, length)
-  @report(rundown, :standby, "You took a standby break of {minutes_and_seconds(length)}")
+  @put_into_effect(rundown, :standby, "You took a standby break of {minutes_and_seconds(length)}")
 }
 
 // Nothing else moves the clock.
@@ -217,11 +217,11 @@ fn Evening.hear(edit self, whistle: Whistle) {
       period = @game.next_overtime()
       var rundown = copy @rundown
       if not rundown.segments.any(it => it.kind == :play(period)) { rundown.add_overtime(period) }
-      @report(rundown, :game, "Tied at {@game.home_score}. We're going to overtime")
+      @put_into_effect(rundown, :game, "Tied at {@game.home_score}. We're going to overtime")
     }
     :final => {
       winner = @game.leader()
-      @report(
+      @put_into_effect(
         copy @rundown,
         :game,
         "{winner.nickname} win, {@game.score(winner)}–{@game.score(winner.other())}",
@@ -237,7 +237,7 @@ fn Evening.stop_play(edit self, reason: Str, part: Part) {
   if not (play.start + least_play <= @now < play.end() - least_play) { return }
   var rundown = copy @rundown
   rundown.interrupt(@now + 1, part)
-  @report(rundown, :game, "{reason} (+{minutes_and_seconds(part.length)})")
+  @put_into_effect(rundown, :game, "{reason} (+{minutes_and_seconds(part.length)})")
 }
 
 // The officials control each break that leads back into play.
@@ -256,7 +256,11 @@ fn Evening.let_officials_time_break(edit self) {
   var rundown = copy @rundown
   rundown.resize(next.id, call.length)
   verb = if call.length < next.length { "trim" } else { "stretch" }
-  @report(rundown, :game, "Officials {verb} the break to {minutes_and_seconds(call.length)}")
+  @put_into_effect(
+    rundown,
+    :game,
+    "Officials {verb} the break to {minutes_and_seconds(call.length)}",
+  )
 }
 
 fn Evening.restart_play_early(edit self) {
@@ -267,7 +271,7 @@ fn Evening.restart_play_early(edit self) {
   seconds_early = @rundown.at(@now).end() - @now
   var rundown = copy @rundown
   @end_break_now(edit rundown)
-  @report(rundown, :game, "Play restarts {seconds_early} seconds early")
+  @put_into_effect(rundown, :game, "Play restarts {seconds_early} seconds early")
 }
 
 fn Evening.end_break_now(edit self, edit rundown: Rundown) {
@@ -405,7 +409,7 @@ pub fn Evening.obey(edit self, command: Command) {
     }
   }
 
-  @report(rundown, :coordinator(command), headline)
+  @put_into_effect(rundown, :coordinator(command), headline)
   @take_standby_if_due()
 }
 
@@ -474,8 +478,8 @@ fn Evening.change_rundown(edit self, edit rundown: Rundown, command: Command) ->
   }
 }
 
-// Puts a changed rundown into effect.
-fn Evening.report(edit self, take rundown: Rundown, source: Source, headline: Str) {
+// Makes this the rundown, brings the log into line with it, and adds that to the list of changes.
+fn Evening.put_into_effect(edit self, take rundown: Rundown, source: Source, headline: Str) {
   proved require every bulletin in rundown.bulletins { bulletin.start <= @now }
   proved require accounts_for_standbys(rundown, @traffic.standbys(), @now)
   claim @rundown == old rundown
@@ -505,9 +509,9 @@ fn Evening.report(edit self, take rundown: Rundown, source: Source, headline: St
   slots = @rundown.slots_after(@now)
   var is_put_back = false
   if source is :game or is_cut_short {
-    @traffic.refill(slots)
+    @traffic.forget_and_refill(slots)
   } else {
-    is_put_back = @traffic.revise(slots, @rundown.game_end())
+    is_put_back = @traffic.put_back_or_refill(slots, @rundown.game_end())
   }
 
   moved = moves.between(before, @traffic, @rundown, is_put_back: is_put_back)

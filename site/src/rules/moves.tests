@@ -15,7 +15,7 @@ fn summary(moves: [Move]) -> List<(Int, Reason, Int?)> {
 fn moves_for(sold: [Spot], was: Rundown, now: Rundown) -> List<(Int, Reason, Int?)> {
   before = Traffic(sold, was.slots_after(0))
   var after = copy before
-  after.refill(now.slots_after(0))
+  after.forget_and_refill(now.slots_after(0))
   summary(between(before, after, now))
 }
 
@@ -51,7 +51,7 @@ test "leaving a break rebooks the spot that was cut off and the one behind it, a
   for _ in 0..59 { before.run_one_second() }
   var after = copy before
   after.leave_break()
-  after.refill([second])
+  after.forget_and_refill([second])
   expect summary(between(before, after, printed))
     == [(2, Reason.cut_off, some(second.id)), (3, Reason.never_reached, some(second.id))]
   expect after.airings().map(airing => airing.charge()) == [1000, 0]

@@ -82,8 +82,8 @@ pub fn Traffic.new(sold: [Spot], slots: [Slot]) -> Traffic {
 // A copy of where each spot is, to compare with later. The rest would only be slow to copy.
 pub fn Traffic.snapshot(self) -> Traffic { Traffic { ..self, losses: Map(), earlier: Map() } }
 
-// This begins a new stretch.
-pub fn Traffic.refill(edit self, slots: [Slot]) {
+// This begins a new stretch, so no log from before it can come back.
+pub fn Traffic.forget_and_refill(edit self, slots: [Slot]) {
   proved require slots.all_distinct(slot => slot.id)
   claim @slots() == slots and @leaves_none_out()
   claim @sold == old @sold and @on_air == old @on_air and @aired == old @aired
@@ -95,7 +95,7 @@ pub fn Traffic.refill(edit self, slots: [Slot]) {
 
 // Refills the breaks, unless this stretch has had a log for them. Returns true if it put that back.
 // Only a call can bring in a standby break, which takes spots from the breaks from `game_end` on.
-pub fn Traffic.revise(edit self, slots: List<Slot>, game_end: Int) -> Bool {
+pub fn Traffic.put_back_or_refill(edit self, slots: List<Slot>, game_end: Int) -> Bool {
   proved require slots.all_distinct(slot => slot.id) and @leaves_none_out()
   claim @slots() == slots and @leaves_none_out()
   claim @unaired == old @unaired and @on_air == old @on_air and @aired == old @aired

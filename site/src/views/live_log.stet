@@ -62,7 +62,7 @@ view Row(row: LogRow) {
   </li>
 }
 
-// One button does both jobs, so that it keeps the focus.
+// Cancel and Restore are one button, so that it keeps the focus when it's pressed.
 view CancelOrRestore(id: Int, start: Int) {
   live can_restore = studio.evening.allows(:restore_break(id))
   live verb = if @can_restore { "Restore" } else { "Cancel" }
@@ -78,7 +78,7 @@ view CancelOrRestore(id: Int, start: Int) {
   }
 }
 
-// So does this one.
+// Add and Drop are one button, so that it keeps the focus when it's pressed.
 view AddOrDropTime(id: Int, start: Int, is_planned: Bool) {
   live can_drop = studio.evening.allows(:drop_time(id))
   live command = if @can_drop { Command.drop_time(id) } else { Command.add_time(id) }

@@ -9,7 +9,7 @@ import ./court { Court }
 pub view Monitor() {
   <section class="monitor" aria-label="Monitor">
     if studio.evening.now == 0 and not studio.evening.is_in_news() {
-      <Standby/>
+      <OpeningScreen/>
     } else {
       match picture(studio.evening) {
         :commercial(:spot(spot)) => <Commercial key={spot.id} advertiser={spot.advertiser}/>
@@ -25,7 +25,7 @@ pub view Monitor() {
   </section>
 }
 
-view Standby() {
+view OpeningScreen() {
   <div class="scene bars">
     <div>
       <h2>"The game is going to run long."</h2>
