@@ -55,8 +55,8 @@ Hours, rivals, running order and promos are as in any break. Its spots are repla
 
 You can try a call, read what it costs, and take it back for nothing. Forcing overtime can't be taken back, and nor can cutting a break short.
 
-- A *stretch* lasts until the game adds to the list of changes, a break goes on the air, or one is cut short. The clock may run, and a standby break may be added. A break that runs to its end doesn't end a stretch, and nor does one whose time passes while it's canceled or lost to news.
-- Whenever your calls bring the breaks to come back to the times and lengths that they had earlier in the stretch, the log is again exactly as it was then. That holds for any number of calls, in any order, and even if a fresh packing would earn more. In all other cases the breaks are refilled.
+- A *lull* lasts until the game adds to the list of changes, a break goes on the air, or one is cut short. The clock may run, and a standby break may be added. A break that runs to its end doesn't end a lull, and nor does one whose time passes while it's canceled or lost to news.
+- Whenever your calls bring the breaks to come back to the times and lengths that they had earlier in the lull, the log is again exactly as it was then. That holds for any number of calls, in any order, and even if a fresh packing would earn more. In all other cases the breaks are refilled.
 - What went out is never undone, so an airing that was cut off stays unbilled.
 - Every call stays in the list of changes, with the spots that it moved. A spot that gives up a place only because the log came back says "The earlier log was put back".
 - When a log comes back, each spot with no room goes back to the reason that it had with that log. The report and its download go by that for the [reason it's owed](#the-reasons), and its card still has every move.
@@ -117,7 +117,7 @@ The money:
 Your calls:
 
 - **No call changes what has gone out, or the bill for it.** Each call that's allowed is added to the list of changes, and nothing is ever taken out of that list.
-- **When your calls bring the breaks back, the log comes back too.** If the breaks to come return to times and lengths that they've had in the same [stretch](#taking-a-call-back), they get the same spots in the same order, and the same spots are left with no room. The clock may run in between. That Restore and ending the news do bring the breaks back is only tested.
+- **When your calls bring the breaks back, the log comes back too.** If the breaks to come return to times and lengths that they've had in the same [lull](#taking-a-call-back), they get the same spots in the same order, and the same spots are left with no room. The clock may run in between. That Restore and ending the news do bring the breaks back is only tested.
 - **Any break that you restore can be canceled again at once, and that leaves the log exactly as it was,** with the same times, lengths and spots. That goes for one that falls in the news or runs past 10:00, too.
 - **No break ever has more than 30 seconds of your extra time.** It's at most 30 seconds over the length that it was given, and no call changes that length. The officials may still give it a longer one as it begins.
 - **Wherever 30 seconds can be added, they can be dropped at once, and that leaves the log exactly as it was,** with the same times, lengths and spots. Adding them makes that break just 30 seconds longer, and changes no other break's length.
@@ -142,7 +142,7 @@ These are only tested.
 - That the record of what aired has every break's lines, unchanged and in order. Only its totals are proved.
 - Which spot gets which break, and the order of two that pay the same rate. The best mix for one break is compared with trying every mix. Across the evening the packer is greedy, so it may not find the most revenue possible.
 - That a reload changes nothing. Generated evenings are reloaded partway, and have to match ones that weren't, then and at 10:00. The saving itself, two tabs and a refused save are tried on the page, whose tests also check after each event that no change went without a save.
-- That the breaks are refilled, and no log is put back, once a stretch has ended or when the breaks are new to it.
+- That the breaks are refilled, and no log is put back, once a lull has ended or when the breaks are new to it.
 - The game, what's sold, the other reasons that are given for a move, the comparison with leaving the game alone, and all that the page draws.
 
 A few things are checked at run time, and would panic: that no segment's length is negative, that no play follows the final buzzer, that a break is cut short only while it's on, that an owed spot has a reason, and any sum, index or range that the compiler couldn't prove safe.

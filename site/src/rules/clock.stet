@@ -9,7 +9,7 @@ pub const nine_pm = 2 * hour
 // The channel joins its network at 10:00 PM, however late the evening is running.
 pub const closing_time = 3 * hour
 
-// A stretch of time, which includes its start and not its end.
+// A span of time includes its start and not its end.
 pub data Span { start: Int, end: Int }
 
 pub fn Span.has(self, time: Int) -> Bool { @start <= time < @end }

@@ -109,9 +109,9 @@ pub spec fn Evening.is_standby_due(self) -> Bool {
   @is_standing_by() and @rundown.could_take_standby(@now)
 }
 
-// Whether the stretch goes on, unless the game added an entry or a break has started. If nothing
+// Whether the lull goes on, unless the game added an entry or a break has started. If nothing
 // at all was added, the log is as before too.
-spec fn Evening.keeps_stretch_if_quiet(self, before: Evening) -> Bool {
+spec fn Evening.keeps_lull_if_quiet(self, before: Evening) -> Bool {
   entries = @entries.size - before.entries.size
   started = @traffic.started() - before.traffic.started()
   from_game = @entries_from_game() - before.entries_from_game()
@@ -127,7 +127,7 @@ spec fn Evening.entries_from_game(self) -> Int { @entries.count(entry => entry.s
 pub fn Evening.advance(edit self, seconds: Int) {
   claim if seconds >= 0 { @now == min(old @now + seconds, closing_time) }
   claim old @is_standby_due() or not @is_standby_due()
-  claim @keeps_stretch_if_quiet(old self)
+  claim @keeps_lull_if_quiet(old self)
 
   for _ in 0..min(seconds, closing_time - @now) { @run_one_second() }
 }
@@ -141,7 +141,7 @@ pub fn Evening.advance_to_next_break(edit self) {
 // can still be refilled.
 fn Evening.run_one_second(edit self) {
   proved require @now < closing_time
-  claim @now == old @now + 1 and @keeps_stretch_if_quiet(old self) and not @is_standby_due()
+  claim @now == old @now + 1 and @keeps_lull_if_quiet(old self) and not @is_standby_due()
 
   if @rundown.at(@now).kind is :play(_) and @game.play_one_second() is some(whistle) {
     @hear(whistle)
@@ -157,7 +157,7 @@ fn Evening.take_standby_if_due(edit self) {
   claim @now == old @now and @traffic.playouts() == old @traffic.playouts()
   claim @traffic.on_air == old @traffic.on_air and @traffic.remembers(old @traffic)
   claim @rundown.is_timed_as(old @rundown) and identical(@game, old @game)
-  claim @keeps_stretch_if_quiet(old self)
+  claim @keeps_lull_if_quiet(old self)
   claim if old @is_standing_by() and old @rundown.room_for_standby(@now) is not none {
     @entries.size == old @entries.size + 1
       and @entries.last()?.source == :standby
@@ -182,7 +182,7 @@ fn Evening.take_standby_if_due(edit self) {
 // Nothing else moves the clock.
 fn Evening.tick(edit self) {
   proved require @now < closing_time
-  claim @now == old @now + 1 and @keeps_stretch_if_quiet(old self)
+  claim @now == old @now + 1 and @keeps_lull_if_quiet(old self)
 
   // A break goes on the air at its planned second, just as it was planned.
   claim every plan in old @traffic.planned {
@@ -205,7 +205,7 @@ fn Evening.tick(edit self) {
 
 fn Evening.hear(edit self, whistle: Whistle) {
   proved require @rundown.has_play_at(@now)
-  claim @now == old @now and @keeps_stretch_if_quiet(old self)
+  claim @now == old @now and @keeps_lull_if_quiet(old self)
 
   match whistle {
     :stoppage(why, length) => @stop_play(why.title, Part { kind: :stoppage(why), length })
@@ -242,7 +242,7 @@ fn Evening.stop_play(edit self, reason: Str, part: Part) {
 
 // The officials control each break that leads back into play.
 fn Evening.let_officials_time_break(edit self) {
-  claim @now == old @now and @keeps_stretch_if_quiet(old self)
+  claim @now == old @now and @keeps_lull_if_quiet(old self)
 
   next = copy @rundown.at(@now + 1)
   if next.start <= @now or not next.is_break() { return }
@@ -265,7 +265,7 @@ fn Evening.let_officials_time_break(edit self) {
 
 fn Evening.restart_play_early(edit self) {
   claim @traffic.on_air is none and @now == old @now
-  claim @keeps_stretch_if_quiet(old self)
+  claim @keeps_lull_if_quiet(old self)
   claim @entries.size > old @entries.size and @traffic.started() == old @traffic.started()
 
   seconds_early = @rundown.at(@now).end() - @now

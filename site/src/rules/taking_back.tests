@@ -1,4 +1,4 @@
-// A coordinator tries calls and takes them back, and notes each log that the stretch has shown.
+// A coordinator tries calls and takes them back, and notes each log that the lull has shown.
 import ./breaks { Break, Slot }
 import ./clock { closing_time }
 import ./coordinator { breaks_ahead }
@@ -47,29 +47,29 @@ fn check_reasons(before: Noted, after: Evening, entries: Int) {
   }
 }
 
-fn wait_one_second(edit evening: Evening, edit stretch: List<Noted>) {
+fn wait_one_second(edit evening: Evening, edit lull: List<Noted>) {
   entries = evening.entries.size
   evening.advance(1)
   if evening.entries.size > entries or evening.traffic.on_air?.seconds == 0 {
-    check_reasons(stretch[stretch.size - 1], evening, entries)
-    stretch = [note(evening)]
+    check_reasons(lull[lull.size - 1], evening, entries)
+    lull = [note(evening)]
   }
 }
 
-fn call(edit evening: Evening, edit stretch: List<Noted>, command: Command) {
+fn call(edit evening: Evening, edit lull: List<Noted>, command: Command) {
   if not evening.allows(command) { return }
   before = copy evening
   evening.obey(command)
-  if evening.traffic.on_air != before.traffic.on_air { stretch.clear() }
+  if evening.traffic.on_air != before.traffic.on_air { lull.clear() }
   now = note(evening)
-  earlier = copy stretch.first_where(it => it.slots == now.slots)
+  earlier = copy lull.first_where(it => it.slots == now.slots)
   expect if earlier is some(it) { now == it } else { is_refilled(before, evening) }
   if earlier is none { check_reasons(note(before), evening, before.entries.size) }
   expect evening.traffic.airings() == before.traffic.airings()
   check_entry(before, evening, earlier is not none)
   check_offers(evening)
   if command is :restore_break(id) { check_canceled_again(before, evening, id) }
-  stretch.push(now)
+  lull.push(now)
 }
 
 // Each break that has yet to start has either Cancel or Restore, whether or not it can air. The
@@ -128,15 +128,15 @@ fn picked(evening: Evening, pick: Pick) -> Segment? {
   }
 }
 
-fn take_step(edit evening: Evening, edit stretch: List<Noted>, step: Step) {
+fn take_step(edit evening: Evening, edit lull: List<Noted>, step: Step) {
   match step {
-    :wait(seconds) => for _ in 0..seconds { wait_one_second(edit evening, edit stretch) }
+    :wait(seconds) => for _ in 0..seconds { wait_one_second(edit evening, edit lull) }
     :next_break => {
       start = evening.traffic.planned.first()?.slot.start else return
-      for _ in evening.now..start { wait_one_second(edit evening, edit stretch) }
+      for _ in evening.now..start { wait_one_second(edit evening, edit lull) }
     }
     else => for command in step.calls(evening, pick => picked(evening, pick)) {
-      call(edit evening, edit stretch, command)
+      call(edit evening, edit lull, command)
     }
   }
 }
@@ -149,8 +149,8 @@ test "the log comes back with its breaks, or else is refilled" (
   set_time_limit(120s)
   var evening = Evening(seed)
   evening.advance(start)
-  var stretch: List<Noted> = [note(evening)]
-  for step in steps { take_step(edit evening, edit stretch, step) }
+  var lull: List<Noted> = [note(evening)]
+  for step in steps { take_step(edit evening, edit lull, step) }
 }
 
 test "three calls can be taken back in any order, while a break runs to its end" {
@@ -158,19 +158,19 @@ test "three calls can be taken back in any order, while a break runs to its end"
   var evening = Evening(6)
   for _ in 0..3 { evening.advance_to_next_break() }
   first = note(evening)
-  var stretch: List<Noted> = [first]
+  var lull: List<Noted> = [first]
   var steps: List<Step> = [:toggle_break(:near(2)), :toggle_break(:near(3)), :toggle_news]
-  for step in steps[..2] { take_step(edit evening, edit stretch, step) }
-  while evening.traffic.on_air is not none { wait_one_second(edit evening, edit stretch) }
+  for step in steps[..2] { take_step(edit evening, edit lull, step) }
+  while evening.traffic.on_air is not none { wait_one_second(edit evening, edit lull) }
 
   // The break that has ended is no longer among those to pick from.
-  take_step(edit evening, edit stretch, :toggle_news)
+  take_step(edit evening, edit lull, :toggle_news)
   steps = [:toggle_break(:near(1)), :toggle_break(:near(2)), :toggle_news]
   while not steps.is_empty() {
-    take_step(edit evening, edit stretch, steps.remove(each(0..steps.size)))
+    take_step(edit evening, edit lull, steps.remove(each(0..steps.size)))
   }
 
-  expect stretch.size == 7 and note(evening) == first
+  expect lull.size == 7 and note(evening) == first
 }
 
 test "a log isn't put back once the game has added to the list, even if no break moved" {
@@ -186,7 +186,7 @@ test "a log isn't put back once the game has added to the list, even if no break
   expect is_refilled(before, evening)
 }
 
-test "a break that's lost to the news doesn't end the stretch when its time comes" {
+test "a break that's lost to the news doesn't end the lull when its time comes" {
   var evening = Evening(6)
   evening.obey(:cut_to_news)
   first = note(evening)
@@ -205,7 +205,7 @@ test "the log comes back around a standby break too, with the clock running" {
   evening.advance(1860)
   first = note(evening)
   evening.obey(:stand_by)
-  var stretch: List<Noted> = [first, note(evening)]
+  var lull: List<Noted> = [first, note(evening)]
   choices: List<Step> = [
     :toggle_break(:near(0)),
     :toggle_break(:near(1)),
@@ -213,5 +213,5 @@ test "the log comes back around a standby break too, with the clock running" {
     :toggle_news,
     :wait(4),
   ]
-  for _ in 0..4 { take_step(edit evening, edit stretch, choices[each(0..5)]) }
+  for _ in 0..4 { take_step(edit evening, edit lull, choices[each(0..5)]) }
 }

@@ -10,8 +10,8 @@ pub data EarlierLog { planned: List<Break>, losses: Map<Int, Move> }
 
 // `unaired` has the spots that are neither billed nor in the break that's on the air.
 // `losses` has the move that left each spot with no room, under the spot's id.
-// `earlier` has the logs that the coordinator's calls have replaced in this stretch, each under its
-// slots. A stretch ends when a break starts or is cut short, or when the game has them refilled.
+// `earlier` has the logs that the coordinator's calls have replaced in this lull, each under its
+// slots. A lull ends when a break starts or is cut short, or when the game has them refilled.
 pub type Traffic {
   pub readonly sold: List<Spot>,
   pub readonly unaired: List<Spot>,
@@ -58,12 +58,12 @@ spec fn is_packing_of(log: [Break], slots: [Slot], unaired: [Spot]) -> Bool {
     and every plan in log { is_dearest_first(plan.spots) }
 }
 
-// The log that this stretch has had for just these slots, whether now or earlier.
+// The log that this lull has had for just these slots, whether now or earlier.
 pub spec fn Traffic.log_for(self, slots: List<Slot>) -> List<Break>? {
   if slots == @slots() { @planned } else { @earlier.get(slots)?.planned }
 }
 
-// Whether it's still the same stretch, with the same spots to place and none of its logs changed.
+// Whether it's still the same lull, with the same spots to place and none of its logs changed.
 pub spec fn Traffic.remembers(self, before: Traffic) -> Bool {
   @unaired == before.unaired and every slots: List<Slot> {
     before.log_for(slots) is none or @log_for(slots) == before.log_for(slots)
@@ -82,7 +82,7 @@ pub fn Traffic.new(sold: [Spot], slots: [Slot]) -> Traffic {
 // A copy of where each spot is, to compare with later. The rest would only be slow to copy.
 pub fn Traffic.snapshot(self) -> Traffic { Traffic { ..self, losses: Map(), earlier: Map() } }
 
-// This begins a new stretch, so no log from before it can come back.
+// This begins a new lull, so no log from before it can come back.
 pub fn Traffic.forget_and_refill(edit self, slots: [Slot]) {
   proved require slots.all_distinct(slot => slot.id)
   claim @slots() == slots and @leaves_none_out()
@@ -93,7 +93,7 @@ pub fn Traffic.forget_and_refill(edit self, slots: [Slot]) {
   @planned = packing.repack(@planned, slots, @unaired)
 }
 
-// Refills the breaks, unless this stretch has had a log for them. Returns true if it put that back.
+// Refills the breaks, unless this lull has had a log for them. Returns true if it put that back.
 // Only a call can bring in a standby break, which takes spots from the breaks from `game_end` on.
 pub fn Traffic.put_back_or_refill(edit self, slots: List<Slot>, game_end: Int) -> Bool {
   proved require slots.all_distinct(slot => slot.id) and @leaves_none_out()
