@@ -4,16 +4,10 @@ import ./clock { Span, closing_time }
 import ./schedule
 import ./segments { Loss, Part, Segment, Standby }
 
+part rundown/standby, rundown/specs, rundown/lemmas
+
 // What the coordinator may add to a break.
 pub const extra_time = 30
-
-// A standby break starts this long after it's called, and ends at least this long before play.
-const standby_notice = 10
-const standby_margin = 10
-
-const shortest_standby = 60
-const longest_standby = 120
-const standby_step = 15
 
 // News doesn't move anything. The game goes on underneath a bulletin, unseen.
 pub type Rundown {
@@ -26,232 +20,6 @@ pub type Rundown {
   claim stoppages_lead_to_play(@segments)
   // No break ever has more than 30 seconds of the coordinator's extra time.
   claim every segment in @segments { is_at_most_30_over(segment) }
-
-spec fn is_end_to_end(segments: [Segment]) -> Bool {
-  every j, later in segments {
-    later.start == (if j == 0 { 0 } else { segments[j - 1].start + segments[j - 1].airtime() })
-      and every i in 0..j { segments[i].start + segments[i].airtime() <= later.start }
-  }
-}
-
-spec fn has_own_ids(segments: [Segment]) -> Bool {
-  every j, later in segments {
-    later.id < segments.size and every i in 0..j { segments[i].id != later.id }
-  }
-}
-
-// A standby break is within a stoppage, and is over ten seconds before that is.
-spec fn holds_its_standby(segment: Segment) -> Bool {
-  if segment.standby is some(standby) {
-    segment.kind is :stoppage(_)
-      and not segment.is_canceled
-      and standby.offset + standby.length + 10 <= segment.length
-  } else {
-    true
-  }
-}
-
-// Whether it would still hold its standby break, if that had `extra` seconds.
-spec fn could_hold(segment: Segment, extra: Int) -> Bool {
-  if segment.standby is some(standby) {
-    standby.offset + standby.allotted + extra + 10 <= segment.length
-  } else {
-    true
-  }
-}
-
-spec fn is_at_most_30_over(segment: Segment) -> Bool {
-  segment.length <= segment.allotted + 30
-    and if segment.standby is some(standby) {
-      standby.length <= standby.allotted + 30
-    } else {
-      true
-    }
-}
-
-spec fn stoppages_lead_to_play(segments: [Segment]) -> Bool {
-  every i, segment in segments {
-    segment.kind is not :stoppage(_) or (i + 1 < segments.size and segments[i + 1].kind is :play(_))
-  }
-}
-
-// Whether nothing but standby breaks has changed, so that the game and every other break are as
-// they were.
-pub spec fn Rundown.is_timed_as(self, before: Rundown) -> Bool {
-  @segments.size == before.segments.size and every i, segment in @segments {
-    segment == Segment { ..before.segments[i], standby: segment.standby }
-  }
-}
-
-// Whether the same stoppages have standby breaks, and none of those or their breaks has slid.
-pub spec fn Rundown.keeps_standbys(self, before: Rundown) -> Bool {
-  before.segments.size <= @segments.size and every i, segment in @segments {
-    if i < before.segments.size and before.segments[i].standby is some(was) {
-      segment.id == before.segments[i].id
-        and segment.start == before.segments[i].start
-        and segment.standby?.offset == was.offset
-    } else {
-      segment.standby is none
-    }
-  }
-}
-
-// Whether each break that there was is still allotted the same length.
-pub spec fn Rundown.allots_as(self, before: Rundown) -> Bool {
-  every was in before.segments {
-    any segment in @segments {
-      segment.id == was.id
-        and segment.allotted == was.allotted
-        and (was.standby is none or segment.standby?.allotted == was.standby?.allotted)
-    }
-  }
-}
-
-// Whether the break with this id now has `extra` seconds, and the rest have done nothing but slide.
-pub spec fn Rundown.sets_extra(self, before: Rundown, id: Int, extra: Int) -> Bool {
-  @bulletins == before.bulletins
-    and @segments.size == before.segments.size
-    and every i, was in before.segments {
-      if was.id == id {
-        has_extra(@segments[i], was, extra)
-      } else {
-        @segments[i] == Segment { ..was, start: @segments[i].start }
-      }
-    }
-}
-
-spec fn has_extra(segment: Segment, was: Segment, extra: Int) -> Bool {
-  match was.standby {
-    some(held) => segment == Segment { ..was, start: segment.start, standby: segment.standby }
-      and segment.standby is some(standby)
-      and standby == Standby { ..held, length: standby.length }
-      and standby.length == held.allotted + extra
-    none => segment == Segment { ..was, start: segment.start, length: segment.length }
-      and segment.length == was.allotted + extra
-  }
-}
-
-// Whether the break with this id is now canceled, or restored, and the rest have only slid.
-pub spec fn Rundown.sets_canceled(self, before: Rundown, id: Int, is_canceled: Bool) -> Bool {
-  @bulletins == before.bulletins
-    and @segments.size == before.segments.size
-    and every i, was in before.segments {
-      if was.id == id {
-        is_marked(@segments[i], was, is_canceled)
-      } else {
-        @segments[i] == Segment { ..was, start: @segments[i].start }
-      }
-    }
-}
-
-spec fn is_marked(segment: Segment, was: Segment, is_canceled: Bool) -> Bool {
-  match was.standby {
-    some(held) => segment
-      == Segment { ..was, start: segment.start, standby: Standby { ..held, is_canceled } }
-    none => segment == Segment { ..was, start: segment.start, is_canceled }
-  }
-}
-
-pub spec fn Rundown.has_no_standby_after(self, time: Int) -> Bool {
-  every segment in @segments { segment.standby is none or segment.start <= time }
-}
-
-// Whether this segment starts after every other that has a standby break, and so can't slide one.
-pub spec fn Rundown.is_past_standbys(self, id: Int) -> Bool {
-  every segment in @segments {
-    segment.id != id or segment.standby is not none or @has_no_standby_after(segment.start - 1)
-  }
-}
-
-pub spec fn Rundown.is_standby(self, id: Int) -> Bool {
-  any segment in @segments { segment.id == id and segment.standby is not none }
-}
-
-// Whether the stoppage with this id has a standby break that starts at `time`, or was to.
-pub spec fn Rundown.has_standby_at(self, id: Int, time: Int) -> Bool {
-  any segment in @segments {
-    segment.id == id and segment.standby is some(standby) and segment.start + standby.offset == time
-  }
-}
-
-pub spec fn Rundown.has_standby_to_come(self, now: Int) -> Bool {
-  any segment in @segments {
-    segment.standby is some(standby) and now < segment.start + standby.offset
-  }
-}
-
-// Whether the shortest standby break would fit, if it were called at `now`.
-pub spec fn Rundown.could_take_standby(self, now: Int) -> Bool {
-  now + 70 <= closing_time and not @has_news_at(now) and any segment in @segments {
-    segment.kind is :stoppage(_)
-      and segment.standby is none
-      and segment.start <= now <= segment.start + segment.airtime() - 80
-  }
-}
-
-pub spec fn Rundown.has_play_at(self, time: Int) -> Bool {
-  any segment in @segments {
-    segment.kind is :play(_) and segment.start <= time < segment.start + segment.airtime()
-  }
-}
-
-pub spec fn Rundown.has_news_at(self, time: Int) -> Bool {
-  any bulletin in @bulletins { bulletin.start <= time < bulletin.end }
-}
-
-// Whether there's a break with just this airtime, which nothing keeps from starting.
-pub spec fn Rundown.offers(self, slot: Slot) -> Bool {
-  slot.start + slot.length <= closing_time
-    and not @has_news_at(slot.start)
-    and any segment in @segments { is_open_as(segment, slot) }
-}
-
-// Whether the break with this id starts after `time`, and isn't canceled.
-pub spec fn Rundown.is_to_come(self, id: Int, time: Int) -> Bool {
-  any segment in @segments {
-    segment.id == id and match segment.standby {
-      some(standby) => not standby.is_canceled and time < segment.start + standby.offset
-      none => not segment.is_canceled and time < segment.start
-    }
-  }
-}
-
-// Whether there's a break with this id that starts after `time`, canceled or not.
-pub spec fn Rundown.has_break_after(self, id: Int, time: Int) -> Bool {
-  any segment in @segments {
-    segment.id == id and match segment.standby {
-      some(standby) => time < segment.start + standby.offset
-      none => segment.kind is :commercials(_) and time < segment.start
-    }
-  }
-}
-
-// Whether the break with this id has no airtime from `time` on.
-pub spec fn Rundown.is_done_with(self, id: Int, time: Int) -> Bool {
-  every segment in @segments {
-    segment.id != id or match segment.standby {
-      some(standby) =>
-        standby.is_canceled or segment.start + standby.offset + standby.length <= time
-      none => segment.is_canceled or segment.start + segment.length <= time
-    }
-  }
-}
-
-spec fn is_open_as(segment: Segment, slot: Slot) -> Bool {
-  segment.id == slot.id and match segment.standby {
-    some(standby) => slot.is_standby
-      and not standby.is_canceled
-      and standby.missed is none
-      and segment.start + standby.offset == slot.start
-      and standby.length == slot.length
-    none => not slot.is_standby
-      and segment.kind is :commercials(_)
-      and not segment.is_canceled
-      and segment.missed is none
-      and segment.start == slot.start
-      and segment.length == slot.length
-  }
-}
 
 pub fn Rundown.as_printed() -> Rundown {
   claim every segment in result.segments { segment.standby is none }
@@ -401,73 +169,6 @@ fn insert(edit segments: List<Segment>, index: Int, parts: [Part]) {
   slide(edit segments)
 }
 
-// A segment starts where it did, if those before it take the time that they did.
-proof fn same_starts(before: [Segment], after: [Segment], index: Int) {
-  require is_end_to_end(before), is_end_to_end(after), 0 <= index < min(before.size, after.size)
-  require every i in 0..index { before[i].airtime() == after[i].airtime() }
-  claim every i in 0..=index { before[i].start == after[i].start }
-
-  if index > 0 { same_starts(before, after, index - 1) }
-}
-
-// Extra time for a break that has yet to start changes nothing that's on `now`.
-pub proof fn extra_time_is_ahead(before: Rundown, after: Rundown, id: Int, extra: Int, now: Int) {
-  require now >= 0, after.sets_extra(before, id, extra)
-  require before.is_to_come(id, now)
-  claim every slot: Slot {
-    if slot.start <= now and before.offers(slot) { after.offers(slot) }
-  }
-
-  claim after.could_take_standby(now) == before.could_take_standby(now)
-  claim after.is_to_come(id, now)
-
-  index = before.index_of(id)
-  same_starts(before.segments, after.segments, index)
-}
-
-// Giving a break its extra time and then taking that off leaves the rundown as it was.
-pub proof fn extra_time_undone(first: Rundown, longer: Rundown, last: Rundown, id: Int) {
-  require every was in first.segments { was.id != id or has_extra(was, was, 0) }
-  require longer.sets_extra(first, id, 30), last.sets_extra(longer, id, 0)
-  claim last == first
-
-  if first.segments.size > 0 {
-    same_starts(first.segments, last.segments, first.segments.size - 1)
-  }
-}
-
-// Canceling or restoring a break that has yet to start changes nothing that's on `now`.
-pub proof fn canceling_is_ahead(
-  before: Rundown,
-  after: Rundown,
-  id: Int,
-  is_canceled: Bool,
-  now: Int,
-) {
-  require now >= 0, after.sets_canceled(before, id, is_canceled)
-  require before.has_break_after(id, now)
-  claim every slot: Slot {
-    if slot.start <= now and before.offers(slot) { after.offers(slot) }
-  }
-
-  claim after.could_take_standby(now) == before.could_take_standby(now)
-  claim after.has_break_after(id, now)
-
-  index = before.index_of(id)
-  same_starts(before.segments, after.segments, index)
-}
-
-// Restoring a break and then canceling it leaves the rundown as it was.
-pub proof fn restoring_undone(first: Rundown, restored: Rundown, last: Rundown, id: Int) {
-  require every was in first.segments { was.id != id or is_marked(was, was, true) }
-  require restored.sets_canceled(first, id, false), last.sets_canceled(restored, id, true)
-  claim last == first
-
-  if first.segments.size > 0 {
-    same_starts(first.segments, last.segments, first.segments.size - 1)
-  }
-}
-
 // The officials never change a standby break.
 pub fn Rundown.resize(edit self, id: Int, length: Int) {
   proved require not @is_standby(id)
@@ -548,47 +249,6 @@ pub fn Rundown.set_extra_time(edit self, id: Int, is_added: Bool) {
   @segments[index].length = length
   slide(edit @segments)
   proof same_starts(old @segments, @segments, index)
-}
-
-// The length of the standby break that could be called at `now`, if there's a place for one.
-pub fn Rundown.room_for_standby(self, now: Int) -> Int? {
-  require now >= 0
-  spec on = @at(now)
-  spec limit = min(on.start + on.airtime() - 10, closing_time) - (now + 10)
-  claim (result is not none)
-    == (on.kind is :stoppage(_) and on.standby is none and not @has_news_at(now) and limit >= 60)
-  claim (result is not none) == @could_take_standby(now)
-  claim if result is some(length) {
-    length % 15 == 0 and 60 <= length <= min(limit, 120) and min(limit, 120) < length + 15
-  }
-
-  stoppage = @at(now)
-  if stoppage.kind is not :stoppage(_) or stoppage.standby is not none { return none }
-  if @bulletin_at(now) is not none { return none }
-  room = min(stoppage.end() - standby_margin, closing_time) - (now + standby_notice)
-  if room < shortest_standby { return none }
-  min(room, longest_standby) / standby_step * standby_step
-}
-
-pub fn Rundown.add_standby(edit self, now: Int, length: Int) {
-  proved require now >= 0 and @room_for_standby(now) == length
-  claim @bulletins == old @bulletins and @is_timed_as(old self)
-  claim every i, was in old @segments {
-    if was.start <= now < was.start + was.airtime() {
-      was.standby is none
-        and @segments[i].standby
-          == Standby { offset: now + 10 - was.start, length, allotted: length }
-    } else {
-      @segments[i].standby == was.standby
-    }
-  }
-
-  edit stoppage = @segments[@index_at(now)]
-  stoppage.standby = Standby {
-    offset: now + standby_notice - stoppage.start,
-    length,
-    allotted: length,
-  }
 }
 
 // Puts `part` in at `time`, after which whatever was on picks up where it left off.

@@ -1,0 +1,229 @@
+// The words that claims use about a rundown. None of this runs. It has its own numbers, and calls
+// as little of the code as it can, so that one slip can't change both.
+part of rundown
+
+spec fn is_end_to_end(segments: [Segment]) -> Bool {
+  every j, later in segments {
+    later.start == (if j == 0 { 0 } else { segments[j - 1].start + segments[j - 1].airtime() })
+      and every i in 0..j { segments[i].start + segments[i].airtime() <= later.start }
+  }
+}
+
+spec fn has_own_ids(segments: [Segment]) -> Bool {
+  every j, later in segments {
+    later.id < segments.size and every i in 0..j { segments[i].id != later.id }
+  }
+}
+
+// A standby break is within a stoppage, and is over ten seconds before that is.
+spec fn holds_its_standby(segment: Segment) -> Bool {
+  if segment.standby is some(standby) {
+    segment.kind is :stoppage(_)
+      and not segment.is_canceled
+      and standby.offset + standby.length + 10 <= segment.length
+  } else {
+    true
+  }
+}
+
+// Whether it would still hold its standby break, if that had `extra` seconds.
+spec fn could_hold(segment: Segment, extra: Int) -> Bool {
+  if segment.standby is some(standby) {
+    standby.offset + standby.allotted + extra + 10 <= segment.length
+  } else {
+    true
+  }
+}
+
+spec fn is_at_most_30_over(segment: Segment) -> Bool {
+  segment.length <= segment.allotted + 30
+    and if segment.standby is some(standby) {
+      standby.length <= standby.allotted + 30
+    } else {
+      true
+    }
+}
+
+spec fn stoppages_lead_to_play(segments: [Segment]) -> Bool {
+  every i, segment in segments {
+    segment.kind is not :stoppage(_) or (i + 1 < segments.size and segments[i + 1].kind is :play(_))
+  }
+}
+
+// Whether nothing but standby breaks has changed, so that the game and every other break are as
+// they were.
+pub spec fn Rundown.is_timed_as(self, before: Rundown) -> Bool {
+  @segments.size == before.segments.size and every i, segment in @segments {
+    segment == Segment { ..before.segments[i], standby: segment.standby }
+  }
+}
+
+// Whether the same stoppages have standby breaks, and none of those or their breaks has slid.
+pub spec fn Rundown.keeps_standbys(self, before: Rundown) -> Bool {
+  before.segments.size <= @segments.size and every i, segment in @segments {
+    if i < before.segments.size and before.segments[i].standby is some(was) {
+      segment.id == before.segments[i].id
+        and segment.start == before.segments[i].start
+        and segment.standby?.offset == was.offset
+    } else {
+      segment.standby is none
+    }
+  }
+}
+
+// Whether each break that there was is still allotted the same length.
+pub spec fn Rundown.allots_as(self, before: Rundown) -> Bool {
+  every was in before.segments {
+    any segment in @segments {
+      segment.id == was.id
+        and segment.allotted == was.allotted
+        and (was.standby is none or segment.standby?.allotted == was.standby?.allotted)
+    }
+  }
+}
+
+// Whether the break with this id now has `extra` seconds, and the rest have done nothing but slide.
+pub spec fn Rundown.sets_extra(self, before: Rundown, id: Int, extra: Int) -> Bool {
+  @bulletins == before.bulletins
+    and @segments.size == before.segments.size
+    and every i, was in before.segments {
+      if was.id == id {
+        has_extra(@segments[i], was, extra)
+      } else {
+        @segments[i] == Segment { ..was, start: @segments[i].start }
+      }
+    }
+}
+
+spec fn has_extra(segment: Segment, was: Segment, extra: Int) -> Bool {
+  match was.standby {
+    some(held) => segment == Segment { ..was, start: segment.start, standby: segment.standby }
+      and segment.standby is some(standby)
+      and standby == Standby { ..held, length: standby.length }
+      and standby.length == held.allotted + extra
+    none => segment == Segment { ..was, start: segment.start, length: segment.length }
+      and segment.length == was.allotted + extra
+  }
+}
+
+// Whether the break with this id is now canceled, or restored, and the rest have only slid.
+pub spec fn Rundown.sets_canceled(self, before: Rundown, id: Int, is_canceled: Bool) -> Bool {
+  @bulletins == before.bulletins
+    and @segments.size == before.segments.size
+    and every i, was in before.segments {
+      if was.id == id {
+        is_marked(@segments[i], was, is_canceled)
+      } else {
+        @segments[i] == Segment { ..was, start: @segments[i].start }
+      }
+    }
+}
+
+spec fn is_marked(segment: Segment, was: Segment, is_canceled: Bool) -> Bool {
+  match was.standby {
+    some(held) => segment
+      == Segment { ..was, start: segment.start, standby: Standby { ..held, is_canceled } }
+    none => segment == Segment { ..was, start: segment.start, is_canceled }
+  }
+}
+
+pub spec fn Rundown.has_no_standby_after(self, time: Int) -> Bool {
+  every segment in @segments { segment.standby is none or segment.start <= time }
+}
+
+// Whether this segment starts after every other that has a standby break, and so can't slide one.
+pub spec fn Rundown.is_past_standbys(self, id: Int) -> Bool {
+  every segment in @segments {
+    segment.id != id or segment.standby is not none or @has_no_standby_after(segment.start - 1)
+  }
+}
+
+pub spec fn Rundown.is_standby(self, id: Int) -> Bool {
+  any segment in @segments { segment.id == id and segment.standby is not none }
+}
+
+// Whether the stoppage with this id has a standby break that starts at `time`, or was to.
+pub spec fn Rundown.has_standby_at(self, id: Int, time: Int) -> Bool {
+  any segment in @segments {
+    segment.id == id and segment.standby is some(standby) and segment.start + standby.offset == time
+  }
+}
+
+pub spec fn Rundown.has_standby_to_come(self, now: Int) -> Bool {
+  any segment in @segments {
+    segment.standby is some(standby) and now < segment.start + standby.offset
+  }
+}
+
+// Whether the shortest standby break would fit, if it were called at `now`.
+pub spec fn Rundown.could_take_standby(self, now: Int) -> Bool {
+  now + 70 <= closing_time and not @has_news_at(now) and any segment in @segments {
+    segment.kind is :stoppage(_)
+      and segment.standby is none
+      and segment.start <= now <= segment.start + segment.airtime() - 80
+  }
+}
+
+pub spec fn Rundown.has_play_at(self, time: Int) -> Bool {
+  any segment in @segments {
+    segment.kind is :play(_) and segment.start <= time < segment.start + segment.airtime()
+  }
+}
+
+pub spec fn Rundown.has_news_at(self, time: Int) -> Bool {
+  any bulletin in @bulletins { bulletin.start <= time < bulletin.end }
+}
+
+// Whether there's a break with just this airtime, which nothing keeps from starting.
+pub spec fn Rundown.offers(self, slot: Slot) -> Bool {
+  slot.start + slot.length <= closing_time
+    and not @has_news_at(slot.start)
+    and any segment in @segments { is_open_as(segment, slot) }
+}
+
+// Whether the break with this id starts after `time`, and isn't canceled.
+pub spec fn Rundown.is_to_come(self, id: Int, time: Int) -> Bool {
+  any segment in @segments {
+    segment.id == id and match segment.standby {
+      some(standby) => not standby.is_canceled and time < segment.start + standby.offset
+      none => not segment.is_canceled and time < segment.start
+    }
+  }
+}
+
+// Whether there's a break with this id that starts after `time`, canceled or not.
+pub spec fn Rundown.has_break_after(self, id: Int, time: Int) -> Bool {
+  any segment in @segments {
+    segment.id == id and match segment.standby {
+      some(standby) => time < segment.start + standby.offset
+      none => segment.kind is :commercials(_) and time < segment.start
+    }
+  }
+}
+
+// Whether the break with this id has no airtime from `time` on.
+pub spec fn Rundown.is_done_with(self, id: Int, time: Int) -> Bool {
+  every segment in @segments {
+    segment.id != id or match segment.standby {
+      some(standby) =>
+        standby.is_canceled or segment.start + standby.offset + standby.length <= time
+      none => segment.is_canceled or segment.start + segment.length <= time
+    }
+  }
+}
+
+spec fn is_open_as(segment: Segment, slot: Slot) -> Bool {
+  segment.id == slot.id and match segment.standby {
+    some(standby) => slot.is_standby
+      and not standby.is_canceled
+      and standby.missed is none
+      and segment.start + standby.offset == slot.start
+      and standby.length == slot.length
+    none => not slot.is_standby
+      and segment.kind is :commercials(_)
+      and not segment.is_canceled
+      and segment.missed is none
+      and segment.start == slot.start
+      and segment.length == slot.length
+  }
+}
