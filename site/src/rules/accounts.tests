@@ -43,7 +43,7 @@ fn picked(evening: Evening, pick: Pick) -> Segment? {
   match pick {
     :any_break(number) => breaks[number % breaks.size]
     :on_air => evening.rundown.at(evening.now).as_logged()
-    :last_changed => breaks.last_where(it => it.is_canceled or it.has_extra_time())
+    :last_changed => breaks.last_where(it => it.timing.is_canceled or it.has_extra_time())
   }
 }
 

@@ -28,14 +28,15 @@ fn Desk.may_add(self, id: Int) -> Bool {
 }
 
 fn Desk.may_drop(self, id: Int) -> Bool {
-  @lengthened.has(id) and breaks_to_come(@evening).any(it => it.id == id and not it.is_canceled)
+  @lengthened.has(id)
+    and breaks_to_come(@evening).any(it => it.id == id and not it.timing.is_canceled)
 }
 
 fn Desk.check(edit self) {
   if @evening.is_over() { return }
   for segment in breaks_to_come(@evening) {
-    first = copy @first_lengths.get_or_insert(segment.id, segment.length)
-    expect segment.length == first + (if @lengthened.has(segment.id) { 30 } else { 0 })
+    first = copy @first_lengths.get_or_insert(segment.id, segment.timing.length)
+    expect segment.timing.length == first + (if @lengthened.has(segment.id) { 30 } else { 0 })
   }
 
   for segment in @evening.rundown.segments {

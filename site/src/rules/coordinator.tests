@@ -29,14 +29,14 @@ pub fn Step.calls(self, evening: Evening, picked: fn(Pick) -> Segment?) -> List<
     :toggle_standing => [if evening.is_standing_by() { :stand_down } else { :stand_by }]
     :toggle_break(pick) => {
       chosen = picked(pick) else return []
-      [if chosen.is_canceled { :restore_break(chosen.id) } else { :cancel_break(chosen.id) }]
+      [if chosen.timing.is_canceled { :restore_break(chosen.id) } else { :cancel_break(chosen.id) }]
     }
     :toggle_time(pick) => {
       chosen = picked(pick) else return []
       [if chosen.has_extra_time() { :drop_time(chosen.id) } else { :add_time(chosen.id) }]
     }
     :restore_all =>
-      breaks_ahead(evening).filter(it => it.is_canceled).map(it => :restore_break(it.id))
+      breaks_ahead(evening).filter(it => it.timing.is_canceled).map(it => :restore_break(it.id))
     :wait(_) | :next_break => []
   }
 }

@@ -247,15 +247,15 @@ fn Evening.let_officials_time_break(edit self) {
   next = copy @rundown.at(@now + 1)
   if next.start <= @now or not next.is_break() { return }
   if @rundown.at(next.end()).kind is not :play(_) { return }
-  call = @game.call_break(next.length)
+  call = @game.call_break(next.timing.length)
   if call.seconds_early > 0 {
     @early_restart = next.start + call.length - call.seconds_early
   }
 
-  if call.length == next.length { return }
+  if call.length == next.timing.length { return }
   var rundown = copy @rundown
   rundown.resize(next.id, call.length)
-  verb = if call.length < next.length { "trim" } else { "stretch" }
+  verb = if call.length < next.timing.length { "trim" } else { "stretch" }
   @put_into_effect(
     rundown,
     :game,
@@ -285,8 +285,8 @@ pub fn Evening.allows(self, command: Command) -> Bool {
   if @is_over() { return false }
   match command {
     :force_overtime => not @game.is_over and not @game.is_overtime_coming()
-    :cancel_break(id) => @is_on_air(id) or @break_yet_to_start(id)?.is_canceled == false
-    :restore_break(id) => @break_yet_to_start(id)?.is_canceled == true
+    :cancel_break(id) => @is_on_air(id) or @break_yet_to_start(id)?.timing.is_canceled == false
+    :restore_break(id) => @break_yet_to_start(id)?.timing.is_canceled == true
     :cut_to_news => not @is_in_news()
     :end_news => @is_in_news()
     :stand_by => @can_stand_by() and not @is_standing_by()
@@ -312,7 +312,7 @@ fn Evening.can_lengthen(self, plan: Break) -> Bool {
 
 // The break needn't be able to air, since its extra time may be just what keeps it from that.
 fn Evening.can_shorten(self, logged: Segment) -> Bool {
-  logged.has_extra_time() and not logged.is_canceled and logged.start > @now
+  logged.has_extra_time() and not logged.timing.is_canceled and logged.start > @now
 }
 
 spec fn Evening.takes_no_time(self, command: Command) -> Bool {

@@ -142,7 +142,7 @@ fn standing_by_from(time: Int) -> Evening {
 fn standby_slots(evening: Evening) -> List<(Text, Int)> {
   evening.rundown.breaks()
     .filter(it => it.title() == "Standby break")
-    .map(it => (exact_time(it.start), it.length))
+    .map(it => (exact_time(it.start), it.timing.length))
 }
 
 test "a standby break is added in the first second of a stoppage, and ends the standing by" {

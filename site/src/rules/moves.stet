@@ -66,7 +66,7 @@ fn Comparison.why_it_left(self, spot: Spot, from: Slot, to: Slot?) -> MoveReason
   }
 
   segment = @rundown.segment(from.id)
-  slid = Slot { id: segment.id, start: segment.start, length: segment.length }
+  slid = Slot { id: segment.id, start: segment.start, length: segment.timing.length }
   newcomers = @newcomers_to(from)
   match @rundown.loss(segment) {
     some(:canceled) => :canceled

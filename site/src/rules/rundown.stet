@@ -2,7 +2,7 @@
 import ./breaks { Slot, are_in_order }
 import ./clock { Span, closing_time }
 import ./schedule
-import ./segments { Loss, Part, Segment, Standby }
+import ./segments { Loss, Part, Segment, Standby, Timing }
 
 part rundown/standby, rundown/specs, rundown/lemmas
 
@@ -55,8 +55,8 @@ pub fn Rundown.breaks(self) -> List<Segment> {
 pub fn Rundown.overrun(self) -> Int { @segments[@segments.size - 1].start - closing_time }
 
 pub fn Rundown.loss(self, segment: Segment) -> Loss? {
-  if segment.missed is some(loss) { return loss }
-  if segment.is_canceled { return :canceled }
+  if segment.timing.missed is some(loss) { return loss }
+  if segment.timing.is_canceled { return :canceled }
   if segment.end() > closing_time { return :out_of_time }
   if @bulletin_at(segment.start) is not none { return :news }
   none
@@ -85,27 +85,9 @@ fn Rundown.open_slot(self, segment: Segment) -> Slot? {
   }
 
   logged = segment.as_logged()
-  if not logged.is_break() or @loss(logged) is not none or logged.length == 0 { return none }
-  is_standby = segment.standby is not none
-  Slot { id: logged.id, start: logged.start, length: logged.length, is_standby }
-}
-
-// A break that can't start on time stays lost, even if the reason goes away afterward.
-pub fn Rundown.note_missed_break(edit self, now: Int) {
-  claim @bulletins == old @bulletins
-  claim every slot: Slot { @offers(slot) == old @offers(slot) }
-  claim @keeps_standbys(old self)
-
-  index = @index_at(now)
-  logged = @segments[index].as_logged()
-  if not logged.is_break() or logged.start != now { return }
-  missed = @loss(logged)
-  edit segment = @segments[index]
-  if edit segment.standby is some(standby) {
-    standby.missed = missed
-  } else {
-    segment.missed = missed
-  }
+  length = logged.timing.length
+  if not logged.is_break() or @loss(logged) is not none or length == 0 { return none }
+  Slot { id: logged.id, start: logged.start, length, is_standby: segment.standby is not none }
 }
 
 // The airtime of each break that starts after `now` and is able to air.
@@ -161,12 +143,47 @@ fn insert(edit segments: List<Segment>, index: Int, parts: [Part]) {
   }
 
   for offset, part in parts {
-    Part { kind, length } = part
-    segment = Segment { id: segments.size, kind, start: 0, length, allotted: length }
+    segment = Segment { id: segments.size, kind: part.kind, start: 0, timing: Timing(part.length) }
     segments.insert(index + offset, segment)
   }
 
   slide(edit segments)
+}
+
+// Gives a new timing to the break that this segment is or holds. A standby break uses its
+// stoppage's time, so only another kind slides what follows.
+fn Rundown.retime(edit self, index: Int, timing: Timing) {
+  proved require 0 <= index < @segments.size and could_have(@segments[index], timing)
+  spec was = (old @segments)[index]
+  claim @retimes(old self, was.id) and break_timing(@segments[index]) == timing
+  claim if was.standby is not none { @is_timed_as(old self) }
+  claim every i, segment in old @segments {
+    if i <= index or @segments[index].airtime() == was.airtime() {
+      @segments[i].start == segment.start
+    }
+  }
+
+  if edit @segments[index].standby is some(standby) {
+    standby.timing = timing
+    return
+  }
+
+  @segments[index].timing = timing
+  slide(edit @segments)
+  spec last = if @segments[index].airtime() == was.airtime() { @segments.size - 1 } else { index }
+  proof same_starts(old @segments, @segments, last)
+}
+
+// A break that can't start on time stays lost, even if the reason goes away afterward.
+pub fn Rundown.note_missed_break(edit self, now: Int) {
+  claim @bulletins == old @bulletins
+  claim every slot: Slot { @offers(slot) == old @offers(slot) }
+  claim @keeps_standbys(old self)
+
+  index = @index_at(now)
+  logged = @segments[index].as_logged()
+  if not logged.is_break() or logged.start != now { return }
+  @retime(index, Timing { ..logged.timing, missed: @loss(logged) })
 }
 
 // The officials never change a standby break.
@@ -176,10 +193,7 @@ pub fn Rundown.resize(edit self, id: Int, length: Int) {
   claim if old @is_past_standbys(id) { @keeps_standbys(old self) }
 
   index = @index_of(id)
-  @segments[index].length = length
-  @segments[index].allotted = length
-  slide(edit @segments)
-  proof same_starts(old @segments, @segments, index)
+  @retime(index, Timing { ..@segments[index].timing, length, allotted: length })
 }
 
 // Ends the break that's on at `time`.
@@ -195,15 +209,8 @@ pub fn Rundown.cut_short(edit self, time: Int) {
   claim if old @has_no_standby_after(time) { @keeps_standbys(old self) }
 
   index = @index_at(time)
-  seconds = time - @segments[index].as_logged().start
-  if edit @segments[index].standby is some(standby) {
-    standby.length = seconds
-    return
-  }
-
-  @segments[index].length = seconds
-  slide(edit @segments)
-  proof same_starts(old @segments, @segments, index)
+  logged = @segments[index].as_logged()
+  @retime(index, Timing { ..logged.timing, length: time - logged.start })
 }
 
 pub fn Rundown.set_canceled(edit self, id: Int, is_canceled: Bool) {
@@ -212,22 +219,15 @@ pub fn Rundown.set_canceled(edit self, id: Int, is_canceled: Bool) {
   claim if old @is_past_standbys(id) { @keeps_standbys(old self) }
 
   index = @index_of(id)
-  if edit @segments[index].standby is some(standby) {
-    standby.is_canceled = is_canceled
-    return
-  }
-
-  @segments[index].is_canceled = is_canceled
-  slide(edit @segments)
-  proof same_starts(old @segments, @segments, index)
+  @retime(index, Timing { ..@segments[index].as_logged().timing, is_canceled })
 }
 
 // A standby break can't push play back, so it has room only if its stoppage has the time to spare.
 pub fn Rundown.has_room_for_extra_time(self, id: Int) -> Bool {
   segment = @segments[@index_of(id)]
   logged = segment.as_logged()
-  end = logged.start + logged.length + extra_time
-  logged.length == logged.allotted
+  end = logged.start + logged.timing.length + extra_time
+  logged.timing.length == logged.timing.allotted
     and end <= closing_time
     and (segment.standby is none or end <= segment.end() - standby_margin)
 }
@@ -240,15 +240,8 @@ pub fn Rundown.set_extra_time(edit self, id: Int, is_added: Bool) {
   claim if old @is_past_standbys(id) { @keeps_standbys(old self) }
 
   index = @index_of(id)
-  length = @segments[index].as_logged().allotted + (if is_added { extra_time } else { 0 })
-  if edit @segments[index].standby is some(standby) {
-    standby.length = length
-    return
-  }
-
-  @segments[index].length = length
-  slide(edit @segments)
-  proof same_starts(old @segments, @segments, index)
+  was = @segments[index].as_logged().timing
+  @retime(index, Timing { ..was, length: was.allotted + (if is_added { extra_time } else { 0 }) })
 }
 
 // Puts `part` in at `time`, after which whatever was on picks up where it left off.
@@ -259,7 +252,7 @@ pub fn Rundown.interrupt(edit self, time: Int, part: Part) {
 
   index = @index_at(time)
   rest = Part { kind: @segments[index].kind, length: @segments[index].end() - time }
-  @segments[index].length -= rest.length
+  @segments[index].timing.length -= rest.length
   insert(edit @segments, index + 1, [part, rest])
   proof same_starts(old @segments, @segments, index)
 }

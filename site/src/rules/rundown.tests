@@ -109,7 +109,7 @@ test "extra time slides only what comes after the break, and dropping it slides 
   id = rundown.breaks()[1].id
   rundown.set_extra_time(id, true)
   expect starts(rundown) == ["7:01:30", "7:11:40", "7:20:50"] and rundown.overrun() == 30
-  expect rundown.segment(id).length == 150 and not rundown.has_room_for_extra_time(id)
+  expect rundown.segment(id).timing.length == 150 and not rundown.has_room_for_extra_time(id)
   rundown.set_extra_time(id, false)
   expect rundown == Rundown.as_printed() and rundown.has_room_for_extra_time(id)
 }

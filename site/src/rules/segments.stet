@@ -27,39 +27,34 @@ pub data Part { kind: Kind, length: Int }
 // Why a break can't air.
 pub type Loss = canceled | news | out_of_time
 
-// A break that begins `offset` seconds into a stoppage, and uses time that it takes anyway.
-pub data Standby {
-  offset: Seconds,
+// How long a break or any other segment runs, and whether it does. `allotted` is the length that
+// the schedule or the officials gave it, without any of the coordinator's extra time. `missed` is
+// set for a break that couldn't air when its time came.
+pub data Timing {
   length: Seconds,
   allotted: Seconds,
   is_canceled: Bool = false,
   missed: Loss? = none,
 }
 
-// `allotted` is the length that the schedule or the officials gave it, without any of the
-// coordinator's extra time. `missed` is set for a break that couldn't air when its time came.
+pub fn Timing.new(length: Seconds) -> Timing { Timing { length, allotted: length } }
+
+// A break that begins `offset` seconds into a stoppage, and uses time that it takes anyway.
+pub data Standby { offset: Seconds, timing: Timing }
+
 // A stoppage has room for just one `standby`, which goes by the stoppage's id.
-pub data Segment {
-  key id: Int,
-  kind: Kind,
-  start: Int,
-  length: Seconds,
-  allotted: Seconds,
-  is_canceled: Bool = false,
-  missed: Loss? = none,
-  standby: Standby? = none,
-}
+pub data Segment { key id: Int, kind: Kind, start: Int, timing: Timing, standby: Standby? = none }
 
 // A canceled break keeps its length, in case it's restored, but takes no time.
 pub fn Segment.airtime(self) -> Seconds {
-  if @is_canceled { 0 } else { @length }
+  if @timing.is_canceled { 0 } else { @timing.length }
 }
 
 pub fn Segment.end(self) -> Int { @start + @airtime() }
 
 pub fn Segment.is_break(self) -> Bool { @kind is :commercials(_) }
 
-pub fn Segment.has_extra_time(self) -> Bool { @length > @allotted }
+pub fn Segment.has_extra_time(self) -> Bool { @timing.length > @timing.allotted }
 
 // What the log has for this segment, which is its standby break if it has one, or else itself.
 pub fn Segment.as_logged(self) -> Segment {
@@ -68,10 +63,7 @@ pub fn Segment.as_logged(self) -> Segment {
     id: @id,
     kind: :commercials("Standby break"),
     start: @start + standby.offset,
-    length: standby.length,
-    allotted: standby.allotted,
-    is_canceled: standby.is_canceled,
-    missed: standby.missed,
+    timing: standby.timing,
   }
 }
 

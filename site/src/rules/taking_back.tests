@@ -78,9 +78,9 @@ fn check_offers(evening: Evening) {
   for segment in evening.rundown.segments.map(it => it.as_logged()) {
     is_ahead = segment.is_break() and segment.start > evening.now and not evening.is_over()
     is_on_air = evening.traffic.on_air?.plan.slot.id == segment.id
-    expect evening.allows(:restore_break(segment.id)) == (is_ahead and segment.is_canceled)
+    expect evening.allows(:restore_break(segment.id)) == (is_ahead and segment.timing.is_canceled)
     expect evening.allows(:cancel_break(segment.id))
-      == (is_on_air or (is_ahead and not segment.is_canceled))
+      == (is_on_air or (is_ahead and not segment.timing.is_canceled))
   }
 }
 
@@ -105,7 +105,7 @@ fn check_entry(before: Evening, after: Evening, is_put_back: Bool) {
     left = after.rundown.segment(move.from?.id else continue)
     expect match move.reason {
       :cut_off | :never_reached => before.traffic.on_air?.plan.slot.id == left.id
-      :canceled => left.is_canceled
+      :canceled => left.timing.is_canceled
       :news => after.rundown.bulletins.any(it => it.has(left.start))
       :out_of_time => left.end() > closing_time
       :hours => left.start < move.spot.hours.start or move.spot.hours.end < left.end()
@@ -194,7 +194,7 @@ test "a break that's lost to the news doesn't end the lull when its time comes" 
   evening.obey(:cancel_break(id))
   evening.advance(100)
   evening.obey(:restore_break(id))
-  expect evening.rundown.at(90).missed == :news and note(evening) == first
+  expect evening.rundown.at(90).timing.missed == :news and note(evening) == first
 }
 
 test "the log comes back around a standby break too, with the clock running" {

@@ -27,7 +27,10 @@ pub proof fn extra_time_is_ahead(before: Rundown, after: Rundown, id: Int, extra
 
 // Giving a break its extra time and then taking that off leaves the rundown as it was.
 pub proof fn extra_time_undone(first: Rundown, longer: Rundown, last: Rundown, id: Int) {
-  require every was in first.segments { was.id != id or has_extra(was, was, 0) }
+  require every was in first.segments {
+    was.id != id or has_extra(break_timing(was), break_timing(was), 0)
+  }
+
   require longer.sets_extra(first, id, 30), last.sets_extra(longer, id, 0)
   claim last == first
 
@@ -59,7 +62,7 @@ pub proof fn canceling_is_ahead(
 
 // Restoring a break and then canceling it leaves the rundown as it was.
 pub proof fn restoring_undone(first: Rundown, restored: Rundown, last: Rundown, id: Int) {
-  require every was in first.segments { was.id != id or is_marked(was, was, true) }
+  require every was in first.segments { was.id != id or break_timing(was).is_canceled }
   require restored.sets_canceled(first, id, false), last.sets_canceled(restored, id, true)
   claim last == first
 

@@ -2,6 +2,20 @@
 // as little of the code as it can, so that one slip can't change both.
 part of rundown
 
+// The break that goes by a segment's id is its standby break if it has one, or else the segment.
+spec fn break_start(segment: Segment) -> Int { segment.start + (segment.standby?.offset else 0) }
+
+spec fn break_timing(segment: Segment) -> Timing { segment.standby?.timing else segment.timing }
+
+spec fn has_break(segment: Segment) -> Bool {
+  segment.standby is not none or segment.kind is :commercials(_)
+}
+
+spec fn with_break_timing(segment: Segment, timing: Timing) -> Segment {
+  standby = segment.standby else return Segment { ..segment, timing }
+  Segment { ..segment, standby: Standby { ..standby, timing } }
+}
+
 spec fn is_end_to_end(segments: [Segment]) -> Bool {
   every j, later in segments {
     later.start == (if j == 0 { 0 } else { segments[j - 1].start + segments[j - 1].airtime() })
@@ -19,8 +33,8 @@ spec fn has_own_ids(segments: [Segment]) -> Bool {
 spec fn holds_its_standby(segment: Segment) -> Bool {
   if segment.standby is some(standby) {
     segment.kind is :stoppage(_)
-      and not segment.is_canceled
-      and standby.offset + standby.length + 10 <= segment.length
+      and not segment.timing.is_canceled
+      and standby.offset + standby.timing.length + 10 <= segment.timing.length
   } else {
     true
   }
@@ -29,19 +43,21 @@ spec fn holds_its_standby(segment: Segment) -> Bool {
 // Whether it would still hold its standby break, if that had `extra` seconds.
 spec fn could_hold(segment: Segment, extra: Int) -> Bool {
   if segment.standby is some(standby) {
-    standby.offset + standby.allotted + extra + 10 <= segment.length
+    standby.offset + standby.timing.allotted + extra + 10 <= segment.timing.length
   } else {
     true
   }
 }
 
 spec fn is_at_most_30_over(segment: Segment) -> Bool {
-  segment.length <= segment.allotted + 30
-    and if segment.standby is some(standby) {
-      standby.length <= standby.allotted + 30
-    } else {
-      true
-    }
+  segment.timing.length <= segment.timing.allotted + 30
+    and break_timing(segment).length <= break_timing(segment).allotted + 30
+}
+
+// Whether the segment would still keep those two rules, if its break had this timing.
+spec fn could_have(segment: Segment, timing: Timing) -> Bool {
+  retimed = with_break_timing(segment, timing)
+  holds_its_standby(retimed) and is_at_most_30_over(retimed)
 }
 
 spec fn stoppages_lead_to_play(segments: [Segment]) -> Bool {
@@ -76,54 +92,39 @@ pub spec fn Rundown.allots_as(self, before: Rundown) -> Bool {
   every was in before.segments {
     any segment in @segments {
       segment.id == was.id
-        and segment.allotted == was.allotted
-        and (was.standby is none or segment.standby?.allotted == was.standby?.allotted)
+        and segment.timing.allotted == was.timing.allotted
+        and (was.standby is none
+          or segment.standby?.timing.allotted == was.standby?.timing.allotted)
     }
   }
+}
+
+// Whether no timing has changed but that of the break with this id, and the rest have only slid.
+pub spec fn Rundown.retimes(self, before: Rundown, id: Int) -> Bool {
+  @bulletins == before.bulletins
+    and @segments.size == before.segments.size
+    and every i, was in before.segments {
+      slid = Segment { ..was, start: @segments[i].start }
+      @segments[i]
+        == if was.id == id { with_break_timing(slid, break_timing(@segments[i])) } else { slid }
+    }
 }
 
 // Whether the break with this id now has `extra` seconds, and the rest have done nothing but slide.
 pub spec fn Rundown.sets_extra(self, before: Rundown, id: Int, extra: Int) -> Bool {
-  @bulletins == before.bulletins
-    and @segments.size == before.segments.size
-    and every i, was in before.segments {
-      if was.id == id {
-        has_extra(@segments[i], was, extra)
-      } else {
-        @segments[i] == Segment { ..was, start: @segments[i].start }
-      }
-    }
+  @retimes(before, id) and every i, was in before.segments {
+    was.id != id or has_extra(break_timing(@segments[i]), break_timing(was), extra)
+  }
 }
 
-spec fn has_extra(segment: Segment, was: Segment, extra: Int) -> Bool {
-  match was.standby {
-    some(held) => segment == Segment { ..was, start: segment.start, standby: segment.standby }
-      and segment.standby is some(standby)
-      and standby == Standby { ..held, length: standby.length }
-      and standby.length == held.allotted + extra
-    none => segment == Segment { ..was, start: segment.start, length: segment.length }
-      and segment.length == was.allotted + extra
-  }
+spec fn has_extra(timing: Timing, was: Timing, extra: Int) -> Bool {
+  timing == Timing { ..was, length: timing.length } and timing.length == was.allotted + extra
 }
 
 // Whether the break with this id is now canceled, or restored, and the rest have only slid.
 pub spec fn Rundown.sets_canceled(self, before: Rundown, id: Int, is_canceled: Bool) -> Bool {
-  @bulletins == before.bulletins
-    and @segments.size == before.segments.size
-    and every i, was in before.segments {
-      if was.id == id {
-        is_marked(@segments[i], was, is_canceled)
-      } else {
-        @segments[i] == Segment { ..was, start: @segments[i].start }
-      }
-    }
-}
-
-spec fn is_marked(segment: Segment, was: Segment, is_canceled: Bool) -> Bool {
-  match was.standby {
-    some(held) => segment
-      == Segment { ..was, start: segment.start, standby: Standby { ..held, is_canceled } }
-    none => segment == Segment { ..was, start: segment.start, is_canceled }
+  @retimes(before, id) and every i, was in before.segments {
+    was.id != id or break_timing(@segments[i]) == Timing { ..break_timing(was), is_canceled }
   }
 }
 
@@ -184,46 +185,33 @@ pub spec fn Rundown.offers(self, slot: Slot) -> Bool {
 // Whether the break with this id starts after `time`, and isn't canceled.
 pub spec fn Rundown.is_to_come(self, id: Int, time: Int) -> Bool {
   any segment in @segments {
-    segment.id == id and match segment.standby {
-      some(standby) => not standby.is_canceled and time < segment.start + standby.offset
-      none => not segment.is_canceled and time < segment.start
-    }
+    segment.id == id and not break_timing(segment).is_canceled and time < break_start(segment)
   }
 }
 
 // Whether there's a break with this id that starts after `time`, canceled or not.
 pub spec fn Rundown.has_break_after(self, id: Int, time: Int) -> Bool {
   any segment in @segments {
-    segment.id == id and match segment.standby {
-      some(standby) => time < segment.start + standby.offset
-      none => segment.kind is :commercials(_) and time < segment.start
-    }
+    segment.id == id and has_break(segment) and time < break_start(segment)
   }
 }
 
 // Whether the break with this id has no airtime from `time` on.
 pub spec fn Rundown.is_done_with(self, id: Int, time: Int) -> Bool {
   every segment in @segments {
-    segment.id != id or match segment.standby {
-      some(standby) =>
-        standby.is_canceled or segment.start + standby.offset + standby.length <= time
-      none => segment.is_canceled or segment.start + segment.length <= time
-    }
+    segment.id != id
+      or break_timing(segment).is_canceled
+      or break_start(segment) + break_timing(segment).length <= time
   }
 }
 
 spec fn is_open_as(segment: Segment, slot: Slot) -> Bool {
-  segment.id == slot.id and match segment.standby {
-    some(standby) => slot.is_standby
-      and not standby.is_canceled
-      and standby.missed is none
-      and segment.start + standby.offset == slot.start
-      and standby.length == slot.length
-    none => not slot.is_standby
-      and segment.kind is :commercials(_)
-      and not segment.is_canceled
-      and segment.missed is none
-      and segment.start == slot.start
-      and segment.length == slot.length
-  }
+  timing = break_timing(segment)
+  segment.id == slot.id
+    and has_break(segment)
+    and slot.is_standby == (segment.standby is not none)
+    and not timing.is_canceled
+    and timing.missed is none
+    and break_start(segment) == slot.start
+    and timing.length == slot.length
 }

@@ -36,7 +36,7 @@ pub fn Rundown.add_standby(edit self, now: Int, length: Int) {
     if was.start <= now < was.start + was.airtime() {
       was.standby is none
         and @segments[i].standby
-          == Standby { offset: now + 10 - was.start, length, allotted: length }
+          == Standby { offset: now + 10 - was.start, timing: Timing { length, allotted: length } }
     } else {
       @segments[i].standby == was.standby
     }
@@ -45,7 +45,6 @@ pub fn Rundown.add_standby(edit self, now: Int, length: Int) {
   edit stoppage = @segments[@index_at(now)]
   stoppage.standby = Standby {
     offset: now + standby_notice - stoppage.start,
-    length,
-    allotted: length,
+    timing: Timing(length),
   }
 }
