@@ -22,7 +22,7 @@ data Sighting { spot: Spot, break_id: Int, start: Int, seconds: Int }
 fn watch(edit evening: Evening, edit tape: List<Sighting>, seconds: Int) {
   for _ in 0..min(seconds, closing_time - evening.now) {
     if evening.traffic.on_air?.current_cue()?.item is some(:spot(spot)) {
-      segment = evening.rundown.at(evening.now).as_logged()
+      segment = evening.rundown.segment_at(evening.now).as_logged()
       expect segment.start <= evening.now < segment.end()
       expect segment.is_break() and not evening.is_in_news() and spot.hours.has(evening.now)
       if tape.last() is some(last)
@@ -42,7 +42,7 @@ fn picked(evening: Evening, pick: Pick) -> Segment? {
   breaks = evening.rundown.breaks()
   match pick {
     :any_break(number) => breaks[number % breaks.size]
-    :on_air => evening.rundown.at(evening.now).as_logged()
+    :on_air => evening.rundown.segment_at(evening.now).as_logged()
     :last_changed => breaks.last_where(it => it.timing.is_canceled or it.has_extra_time())
   }
 }
@@ -86,7 +86,7 @@ fn check_record(evening: Evening, tape: [Sighting]) {
     == tape.map(
       seen => (
         exact_time(seen.start),
-        evening.rundown.at(seen.start).as_logged().title(),
+        evening.rundown.segment_at(seen.start).as_logged().title(),
         "{seen.spot.advertiser.brand}",
         verdict(seen),
       )
@@ -111,7 +111,7 @@ fn check_record(evening: Evening, tape: [Sighting]) {
 // Only the news takes a break off the air before the rundown's own end for it.
 fn check_endings(evening: Evening) {
   for playout in evening.traffic.aired {
-    segment = evening.rundown.segment(playout.plan.slot.id)
+    segment = evening.rundown.break_by_id(playout.plan.slot.id)
     left_at = segment.start + playout.seconds
     expect segment.start == playout.plan.slot.start and left_at <= segment.end()
     expect left_at == segment.end() or evening.rundown.bulletins.any(it => it.start == left_at)
@@ -151,7 +151,7 @@ test "the bill and the record match a recording after any two calls at the edges
   time = each(372, 373, 374, 400, 401)
   var evening = Evening(6), tape = List<Sighting>()
   watch(edit evening, edit tape, time)
-  (third, on_now) = (evening.rundown.breaks()[2].id, evening.rundown.at(time).id)
+  (third, on_now) = (evening.rundown.breaks()[2].id, evening.rundown.segment_at(time).id)
   choices: List<Command> = [
     :force_overtime, :cancel_break(third), :cancel_break(on_now), :restore_break(third),
     :cut_to_news, :end_news,

@@ -23,7 +23,7 @@ fn Desk.may_add(self, id: Int) -> Bool {
   end = plan.slot.start + plan.slot.length + 30
   if @lengthened.has(id) or end > closing_time { return false }
   not plan.slot.is_standby
-    or (end + 10 <= @evening.rundown.at(@evening.now).end()
+    or (end + 10 <= @evening.rundown.segment_at(@evening.now).end()
       and plan.spots.all(spot => spot.hours.has(end - 1)))
 }
 

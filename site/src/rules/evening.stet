@@ -143,7 +143,7 @@ fn Evening.run_one_second(edit self) {
   proved require @now < closing_time
   claim @now == old @now + 1 and @keeps_lull_if_quiet(old self) and not @is_standby_due()
 
-  if @rundown.at(@now).kind is :play(_) and @game.play_one_second() is some(whistle) {
+  if @rundown.segment_at(@now).kind is :play(_) and @game.play_one_second() is some(whistle) {
     @hear(whistle)
   }
 
@@ -233,7 +233,7 @@ fn Evening.hear(edit self, whistle: Whistle) {
 fn Evening.stop_play(edit self, reason: Str, part: Part) {
   proved require @rundown.has_play_at(@now)
 
-  play = @rundown.at(@now)
+  play = @rundown.segment_at(@now)
   if not (play.start + least_play <= @now < play.end() - least_play) { return }
   var rundown = copy @rundown
   rundown.interrupt(@now + 1, part)
@@ -244,9 +244,9 @@ fn Evening.stop_play(edit self, reason: Str, part: Part) {
 fn Evening.let_officials_time_break(edit self) {
   claim @now == old @now and @keeps_lull_if_quiet(old self)
 
-  next = copy @rundown.at(@now + 1)
+  next = copy @rundown.segment_at(@now + 1)
   if next.start <= @now or not next.is_break() { return }
-  if @rundown.at(next.end()).kind is not :play(_) { return }
+  if @rundown.segment_at(next.end()).kind is not :play(_) { return }
   call = @game.call_break(next.timing.length)
   if call.seconds_early > 0 {
     @early_restart = next.start + call.length - call.seconds_early
@@ -268,7 +268,7 @@ fn Evening.restart_play_early(edit self) {
   claim @keeps_lull_if_quiet(old self)
   claim @entries.size > old @entries.size and @traffic.started() == old @traffic.started()
 
-  seconds_early = @rundown.at(@now).end() - @now
+  seconds_early = @rundown.segment_at(@now).end() - @now
   var rundown = copy @rundown
   @end_break_now(edit rundown)
   @put_into_effect(rundown, :game, "Play restarts {seconds_early} seconds early")
@@ -445,11 +445,11 @@ fn Evening.change_rundown(edit self, edit rundown: Rundown, command: Command) ->
     }
     :cancel_break(id) => {
       rundown.set_canceled(id, true)
-      "You canceled the {short_time(rundown.segment(id).start)} break"
+      "You canceled the {short_time(rundown.break_by_id(id).start)} break"
     }
     :restore_break(id) => {
       rundown.set_canceled(id, false)
-      "You restored the {short_time(rundown.segment(id).start)} break"
+      "You restored the {short_time(rundown.break_by_id(id).start)} break"
     }
     :cut_to_news => {
       rundown.add_bulletin(Span { start: @now, end: min(@now + bulletin_length, closing_time) })
@@ -469,11 +469,11 @@ fn Evening.change_rundown(edit self, edit rundown: Rundown, command: Command) ->
     }
     :add_time(id) => {
       rundown.set_extra_time(id, true)
-      "You added {extra_time} seconds to the {short_time(rundown.segment(id).start)} break"
+      "You added {extra_time} seconds to the {short_time(rundown.break_by_id(id).start)} break"
     }
     :drop_time(id) => {
       rundown.set_extra_time(id, false)
-      "You took {extra_time} seconds off the {short_time(rundown.segment(id).start)} break"
+      "You took {extra_time} seconds off the {short_time(rundown.break_by_id(id).start)} break"
     }
   }
 }

@@ -78,7 +78,8 @@ test "a break that began under the news stays lost if the news ends that same se
   evening.obey(:cut_to_news)
   evening.advance(90)
   evening.obey(:end_news)
-  expect evening.traffic.on_air is none and evening.rundown.loss(evening.rundown.at(90)) == :news
+  expect evening.traffic.on_air is none
+    and evening.rundown.loss(evening.rundown.segment_at(90)) == :news
 }
 
 test "when play restarts early, the break comes off the air there" {
@@ -107,7 +108,7 @@ test "a break runs as long as the officials say, and the log says which way it c
     slot = expected else continue
     if slot.start != evening.now { continue }
     aired = evening.traffic.on_air?.plan.slot else panic("the break is due")
-    if evening.rundown.at(aired.end()).kind is not :play(_) {
+    if evening.rundown.segment_at(aired.end()).kind is not :play(_) {
       expect aired == slot
       continue
     }
@@ -168,7 +169,9 @@ test "a standby break that's left in its first second is used up, and one that n
   (seconds, is_news) = (each(9, 10), each(false, true))
   var evening = standing_by_from(638)
   evening.advance(seconds)
-  evening.obey(if is_news { :cut_to_news } else { :cancel_break(evening.rundown.at(638).id) })
+  evening.obey(
+    if is_news { :cut_to_news } else { :cancel_break(evening.rundown.segment_at(638).id) }
+  )
   evening.advance(1)
   evening.obey(:end_news)
   evening.obey(:stand_by)
@@ -203,7 +206,7 @@ test "standing by ends at the final buzzer" {
 
 test "a restored standby break gets its earlier log back, or else is filled afresh" {
   var evening = standing_by_from(638)
-  (id, first) = (evening.rundown.at(638).id, copy evening.traffic.planned)
+  (id, first) = (evening.rundown.segment_at(638).id, copy evening.traffic.planned)
   evening.obey(:cancel_break(id))
   is_changed = each(false, true)
   if is_changed { evening.obey(:cancel_break(first[first.size - 1].slot.id)) }
@@ -257,7 +260,8 @@ test "only a break can be given extra time" {
 
 test "a standby break gets extra time only if its stoppage has that to spare, and moves nothing" {
   // The review has 7 seconds to spare, and the injury at 1860 seconds has over 30.
-  expect not standing_by_from(638).allows(:add_time(standing_by_from(638).rundown.at(638).id))
+  expect not standing_by_from(638)
+    .allows(:add_time(standing_by_from(638).rundown.segment_at(638).id))
   var evening = standing_by_from(1860)
   before = copy evening.traffic.planned
   evening.obey(:add_time(before[0].slot.id))

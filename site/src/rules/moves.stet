@@ -65,7 +65,7 @@ fn Comparison.why_it_left(self, spot: Spot, from: Slot, to: Slot?) -> MoveReason
     return if has_begun { :cut_off } else { :never_reached }
   }
 
-  segment = @rundown.segment(from.id)
+  segment = @rundown.break_by_id(from.id)
   slid = Slot { id: segment.id, start: segment.start, length: segment.timing.length }
   newcomers = @newcomers_to(from)
   match @rundown.loss(segment) {

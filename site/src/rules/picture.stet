@@ -29,7 +29,7 @@ pub fn picture(evening: Evening) -> Picture {
     return :news(headlines[(evening.rundown.bulletins.size - 1) % headlines.size])
   }
 
-  segment = evening.rundown.at(evening.now)
+  segment = evening.rundown.segment_at(evening.now)
   match segment.kind {
     :show(show) => :show(show)
     :play(_) => :court(none)
@@ -37,7 +37,7 @@ pub fn picture(evening: Evening) -> Picture {
 
     // In a break that isn't airing, the channel stays with what came before it.
     :commercials(_) => {
-      if evening.rundown.at(segment.start - 1).kind is :show(show) {
+      if evening.rundown.segment_at(segment.start - 1).kind is :show(show) {
         :show(show)
       } else {
         :court("Break in play")

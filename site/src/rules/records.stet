@@ -54,7 +54,7 @@ pub fn as_run(evening: Evening) -> List<AsRunLine> {
     invariant lines.sum(line => line.billed)
       == playouts[..at].flat_map(it => it.finished_spots()).sum(spot => spot.price)
 
-    lines.extend(lines_for(playout, evening.rundown.segment(playout.plan.slot.id)))
+    lines.extend(lines_for(playout, evening.rundown.break_by_id(playout.plan.slot.id)))
   }
 
   lines

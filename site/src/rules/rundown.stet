@@ -37,15 +37,16 @@ fn Rundown.index_of(self, id: Int) -> Int {
   @segments.find_where(segment => segment.id == id) else panic("segments are never removed")
 }
 
-pub fn Rundown.at(self, time: Int) -> read Segment {
+// During a standby break, this is the stoppage that holds it.
+pub fn Rundown.segment_at(self, time: Int) -> read Segment {
   claim @segments.has(result)
   claim if time >= 0 { result.start <= time < result.start + result.airtime() }
 
   @segments[@index_at(time)]
 }
 
-// A standby break goes by its stoppage's id, so for that id this is the break.
-pub fn Rundown.segment(self, id: Int) -> Segment { @segments[@index_of(id)].as_logged() }
+// A standby break goes by its stoppage's id.
+pub fn Rundown.break_by_id(self, id: Int) -> Segment { @segments[@index_of(id)].as_logged() }
 
 pub fn Rundown.breaks(self) -> List<Segment> {
   @segments.map(segment => segment.as_logged()).filter(segment => segment.is_break())
@@ -71,7 +72,9 @@ pub fn Rundown.is_showing(self, slot: Slot, time: Int) -> Bool {
         and not @has_news_at(time))
   }
 
-  @open_slot(@at(time)) == slot and slot.start <= time < slot.end() and @bulletin_at(time) is none
+  @open_slot(@segment_at(time)) == slot
+    and slot.start <= time < slot.end()
+    and @bulletin_at(time) is none
 }
 
 // The airtime of the break that this segment is or holds, if that's able to air. A break that was
@@ -198,7 +201,8 @@ pub fn Rundown.resize(edit self, id: Int, length: Int) {
 
 // Ends the break that's on at `time`.
 pub fn Rundown.cut_short(edit self, time: Int) {
-  require time >= 0 and @at(time).as_logged().start <= time < @at(time).as_logged().end()
+  require time >= 0
+    and @segment_at(time).as_logged().start <= time < @segment_at(time).as_logged().end()
   claim @bulletins == old @bulletins
   claim every was in old @segments {
     if was.start <= time < was.start + was.airtime() {

@@ -6,7 +6,8 @@ fn starts(rundown: Rundown) -> List<Text> {
 
 test "as printed, the game ends at nine and the evening at ten" {
   rundown = Rundown.as_printed()
-  expect rundown.at(nine_pm - 1).title() == "Q4" and rundown.at(nine_pm).title() == "The Last Word"
+  expect rundown.segment_at(nine_pm - 1).title() == "Q4"
+    and rundown.segment_at(nine_pm).title() == "The Last Word"
   expect rundown.overrun() == 0 and rundown.slots_after(0).size == 19
   expect starts(rundown) == ["7:01:30", "7:11:40", "7:20:20"]
 }
@@ -15,7 +16,7 @@ test "a stoppage slides only what comes after it" {
   var rundown = Rundown.as_printed()
   rundown.interrupt(400, Part { kind: :stoppage(:review), length: 95 })
   expect starts(rundown) == ["7:01:30", "7:13:15", "7:21:55"]
-  expect [399, 400, 494, 495].map(time => rundown.at(time).title())
+  expect [399, 400, 494, 495].map(time => rundown.segment_at(time).title())
     == ["Q1", "Replay review", "Replay review", "Q1"]
   expect rundown.overrun() == 95
 }
@@ -25,7 +26,7 @@ test "canceling a break pulls the rest up, and restoring it puts them back" {
   id = rundown.breaks()[1].id
   rundown.set_canceled(id, true)
   expect starts(rundown) == ["7:01:30", "7:18:20", "7:27:00"] and rundown.overrun() == -120
-  expect rundown.at(closing_time - 1).title() == "Plays of the Week"
+  expect rundown.segment_at(closing_time - 1).title() == "Plays of the Week"
   rundown.set_canceled(id, false)
   expect rundown == Rundown.as_printed()
 }
@@ -40,7 +41,7 @@ test "a break is lost as soon as it would end after ten" {
 test "overtime goes between the game and the postgame show" {
   var rundown = Rundown.as_printed()
   rundown.add_overtime(5)
-  expect rundown.at(nine_pm).title() == "Before OT" and rundown.overrun() == 750
+  expect rundown.segment_at(nine_pm).title() == "Before OT" and rundown.overrun() == 750
 }
 
 test "news wipes out the breaks that start under it, and moves nothing" {
@@ -78,7 +79,7 @@ test "there's no standby break in a timeout, under the news, or twice in a stopp
   rundown.add_bulletin(Span { start: 300, end: 410 })
   expect rundown.room_for_standby(409) is none and rundown.room_for_standby(410) == 120
   rundown.add_standby(410, 120)
-  rundown.set_canceled(rundown.at(410).id, each(false, true))
+  rundown.set_canceled(rundown.segment_at(410).id, each(false, true))
   expect every now in 410..660 { rundown.room_for_standby(now) is none }
 }
 
@@ -86,7 +87,7 @@ test "adding, canceling or cutting short a standby break moves nothing else" {
   without = with_review(200)
   var rundown = copy without
   rundown.add_standby(400, 120)
-  slot = Slot { id: rundown.at(400).id, start: 410, length: 120, is_standby: true }
+  slot = Slot { id: rundown.segment_at(400).id, start: 410, length: 120, is_standby: true }
   expect rundown.slots_after(400) == [slot] + without.slots_after(400)
   expect [409, 410, 529, 530].map(time => rundown.is_showing(slot, time))
     == [false, true, true, false]
@@ -101,7 +102,7 @@ test "a standby break that began under the news stays lost" {
   rundown.add_bulletin(Span { start: 405, end: 1005 })
   rundown.note_missed_break(410)
   rundown.end_bulletin(410)
-  expect rundown.loss(rundown.segment(rundown.at(410).id)) == :news
+  expect rundown.loss(rundown.break_by_id(rundown.segment_at(410).id)) == :news
 }
 
 test "extra time slides only what comes after the break, and dropping it slides that back" {
@@ -109,7 +110,7 @@ test "extra time slides only what comes after the break, and dropping it slides 
   id = rundown.breaks()[1].id
   rundown.set_extra_time(id, true)
   expect starts(rundown) == ["7:01:30", "7:11:40", "7:20:50"] and rundown.overrun() == 30
-  expect rundown.segment(id).timing.length == 150 and not rundown.has_room_for_extra_time(id)
+  expect rundown.break_by_id(id).timing.length == 150 and not rundown.has_room_for_extra_time(id)
   rundown.set_extra_time(id, false)
   expect rundown == Rundown.as_printed() and rundown.has_room_for_extra_time(id)
 }
@@ -123,7 +124,7 @@ test "a standby break's extra time comes out of its stoppage, and leaves ten sec
   length = each(169, 170)
   var rundown = with_review(length)
   rundown.add_standby(400, 120)
-  id = rundown.at(400).id
+  id = rundown.segment_at(400).id
   expect rundown.has_room_for_extra_time(id) == (length == 170)
   if length == 169 { return }
   rundown.set_extra_time(id, true)
@@ -135,5 +136,5 @@ test "a standby break's extra time may not run past ten" {
   left = each(159, 160)
   var rundown = with_review(20_000)
   rundown.add_standby(closing_time - left, 120)
-  expect rundown.has_room_for_extra_time(rundown.at(400).id) == (left == 160)
+  expect rundown.has_room_for_extra_time(rundown.segment_at(400).id) == (left == 160)
 }

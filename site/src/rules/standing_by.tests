@@ -31,7 +31,7 @@ fn Desks.may_stand_by(self) -> Bool { @aired < 3 and not @plain.game.is_over }
 
 // The standby break that the rules call for at this second.
 fn Desks.due(self) -> Slot? {
-  (now, stoppage) = (@plain.now, @plain.rundown.at(@plain.now))
+  (now, stoppage) = (@plain.now, @plain.rundown.segment_at(@plain.now))
   if not @is_standing_by or @plain.is_in_news() { return none }
   if stoppage.kind is not :stoppage(_) or @served.has(stoppage.id) { return none }
   length = try [120, 105, 90, 75, 60].first_where(
@@ -136,7 +136,7 @@ fn Desks.call_both(edit self, command: Command) {
 fn Desks.picked(self, pick: Pick) -> Segment? {
   others = breaks_ahead(@plain)
   match pick {
-    :standby => @evening.rundown.segment(try @served.last())
+    :standby => @evening.rundown.break_by_id(try @served.last())
     :other(place) => others.get(place * (others.size - 1) / 2)
   }
 }

@@ -102,7 +102,7 @@ fn check_entry(before: Evening, after: Evening, is_put_back: Bool) {
     expect move.from == before.traffic.slot_of(move.spot)
     expect move.to == after.traffic.slot_of(move.spot)
     expect (move.reason is :room_opened | :took_a_place) == (move.from is none)
-    left = after.rundown.segment(move.from?.id else continue)
+    left = after.rundown.break_by_id(move.from?.id else continue)
     expect match move.reason {
       :cut_off | :never_reached => before.traffic.on_air?.plan.slot.id == left.id
       :canceled => left.timing.is_canceled
@@ -194,7 +194,7 @@ test "a break that's lost to the news doesn't end the lull when its time comes" 
   evening.obey(:cancel_break(id))
   evening.advance(100)
   evening.obey(:restore_break(id))
-  expect evening.rundown.at(90).timing.missed == :news and note(evening) == first
+  expect evening.rundown.segment_at(90).timing.missed == :news and note(evening) == first
 }
 
 test "the log comes back around a standby break too, with the clock running" {

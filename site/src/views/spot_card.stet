@@ -33,7 +33,7 @@ pub view SpotCard(spot: Spot) {
 
 view History(spot: Spot) {
   <ol>
-    <li>"Sold for the {short_time(printed.segment(spot.booked_break).start)} break"</li>
+    <li>"Sold for the {short_time(printed.break_by_id(spot.booked_break).start)} break"</li>
     for i, step in spot_history.steps(studio.evening, spot) key i {
       <li>
         <small>"{short_time(step.time)} · {step.headline}"</small>

@@ -12,7 +12,7 @@ const standby_step = 15
 // The length of the standby break that could be called at `now`, if there's a place for one.
 pub fn Rundown.room_for_standby(self, now: Int) -> Int? {
   require now >= 0
-  spec on = @at(now)
+  spec on = @segment_at(now)
   spec limit = min(on.start + on.airtime() - 10, closing_time) - (now + 10)
   claim (result is not none)
     == (on.kind is :stoppage(_) and on.standby is none and not @has_news_at(now) and limit >= 60)
@@ -21,7 +21,7 @@ pub fn Rundown.room_for_standby(self, now: Int) -> Int? {
     length % 15 == 0 and 60 <= length <= min(limit, 120) and min(limit, 120) < length + 15
   }
 
-  stoppage = @at(now)
+  stoppage = @segment_at(now)
   if stoppage.kind is not :stoppage(_) or stoppage.standby is not none { return none }
   if @bulletin_at(now) is not none { return none }
   room = min(stoppage.end() - standby_margin, closing_time) - (now + standby_notice)
