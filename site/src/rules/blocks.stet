@@ -26,6 +26,6 @@ test "the highlights appear only if the evening runs early" {
   var rundown = Rundown.as_printed()
   expect blocks(rundown)[1] == Block { title: "Q1", is_game: true, start: 300, end: 1740 }
   expect blocks(rundown).size == 8
-  rundown.set_canceled(1, true)
+  rundown.change_break(1, :cancel)
   expect blocks(rundown)[8].start == closing_time - 120 and blocks(rundown)[8].end == closing_time
 }

@@ -6,7 +6,7 @@ import ./clock { Span, closing_time, minute, minutes_and_seconds, short_time }
 import ./game { Game, Whistle }
 import ./moves
 import ./reasons { Move }
-import ./rundown { Rundown, canceling_is_ahead, extra_time, extra_time_is_ahead }
+import ./rundown { Change, Rundown, change_is_ahead, extra_time }
 import ./sales
 import ./schedule
 import ./segments { Part, Segment }
@@ -324,21 +324,13 @@ spec fn Evening.takes_no_time(self, command: Command) -> Bool {
   }
 }
 
-// The break whose extra time this command sets, and the seconds that it's to have.
-spec fn extra_set_by(command: Command) -> (Int, Int)? {
+// The break that this command changes before it starts, and how.
+spec fn Evening.change_made_by(self, command: Command) -> (Int, Change)? {
   match command {
-    :add_time(id) => (id, 30)
-    :drop_time(id) => (id, 0)
-    else => none
-  }
-}
-
-// The break that this command cancels or restores before it starts, and whether it's to be
-// canceled.
-spec fn Evening.canceled_by(self, command: Command) -> (Int, Bool)? {
-  match command {
-    :cancel_break(id) if not @is_on_air(id) => (id, true)
-    :restore_break(id) => (id, false)
+    :cancel_break(id) if not @is_on_air(id) => (id, :cancel)
+    :restore_break(id) => (id, :restore)
+    :add_time(id) => (id, :add_time)
+    :drop_time(id) => (id, :drop_time)
     else => none
   }
 }
@@ -363,18 +355,12 @@ pub fn Evening.obey(edit self, command: Command) {
   // Extra time is measured from what a break was allotted, and no call changes that.
   claim @rundown.allots_as(old @rundown)
 
-  // A break gets just 30 seconds, or loses them, and the one on the air carries on.
+  // A change to a break that has yet to start does no more than that, and the one on the air
+  // carries on.
   claim if old @allows(command)
       and not old @is_standby_due()
-      and extra_set_by(command) is some((id, extra)) {
-    @rundown.sets_extra(old @rundown, id, extra) and @traffic.on_air == old @traffic.on_air
-  }
-
-  // Canceling or restoring a break that has yet to start does no more than that.
-  claim if old @allows(command)
-      and not old @is_standby_due()
-      and old @canceled_by(command) is some((id, is_canceled)) {
-    @rundown.sets_canceled(old @rundown, id, is_canceled) and @traffic.on_air == old @traffic.on_air
+      and old @change_made_by(command) is some((id, change)) {
+    @rundown.makes_change(old @rundown, id, change) and @traffic.on_air == old @traffic.on_air
   }
 
   // Unless it cuts a break short, any breaks that it brings back get the log that they had before.
@@ -400,13 +386,7 @@ pub fn Evening.obey(edit self, command: Command) {
   var rundown = copy @rundown
   headline = @change_rundown(edit rundown, command)
   proof {
-    if extra_set_by(command) is some((id, extra)) {
-      extra_time_is_ahead(@rundown, rundown, id, extra, @now)
-    }
-
-    if @canceled_by(command) is some((id, is_canceled)) {
-      canceling_is_ahead(@rundown, rundown, id, is_canceled, @now)
-    }
+    if @change_made_by(command) is some((id, _)) { change_is_ahead(@rundown, rundown, id, @now) }
   }
 
   @put_into_effect(rundown, :coordinator(command), headline)
@@ -421,12 +401,8 @@ fn Evening.change_rundown(edit self, edit rundown: Rundown, command: Command) ->
   claim if command is :cut_to_news and @now < closing_time { rundown.has_news_at(@now) }
   claim if command is :cancel_break(id) { rundown.is_done_with(id, @now) }
   claim rundown.keeps_standbys(@rundown) and rundown.allots_as(@rundown)
-  claim if extra_set_by(command) is some((id, extra)) {
-    rundown.sets_extra(@rundown, id, extra) and identical(self, old self)
-  }
-
-  claim if old @canceled_by(command) is some((id, is_canceled)) {
-    rundown.sets_canceled(@rundown, id, is_canceled) and identical(self, old self)
+  claim if old @change_made_by(command) is some((id, change)) {
+    rundown.makes_change(@rundown, id, change) and identical(self, old self)
   }
 
   claim if old @takes_no_time(command) {
@@ -444,11 +420,11 @@ fn Evening.change_rundown(edit self, edit rundown: Rundown, command: Command) ->
       "You canceled the break on the air"
     }
     :cancel_break(id) => {
-      rundown.set_canceled(id, true)
+      rundown.change_break(id, :cancel)
       "You canceled the {short_time(rundown.break_by_id(id).start)} break"
     }
     :restore_break(id) => {
-      rundown.set_canceled(id, false)
+      rundown.change_break(id, :restore)
       "You restored the {short_time(rundown.break_by_id(id).start)} break"
     }
     :cut_to_news => {
@@ -468,11 +444,11 @@ fn Evening.change_rundown(edit self, edit rundown: Rundown, command: Command) ->
       "You stood down"
     }
     :add_time(id) => {
-      rundown.set_extra_time(id, true)
+      rundown.change_break(id, :add_time)
       "You added {extra_time} seconds to the {short_time(rundown.break_by_id(id).start)} break"
     }
     :drop_time(id) => {
-      rundown.set_extra_time(id, false)
+      rundown.change_break(id, :drop_time)
       "You took {extra_time} seconds off the {short_time(rundown.break_by_id(id).start)} break"
     }
   }

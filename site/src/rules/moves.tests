@@ -24,7 +24,7 @@ test "each change to a break is given as the reason that its spot left" {
   reason = each(Reason.canceled, Reason.news, Reason.hours, Reason.shortened, Reason.out_of_time)
   var rundown = printed
   match reason {
-    :canceled => rundown.set_canceled(second.id, true)
+    :canceled => rundown.change_break(second.id, :cancel)
     :news => rundown.add_bulletin(Span { start: 600, end: 800 })
     :hours => rundown.interrupt(400, Part { kind: :stoppage(:review), length: 81 })
     :shortened => rundown.resize(second.id, 89)
@@ -39,7 +39,7 @@ test "a spot that's outbid is listed after the one that took its place" {
   cheap = spot(1, :bison, until: 900, booked_break: first.id)
   dear = spot(2, :volta, price: 2000, until: 900, booked_break: second.id)
   var rundown = printed
-  rundown.set_canceled(second.id, true)
+  rundown.change_break(second.id, :cancel)
   expect moves_for([cheap, dear], printed, rundown)
     == [(2, Reason.canceled, some(first.id)), (1, Reason.outbid, none)]
 }
@@ -62,7 +62,7 @@ test "a spot that moves over for a bumped one made way, and wasn't outbid" {
   flexible = spot(1, :bison, booked_break: first.id)
   early = spot(2, :volta, until: 900, booked_break: second.id)
   var rundown = printed
-  rundown.set_canceled(second.id, true)
+  rundown.change_break(second.id, :cancel)
   expect moves_for([flexible, early], printed, rundown)
     == [(2, Reason.canceled, some(first.id)), (1, Reason.made_way, some(third.id))]
 }

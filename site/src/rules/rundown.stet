@@ -9,6 +9,9 @@ part rundown/standby, rundown/specs, rundown/lemmas
 // What the coordinator may add to a break.
 pub const extra_time = 30
 
+// What a call can do to a break that has yet to start.
+pub type Change = cancel | restore | add_time | drop_time
+
 // News doesn't move anything. The game goes on underneath a bulletin, unseen.
 pub type Rundown {
   pub readonly segments: List<Segment> = [],
@@ -217,15 +220,6 @@ pub fn Rundown.cut_short(edit self, time: Int) {
   @retime(index, Timing { ..logged.timing, length: time - logged.start })
 }
 
-pub fn Rundown.set_canceled(edit self, id: Int, is_canceled: Bool) {
-  claim @sets_canceled(old self, id, is_canceled)
-  claim if old @is_standby(id) { @is_timed_as(old self) }
-  claim if old @is_past_standbys(id) { @keeps_standbys(old self) }
-
-  index = @index_of(id)
-  @retime(index, Timing { ..@segments[index].as_logged().timing, is_canceled })
-}
-
 // A standby break can't push play back, so it has room only if its stoppage has the time to spare.
 pub fn Rundown.has_room_for_extra_time(self, id: Int) -> Bool {
   segment = @segments[@index_of(id)]
@@ -236,16 +230,22 @@ pub fn Rundown.has_room_for_extra_time(self, id: Int) -> Bool {
     and (segment.standby is none or end <= segment.end() - standby_margin)
 }
 
-pub fn Rundown.set_extra_time(edit self, id: Int, is_added: Bool) {
-  spec extra = if is_added { 30 } else { 0 }
-  proved require every segment in @segments { segment.id != id or could_hold(segment, extra) }
-  claim @sets_extra(old self, id, extra)
+pub fn Rundown.change_break(edit self, id: Int, change: Change) {
+  proved require every segment in @segments { segment.id != id or could_take(segment, change) }
+  claim @makes_change(old self, id, change)
   claim if old @is_standby(id) { @is_timed_as(old self) }
   claim if old @is_past_standbys(id) { @keeps_standbys(old self) }
 
   index = @index_of(id)
-  was = @segments[index].as_logged().timing
-  @retime(index, Timing { ..was, length: was.allotted + (if is_added { extra_time } else { 0 }) })
+  var timing = @segments[index].as_logged().timing
+  match change {
+    :cancel => timing.is_canceled = true
+    :restore => timing.is_canceled = false
+    :add_time => timing.length = timing.allotted + extra_time
+    :drop_time => timing.length = timing.allotted
+  }
+
+  @retime(index, timing)
 }
 
 // Puts `part` in at `time`, after which whatever was on picks up where it left off.

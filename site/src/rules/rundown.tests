@@ -24,10 +24,10 @@ test "a stoppage slides only what comes after it" {
 test "canceling a break pulls the rest up, and restoring it puts them back" {
   var rundown = Rundown.as_printed()
   id = rundown.breaks()[1].id
-  rundown.set_canceled(id, true)
+  rundown.change_break(id, :cancel)
   expect starts(rundown) == ["7:01:30", "7:18:20", "7:27:00"] and rundown.overrun() == -120
   expect rundown.segment_at(closing_time - 1).title() == "Plays of the Week"
-  rundown.set_canceled(id, false)
+  rundown.change_break(id, :restore)
   expect rundown == Rundown.as_printed()
 }
 
@@ -79,7 +79,7 @@ test "there's no standby break in a timeout, under the news, or twice in a stopp
   rundown.add_bulletin(Span { start: 300, end: 410 })
   expect rundown.room_for_standby(409) is none and rundown.room_for_standby(410) == 120
   rundown.add_standby(410, 120)
-  rundown.set_canceled(rundown.segment_at(410).id, each(false, true))
+  rundown.change_break(rundown.segment_at(410).id, each(Change.restore, Change.cancel))
   expect every now in 410..660 { rundown.room_for_standby(now) is none }
 }
 
@@ -91,7 +91,7 @@ test "adding, canceling or cutting short a standby break moves nothing else" {
   expect rundown.slots_after(400) == [slot] + without.slots_after(400)
   expect [409, 410, 529, 530].map(time => rundown.is_showing(slot, time))
     == [false, true, true, false]
-  if each(false, true) { rundown.set_canceled(slot.id, true) } else { rundown.cut_short(450) }
+  if each(false, true) { rundown.change_break(slot.id, :cancel) } else { rundown.cut_short(450) }
   expect not rundown.is_showing(slot, 450) and rundown.slots_after(450) == without.slots_after(450)
   expect rundown.segments.map(it => Segment { ..it, standby: none }) == without.segments
 }
@@ -108,10 +108,10 @@ test "a standby break that began under the news stays lost" {
 test "extra time slides only what comes after the break, and dropping it slides that back" {
   var rundown = Rundown.as_printed()
   id = rundown.breaks()[1].id
-  rundown.set_extra_time(id, true)
+  rundown.change_break(id, :add_time)
   expect starts(rundown) == ["7:01:30", "7:11:40", "7:20:50"] and rundown.overrun() == 30
   expect rundown.break_by_id(id).timing.length == 150 and not rundown.has_room_for_extra_time(id)
-  rundown.set_extra_time(id, false)
+  rundown.change_break(id, :drop_time)
   expect rundown == Rundown.as_printed() and rundown.has_room_for_extra_time(id)
 }
 
@@ -127,7 +127,7 @@ test "a standby break's extra time comes out of its stoppage, and leaves ten sec
   id = rundown.segment_at(400).id
   expect rundown.has_room_for_extra_time(id) == (length == 170)
   if length == 169 { return }
-  rundown.set_extra_time(id, true)
+  rundown.change_break(id, :add_time)
   expect rundown.slots_after(400)
     == [Slot { id, start: 410, length: 150, is_standby: true }] + with_review(170).slots_after(400)
 }

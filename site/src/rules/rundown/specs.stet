@@ -7,10 +7,6 @@ spec fn break_start(segment: Segment) -> Int { segment.start + (segment.standby?
 
 spec fn break_timing(segment: Segment) -> Timing { segment.standby?.timing else segment.timing }
 
-spec fn has_break(segment: Segment) -> Bool {
-  segment.standby is not none or segment.kind is :commercials(_)
-}
-
 spec fn with_break_timing(segment: Segment, timing: Timing) -> Segment {
   standby = segment.standby else return Segment { ..segment, timing }
   Segment { ..segment, standby: Standby { ..standby, timing } }
@@ -40,15 +36,6 @@ spec fn holds_its_standby(segment: Segment) -> Bool {
   }
 }
 
-// Whether it would still hold its standby break, if that had `extra` seconds.
-spec fn could_hold(segment: Segment, extra: Int) -> Bool {
-  if segment.standby is some(standby) {
-    standby.offset + standby.timing.allotted + extra + 10 <= segment.timing.length
-  } else {
-    true
-  }
-}
-
 spec fn is_at_most_30_over(segment: Segment) -> Bool {
   segment.timing.length <= segment.timing.allotted + 30
     and break_timing(segment).length <= break_timing(segment).allotted + 30
@@ -58,6 +45,17 @@ spec fn is_at_most_30_over(segment: Segment) -> Bool {
 spec fn could_have(segment: Segment, timing: Timing) -> Bool {
   retimed = with_break_timing(segment, timing)
   holds_its_standby(retimed) and is_at_most_30_over(retimed)
+}
+
+// Whether the segment would still hold any standby break that it has, after this change to it.
+spec fn could_take(segment: Segment, change: Change) -> Bool {
+  standby = segment.standby else return true
+  spare = segment.timing.length - (standby.offset + standby.timing.allotted + 10)
+  match change {
+    :cancel | :restore => true
+    :add_time => spare >= 30
+    :drop_time => spare >= 0
+  }
 }
 
 spec fn stoppages_lead_to_play(segments: [Segment]) -> Bool {
@@ -110,21 +108,20 @@ pub spec fn Rundown.retimes(self, before: Rundown, id: Int) -> Bool {
     }
 }
 
-// Whether the break with this id now has `extra` seconds, and the rest have done nothing but slide.
-pub spec fn Rundown.sets_extra(self, before: Rundown, id: Int, extra: Int) -> Bool {
+// Whether the break with this id has had just this change, and the rest have only slid.
+pub spec fn Rundown.makes_change(self, before: Rundown, id: Int, change: Change) -> Bool {
   @retimes(before, id) and every i, was in before.segments {
-    was.id != id or has_extra(break_timing(@segments[i]), break_timing(was), extra)
+    was.id != id or is_changed(break_timing(@segments[i]), break_timing(was), change)
   }
 }
 
-spec fn has_extra(timing: Timing, was: Timing, extra: Int) -> Bool {
-  timing == Timing { ..was, length: timing.length } and timing.length == was.allotted + extra
-}
-
-// Whether the break with this id is now canceled, or restored, and the rest have only slid.
-pub spec fn Rundown.sets_canceled(self, before: Rundown, id: Int, is_canceled: Bool) -> Bool {
-  @retimes(before, id) and every i, was in before.segments {
-    was.id != id or break_timing(@segments[i]) == Timing { ..break_timing(was), is_canceled }
+spec fn is_changed(timing: Timing, was: Timing, change: Change) -> Bool {
+  match change {
+    :cancel => timing == Timing { ..was, is_canceled: true }
+    :restore => timing == Timing { ..was, is_canceled: false }
+    :add_time =>
+      timing == Timing { ..was, length: timing.length } and timing.length == was.allotted + 30
+    :drop_time => timing == Timing { ..was, length: was.allotted }
   }
 }
 
@@ -182,18 +179,9 @@ pub spec fn Rundown.offers(self, slot: Slot) -> Bool {
     and any segment in @segments { is_open_as(segment, slot) }
 }
 
-// Whether the break with this id starts after `time`, and isn't canceled.
-pub spec fn Rundown.is_to_come(self, id: Int, time: Int) -> Bool {
-  any segment in @segments {
-    segment.id == id and not break_timing(segment).is_canceled and time < break_start(segment)
-  }
-}
-
-// Whether there's a break with this id that starts after `time`, canceled or not.
-pub spec fn Rundown.has_break_after(self, id: Int, time: Int) -> Bool {
-  any segment in @segments {
-    segment.id == id and has_break(segment) and time < break_start(segment)
-  }
+// Whether the break with this id starts after `time`, canceled or not.
+pub spec fn Rundown.starts_after(self, id: Int, time: Int) -> Bool {
+  any segment in @segments { segment.id == id and time < break_start(segment) }
 }
 
 // Whether the break with this id has no airtime from `time` on.
@@ -208,7 +196,7 @@ pub spec fn Rundown.is_done_with(self, id: Int, time: Int) -> Bool {
 spec fn is_open_as(segment: Segment, slot: Slot) -> Bool {
   timing = break_timing(segment)
   segment.id == slot.id
-    and has_break(segment)
+    and (slot.is_standby or segment.kind is :commercials(_))
     and slot.is_standby == (segment.standby is not none)
     and not timing.is_canceled
     and timing.missed is none
