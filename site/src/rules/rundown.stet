@@ -231,7 +231,7 @@ pub fn Rundown.has_room_for_extra_time(self, id: Int) -> Bool {
 }
 
 pub fn Rundown.change_break(edit self, id: Int, change: Change) {
-  proved require every segment in @segments { segment.id != id or could_take(segment, change) }
+  proved require every segment in @segments { segment.id != id or could_hold(segment, change) }
   claim @makes_change(old self, id, change)
   claim if old @is_standby(id) { @is_timed_as(old self) }
   claim if old @is_past_standbys(id) { @keeps_standbys(old self) }

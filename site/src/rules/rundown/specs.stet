@@ -48,7 +48,7 @@ spec fn could_have(segment: Segment, timing: Timing) -> Bool {
 }
 
 // Whether the segment would still hold any standby break that it has, after this change to it.
-spec fn could_take(segment: Segment, change: Change) -> Bool {
+spec fn could_hold(segment: Segment, change: Change) -> Bool {
   standby = segment.standby else return true
   spare = segment.timing.length - (standby.offset + standby.timing.allotted + 10)
   match change {
