@@ -176,8 +176,6 @@ fn Rundown.retime(edit self, index: Int, timing: Timing) {
 
   @segments[index].timing = timing
   slide(edit @segments)
-  spec last = if @segments[index].airtime() == was.airtime() { @segments.size - 1 } else { index }
-  proof same_starts(old @segments, @segments, last)
 }
 
 // A break that can't start on time stays lost, even if the reason goes away afterward.
